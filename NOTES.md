@@ -1,0 +1,21 @@
+# Notes
+
+## Open questions about the spec
+- **Who may ask for labels?** The spec has no sign-in, so anyone who can reach the port may. A label
+  can't be withdrawn, and a reply can be much larger than its request, so the port has to stay on
+  the stations' own network.
+- **Where does something inside an item go?** The spec keeps fronts with their backs, so it goes
+  after the item's back, and never between the two sides. A letter that lies loose between two
+  leaves can be put `after` the first of them, or `inside` it if it belongs to that leaf.
+- **Which of two batches at the same place comes first?** Each goes right beside the item that it
+  names. So the later of two batches `after` one item is read first, and the later of two batches
+  `before` or `inside` one item is read last.
+- **What counts as a page?** Each side that has a label, including those of inserted items. A retake
+  is the same page as its original.
+
+## Rules that must always hold
+1. Sorting my file names as plain text puts them in reading order, whatever is inserted later.
+2. A label that I was given never changes, and is never given for anything else, even after a crash.
+3. If I send a request again, I get the same labels, and no more are issued.
+4. My batch goes where I asked, in one piece, even if another station inserts there at the same time.
+5. Nothing comes between a front and its back, or an original and its retakes, but their own retakes.
