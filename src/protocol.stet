@@ -1,0 +1,51 @@
+// Requests and replies, which are one datagram of words each. README.md describes them.
+import ./catalog { Batch, BatchSize }
+import ./refusal { Refusal }
+import ./spelling { Album }
+
+pub const max_request_size = 512
+
+// A station's name, or its id for a request.
+pub type Word = Text where is_word(it)
+
+fn is_word(text: Str) -> Bool {
+  1 <= text.size <= 64 and text.bytes.all(c => c is 'a'..='z' | '0'..='9' | '-')
+}
+
+// This begins a request and its reply.
+pub data Header { station: Word, id: Word }
+
+pub data Message { header: Header, words: List<Text> }
+
+pub type Command = append(Album, Batch)
+
+// Returns none for a datagram that mustn't be answered. That includes a reply, since two servers
+// that answered each other's errors would never stop.
+pub fn read_message(datagram: [u8]) -> Message? {
+  words = (try datagram.utf8()).words().list()
+  [station, id, verb, ..] = words[..] else return none
+  if verb is "ok" | "error" { return none }
+
+  header = Header { station: try Word.of(station), id: try Word.of(id) }
+  Message { header, words: words[2..].map(word => copy word) }
+}
+
+pub fn parse(words: [Text]) -> Command fails Refusal {
+  match words {
+    ["append", album, size, sides] => {
+      :append(Album.of(album) else fail :bad_arguments, parse_batch(size, sides))
+    }
+    ["append", ..] => fail :bad_arguments
+    else => fail :unknown_command
+  }
+}
+
+fn parse_batch(size: Str, sides: Str) -> Batch fails Refusal {
+  count = size.parse_digits(10) else fail :bad_arguments
+  if sides is not "1" | "2" { fail :bad_arguments }
+  Batch { size: BatchSize.of(count) else fail :bad_arguments, has_backs: sides == "2" }
+}
+
+pub fn Header.ok(self, words: [Text]) -> Text { "{@station} {@id} ok {words.join(" ")}\n" }
+
+pub fn Header.error(self, reason: Str) -> Text { "{@station} {@id} error {reason}\n" }

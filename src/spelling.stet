@@ -1,0 +1,72 @@
+// How labels are spelled, so that their order as plain text is the reading order.
+//
+//     smith_q12p1a1
+//     smith_           the album
+//           q12p1      the item's position, which is 12.1
+//                a1    its front, first take
+//
+// Issued labels are permanent, so nothing here may ever change how one is spelled.
+
+pub const max_number = 99_999_999
+pub const min_number = -100_000_000
+
+pub type Number = Int where min_number <= it <= max_number
+
+// An item's place among those beside it. Positions are ordered like section numbers, so 12.1 is
+// between 12 and 13, and 12.0 and 12.-1 are between 12 and 12.1.
+pub type Position = List<Number>
+
+// These letters sort ahead of any number's. So an item's own images come before an item whose
+// position merely begins with its own.
+pub table Side | letter: Str {
+  front        | "a"
+  back         | "b"
+}
+
+// An album has no underscore, so its labels never sort among another album's.
+pub type Album = Text where is_album(it)
+
+fn is_album(text: Str) -> Bool {
+  1 <= text.size <= 40 and text[0] != '-' and text.bytes.all(c => c is 'a'..='z' | '0'..='9' | '-')
+}
+
+// Each number begins with a letter that gives its sign and its count of digits, so that 9 (p9)
+// sorts before 10 (q10). A negative number's digits count up from the lowest number of that length.
+// The letters l and o are left out, since they look like digits.
+data Band { letter: Str, digits: Size, offset: Size = 0 }
+
+table band_of(number: Number) -> Band {
+  -100_000_000..=-10_000_001 => Band { letter: "d", digits: 8, offset: 100_000_000 }
+  -10_000_000..=-1_000_001   => Band { letter: "e", digits: 7, offset: 10_000_000 }
+  -1_000_000..=-100_001      => Band { letter: "f", digits: 6, offset: 1_000_000 }
+  -100_000..=-10_001         => Band { letter: "g", digits: 5, offset: 100_000 }
+  -10_000..=-1_001           => Band { letter: "h", digits: 4, offset: 10_000 }
+  -1_000..=-101              => Band { letter: "i", digits: 3, offset: 1_000 }
+  -100..=-11                 => Band { letter: "j", digits: 2, offset: 100 }
+  -10..=-1                   => Band { letter: "k", digits: 1, offset: 10 }
+  0..=9                      => Band { letter: "p", digits: 1 }
+  10..=99                    => Band { letter: "q", digits: 2 }
+  100..=999                  => Band { letter: "r", digits: 3 }
+  1_000..=9_999              => Band { letter: "s", digits: 4 }
+  10_000..=99_999            => Band { letter: "t", digits: 5 }
+  100_000..=999_999          => Band { letter: "u", digits: 6 }
+  1_000_000..=9_999_999      => Band { letter: "v", digits: 7 }
+  else                       => Band { letter: "w", digits: 8 }
+}
+
+fn spell_number(number: Number) -> Text {
+  band = band_of(number)
+  "{band.letter}{(number + band.offset).zero_pad(band.digits)}"
+}
+
+// A container is what an item lies in. It's written as the text that all of its labels begin with.
+pub fn album_container(album: Album) -> Text { "{album}_" }
+
+// Returns the text that all of an item's labels begin with.
+pub fn item_name(container: Str, position: [Number]) -> Text {
+  var name: Text = container
+  for number in position { name.add(spell_number(number)) }
+  name
+}
+
+pub fn label(item: Str, side: Side) -> Text { "{item}{side.letter}1" }
