@@ -1,7 +1,7 @@
 // Everything that has been labeled, in every album.
 import server/store
 import ./refusal { Refusal }
-import ./spelling { Album, Number, Position }
+import ./spelling { Album, Position }
 
 // This keeps a reply within one datagram.
 pub const max_batch_size = 100
@@ -34,9 +34,11 @@ pub fn Catalog.append(edit self, album: Album, batch: Batch) -> List<Text> fails
   last = @items.all_with_key(it => it.container, container).reversed().limit(1).values()
   first = if last.first() is some(item) { item.position[0] + 1 } else { 1 }
 
+  if first + batch.size - 1 > spelling.max_number { fail :no_room }
+
   var labels = List<Text>()
   for offset in 0..batch.size {
-    position: Position = [Number.of(first + offset) else fail :no_room]
+    position: Position = [first + offset]
     name = spelling.item_name(container, position)
     @items.insert(name, Item { container, position })
     labels.push(spelling.label(name, :front))

@@ -1,5 +1,8 @@
 // These tests run the real main on a simulated network, disk and clock.
-import server/scenarios { checkpoint, power_loss, send_sigterm, start, udp_connect_to, write_bytes }
+import tasks
+import server/scenarios {
+  checkpoint, power_loss, send_sigterm, set_disk_fault, start, udp_connect_to, wait, write_bytes,
+}
 
 with scenarios
 
@@ -62,5 +65,96 @@ test "a label isn't issued again after a power failure or a shutdown" {
     expect since.exit_codes() == [0]
     start([])
     expect ask("cam1", 3, "append a 1 1") == "ok a_p3a1"
+  })
+}
+
+// ## Requests that are sent again
+
+test "a repeated request gets the same labels, from any address and after any time" {
+  with_server(() => {
+    expect ask("cam1", 1, "append a 2 1") == "ok a_p1a1 a_p2a1"
+    expect ask("cam2", 1, "append a 1 1") == "ok a_p3a1"
+    power_loss()
+    start([])
+    scenarios.move_clock(scenarios.day * 4000)
+    expect send("elsewhere", "cam1  1 append a 02 1\r\n") == "cam1 1 ok a_p1a1 a_p2a1\n"
+    expect ask("cam1", 2, "append a 1 1") == "ok a_p4a1"
+  })
+}
+
+test "an id can't be used for a different request" {
+  with_server(() => {
+    expect ask("cam1", 1, "append a 1 1") == "ok a_p1a1"
+    expect ask("cam1", 1, "append a 1 2") == "error id_in_use"
+    expect ask("cam1", 1, "append b 1 1") == "error id_in_use"
+    expect ask("cam1", 1, "append a 1 1") == "ok a_p1a1"
+  })
+}
+
+test "copies of a request that arrive together issue one batch" {
+  with_server(() => {
+    replies = simulate(only: [], () => {
+      tasks.map_index(3, i => send("copy-{i}", "cam1 1 append a 1 1"))
+    })
+
+    expect replies.all(reply => reply == "cam1 1 ok a_p1a1\n")
+    expect ask("cam1", 2, "append a 1 1") == "ok a_p2a1"
+  })
+}
+
+test "a copy isn't answered while the first is still being saved" {
+  with_server(() => {
+    set_disk_fault(:slow(5s))
+    udp_connect_to("cam1", 8090)
+    for _ in 0..2 {
+      expect write_bytes("cam1", "cam1 1 append a 1 1", 1s).bytes().is_empty()
+    }
+
+    expect send("cam1", "").starts_with("cam1 1 ok a_p1a1\n")
+  })
+}
+
+test "a full disk refuses new labels, and still repeats old ones" {
+  with_server(() => {
+    expect ask("cam1", 1, "append a 1 1") == "ok a_p1a1"
+    set_disk_fault(:full)
+    expect ask("cam1", 2, "append a 1 1") == "error full"
+    expect ask("cam1", 1, "append a 1 1") == "ok a_p1a1"
+    set_disk_fault(:ok)
+    expect ask("cam1", 2, "append a 1 1") == "ok a_p2a1"
+  })
+}
+
+test "a shutdown waits for a request that has begun" {
+  with_server(() => {
+    set_disk_fault(:slow(1s))
+    (reply, _) = tasks.all(
+      () => ask("cam1", 1, "append a 1 1"),
+      () => {
+        wait(100ms)
+        send_sigterm()
+      },
+    )
+    expect reply == "ok a_p1a1"
+  })
+}
+
+// This runs many times, with a crash, a power loss, a full disk or a failed sync at each step.
+test "whatever fails, labels that were sent are kept, and asking again issues no others" {
+  with_server(() => {
+    heard = simulate(() => tasks.map_index(2, i => ask("cam{i}", 1, "append a 2 1")))
+
+    // Another station gets in first, and would take any labels that had been forgotten.
+    other = ask("cam2", 1, "append a 2 1")
+    power_loss()
+    start([])
+    retried = List.filled_by(2, i => ask("cam{i}", 1, "append a 2 1"))
+    for i, reply in heard {
+      expect reply == retried[i] or reply is "" | "error full" | "error unavailable"
+    }
+
+    expect (retried + [other]).sorted()
+      == ["ok a_p1a1 a_p2a1", "ok a_p3a1 a_p4a1", "ok a_p5a1 a_p6a1"]
+    expect ask("cam2", 2, "append a 1 1") == "ok a_p7a1"
   })
 }

@@ -1,6 +1,6 @@
 // Requests and replies, which are one datagram of words each. README.md describes them.
 import ./catalog { Batch, BatchSize }
-import ./refusal { Refusal }
+import ./refusal { Answer, Refusal }
 import ./spelling { Album }
 
 pub const max_request_size = 512
@@ -46,6 +46,9 @@ fn parse_batch(size: Str, sides: Str) -> Batch fails Refusal {
   Batch { size: BatchSize.of(count) else fail :bad_arguments, has_backs: sides == "2" }
 }
 
-pub fn Header.ok(self, words: [Text]) -> Text { "{@station} {@id} ok {words.join(" ")}\n" }
-
-pub fn Header.error(self, reason: Str) -> Text { "{@station} {@id} error {reason}\n" }
+pub fn Header.reply(self, answer: Answer) -> Text {
+  match answer {
+    :ok(words) => "{@station} {@id} ok {words.join(" ")}\n"
+    :refused(refusal) => "{@station} {@id} error {refusal.name}\n"
+  }
+}

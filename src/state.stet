@@ -2,10 +2,17 @@
 import server/saved_state
 import server/store
 import ./catalog { Catalog }
-import ./protocol { Command }
-import ./refusal { Refusal }
+import ./protocol { Command, Header }
+import ./refusal { Answer, Refusal }
 
-pub type State { pub readonly catalog: Catalog = Catalog.new() }
+// What a station asked for, and what it was told. Receipts never expire, since a station may come
+// back after any length of time to ask for labels that it never received.
+data Receipt { command: Command, answer: Answer }
+
+pub type State {
+  pub readonly catalog: Catalog = Catalog.new(),
+  receipts: store.Table<(Text, Text), Receipt> = store.Table(),  // by station and request id
+}
 
 pub State is store.Tables
 
@@ -15,7 +22,20 @@ pub State is saved_state.Stored {
   fn rules(_before: State, _after: State, edit _tx: saved_state.Tx) {}
 }
 
-pub fn State.run(edit self, command: Command) -> List<Text> fails Refusal {
+// Carries out a command, unless its header has been seen before. A refusal gets a receipt too, or a
+// late copy of the request could issue labels that its station no longer expects.
+pub fn State.answer(edit self, header: Header, command: Command) -> Answer {
+  key: (Text, Text) = (header.station, header.id)
+  if @receipts.get(key) is some(receipt) {
+    return if receipt.command == command { receipt.answer } else { :refused(:id_in_use) }
+  }
+
+  answer = Answer.ok(@run(command)) catch refusal { Answer.refused(refusal) }
+  @receipts.insert(key, Receipt { command, answer })
+  answer
+}
+
+fn State.run(edit self, command: Command) -> List<Text> fails Refusal {
   match command {
     :append(album, batch) => @catalog.append(album, batch)
   }

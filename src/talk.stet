@@ -1,10 +1,9 @@
 // Receives datagrams and answers them. Labels are sent only once they're safely on disk.
-import error
 import net
 import tasks
 import server/rules
 import ./protocol { Message }
-import ./refusal { Refusal }
+import ./refusal { Answer }
 import ./state { database }
 
 // Further requests wait in the socket's buffer. If that overflows, their stations send them again.
@@ -37,25 +36,13 @@ fn handle(socket: net.Socket, datagram: Datagram) {
   message = protocol.read_message(datagram.bytes) else return
 
   // A reply that can't be sent is like one that's lost, and the station asks again.
-  _ = Udp.reply(socket, datagram.sender, respond(message))
+  _ = Udp.reply(socket, datagram.sender, message.header.reply(respond(message)))
 }
 
-fn respond(message: Message) -> Text {
-  header = message.header
-  words = carry_out(message) catch e {
-    match e {
-      Refusal(refusal) => return header.error(refusal.name)
-      error.Error(failure) => {
-        Log.line("can't save a change: {failure}")
-        return header.error("unavailable")
-      }
-    }
+fn respond(message: Message) -> Answer {
+  command = protocol.parse(message.words) catch refusal { return :refused(refusal) }
+  database.change(rules.no_caller(), (state, _) => state.answer(message.header, command)) catch e {
+    Log.line("can't save a change: {e}")
+    :refused(if e.status == 507 { :full } else { :unavailable })
   }
-
-  header.ok(words)
-}
-
-fn carry_out(message: Message) -> List<Text> {
-  command = protocol.parse(message.words)
-  database.change(rules.no_caller(), (state, _) => state.run(command))
 }
