@@ -1,14 +1,21 @@
 // Everything that has been labeled, in every album.
 import server/store
+import ./gap
 import ./refusal { Refusal }
-import ./spelling { Album, Position }
+import ./spelling { Album, Position, Side }
 
 // This keeps a reply within one datagram.
 pub const max_batch_size = 100
 
+// A file name can have 255 bytes. This leaves room for a side, a take and the station's own ending.
+const max_item_name_size = 200
+
 pub type BatchSize = Int where 1 <= it <= max_batch_size
 
 pub data Batch { size: BatchSize, has_backs: Bool }
+
+// Where a batch goes. An item is named by any of its labels.
+pub type Place = end_of(Album) | after(Text) | before(Text)
 
 // An item is one leaf, foldout, note or letter.
 data Item { container: Text, position: Position }
@@ -19,31 +26,80 @@ ItemIndexes is store.Indexes<Text, Item> {
   fn add_keys(edit self, _name: Text, item: Item) { @container.add(item.container) }
 }
 
+// What a label stands for.
+data Image { item: Text, side: Side }
+
+// The space between two items that are next to each other in a container, as `gap.between` takes
+// it.
+data Gap { container: Text, lower: Position, upper: Position? }
+
 pub type Catalog {
   // Items are keyed by their names, so they're in reading order.
   items: store.Table<Text, Item, store.InMemory, ItemIndexes> = store.Table(),
+  images: store.Table<Text, Image> = store.Table(),  // by label
 }
 
 pub Catalog is store.Tables
 
 pub fn Catalog.new() -> Catalog { Catalog {} }
 
-// Adds a batch at the end of an album, and returns its labels in reading order.
-pub fn Catalog.append(edit self, album: Album, batch: Batch) -> List<Text> fails Refusal {
-  container = spelling.album_container(album)
-  last = @items.all_with_key(it => it.container, container).reversed().limit(1).values()
-  first = if last.first() is some(item) { item.position[0] + 1 } else { 1 }
+fn Catalog.image(self, label: Str) -> Image fails Refusal {
+  @images.get(label) else fail :unknown_label
+}
 
-  if first + batch.size - 1 > spelling.max_number { fail :no_room }
+fn Catalog.item(self, name: Str) -> Item { @items.get(name) else panic("every image has an item") }
+
+// ## Issuing labels
+
+// Adds a batch, and returns its labels in reading order. If it's refused, nothing is added.
+pub fn Catalog.insert(edit self, place: Place, batch: Batch) -> List<Text> fails Refusal {
+  Gap { container, lower, upper } = @gap_at(place)
+  positions = gap.between(lower, upper, batch.size) else fail :no_room
+  names = positions.map(position => spelling.item_name(container, position))
+  if names.any(name => name.size > max_item_name_size) { fail :no_room }
 
   var labels = List<Text>()
-  for offset in 0..batch.size {
-    position: Position = [first + offset]
-    name = spelling.item_name(container, position)
-    @items.insert(name, Item { container, position })
-    labels.push(spelling.label(name, :front))
-    if batch.has_backs { labels.push(spelling.label(name, :back)) }
+  for at, name in names {
+    @items.insert(name, Item { container, position: positions[at] })
+    labels.push(@issue(Image { item: name, side: :front }))
+    if batch.has_backs { labels.push(@issue(Image { item: name, side: :back })) }
   }
 
   labels
 }
+
+// Every label is issued here. `insert` panics on one that's in use, and then nothing is saved.
+fn Catalog.issue(edit self, image: Image) -> Text {
+  label = spelling.label(image.item, image.side)
+  @images.insert(label, image)
+  label
+}
+
+fn Catalog.gap_at(self, place: Place) -> Gap fails Refusal {
+  match place {
+    :end_of(album) => @gap_at_end(spelling.album_container(album))
+    :after(label) => {
+      name = @image(label).item
+      Item { container, position } = @item(name)
+      Gap { container, lower: position, upper: first_position(@items_in(container).after(name)) }
+    }
+    :before(label) => {
+      name = @image(label).item
+      Item { container, position } = @item(name)
+      lower = first_position(@items_in(container).before(name).reversed()) else []
+      Gap { container, lower, upper: position }
+    }
+  }
+}
+
+fn Catalog.gap_at_end(self, container: Str) -> Gap {
+  Gap { container, lower: first_position(@items_in(container).reversed()) else [], upper: none }
+}
+
+type ItemWalk = store.Iter<Text, Item, store.InMemory, store.ByIndex<Text>>
+
+fn Catalog.items_in(self, container: Str) -> ItemWalk {
+  @items.all_with_key(it => it.container, container)
+}
+
+fn first_position(take walk: ItemWalk) -> Position? { (try walk.next()).value().position }

@@ -68,7 +68,44 @@ test "a label isn't issued again after a power failure or a shutdown" {
   })
 }
 
+// ## Inserting
+
+test "missed leaves go after or before an item, which any of its labels can name" {
+  with_server(() => {
+    expect ask("cam1", 1, "append a 2 2") == "ok a_p1a1 a_p1b1 a_p2a1 a_p2b1"
+    expect ask("cam1", 2, "after a_p1a1 1 2") == "ok a_p1p1a1 a_p1p1b1"
+    expect ask("cam1", 3, "before a_p2b1 2 1") == "ok a_p1p2a1 a_p1p3a1"
+    expect ask("cam1", 4, "before a_p1a1 2 1") == "ok a_k9a1 a_p0a1"
+    expect ask("cam1", 5, "after a_p2b1 1 1") == "ok a_p3a1"
+    expect ask("cam1", 6, "after a_p3b1 1 1") == "error unknown_label"
+  })
+}
+
+test "batches that stations insert at one place at once don't interleave" {
+  with_server(() => {
+    expect ask("cam0", 0, "append a 2 1") == "ok a_p1a1 a_p2a1"
+    requests = ["after a_p1a1 3 2", "after a_p1a1 3 2", "before a_p2a1 3 2"]
+    replies = simulate(only: [], () => tasks.map_index(3, i => ask("cam{i}", 1, requests[i])))
+
+    var labels: List<Text> = ["a_p1a1"]
+    for reply in replies.sorted() {
+      labels.extend(reply.trim_prefix("ok ").words().map(it => copy it))
+    }
+
+    labels.push("a_p2a1")
+    expect labels.size == 20 and Set.of(labels).size == 20 and labels.is_sorted()
+  })
+}
+
 // ## Requests that are sent again
+
+test "a late copy of a refused request is refused again" {
+  with_server(() => {
+    expect ask("cam1", 1, "after a_p1a1 1 1") == "error unknown_label"
+    expect ask("cam1", 2, "append a 1 1") == "ok a_p1a1"
+    expect ask("cam1", 1, "after a_p1a1 1 1") == "error unknown_label"
+  })
+}
 
 test "a repeated request gets the same labels, from any address and after any time" {
   with_server(() => {

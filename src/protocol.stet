@@ -1,5 +1,5 @@
 // Requests and replies, which are one datagram of words each. README.md describes them.
-import ./catalog { Batch, BatchSize }
+import ./catalog { Batch, BatchSize, Place }
 import ./refusal { Answer, Refusal }
 import ./spelling { Album }
 
@@ -17,7 +17,7 @@ pub data Header { station: Word, id: Word }
 
 pub data Message { header: Header, words: List<Text> }
 
-pub type Command = append(Album, Batch)
+pub type Command = insert(Place, Batch)
 
 // Returns none for a datagram that mustn't be answered. That includes a reply, since two servers
 // that answered each other's errors would never stop.
@@ -33,9 +33,11 @@ pub fn read_message(datagram: [u8]) -> Message? {
 pub fn parse(words: [Text]) -> Command fails Refusal {
   match words {
     ["append", album, size, sides] => {
-      :append(Album.of(album) else fail :bad_arguments, parse_batch(size, sides))
+      :insert(:end_of(Album.of(album) else fail :bad_arguments), parse_batch(size, sides))
     }
-    ["append", ..] => fail :bad_arguments
+    ["after", label, size, sides] => :insert(:after(label), parse_batch(size, sides))
+    ["before", label, size, sides] => :insert(:before(label), parse_batch(size, sides))
+    ["append" | "after" | "before", ..] => fail :bad_arguments
     else => fail :unknown_command
   }
 }

@@ -37,6 +37,6 @@ pub fn State.answer(edit self, header: Header, command: Command) -> Answer {
 
 fn State.run(edit self, command: Command) -> List<Text> fails Refusal {
   match command {
-    :append(album, batch) => @catalog.append(album, batch)
+    :insert(place, batch) => @catalog.insert(place, batch)
   }
 }

@@ -1,0 +1,33 @@
+fn Catalog.fronts(edit self, place: Place, size: BatchSize = 1) -> List<Text> {
+  @insert(place, Batch { size, has_backs: false })
+}
+
+test "labels stay short through a thousand insertions in one direction" {
+  var catalog = Catalog.new()
+  _ = catalog.fronts(:end_of("a"), 5)
+
+  var behind_one = "", ahead_of_one = "", forward = "a_p3a1", backward = "a_p5a1"
+  for _ in 0..1000 {
+    behind_one = catalog.fronts(:after("a_p1a1"))[0]
+    ahead_of_one = catalog.fronts(:before("a_p3a1"))[0]
+    forward = catalog.fronts(:after(forward))[0]
+    backward = catalog.fronts(:before(backward))[0]
+  }
+
+  expect [behind_one, ahead_of_one] == ["a_p1i002a1", "a_p2s1000a1"]
+  expect [forward, backward] == ["a_p3s1000a1", "a_p4i002a1"]
+}
+
+test "a gap that's split over and over fills up, and the batch that doesn't fit adds nothing" {
+  var catalog = Catalog.new()
+  var label = catalog.fronts(:end_of("a"), 2)[0]
+  for _ in 0..98 { label = catalog.fronts(:after(label), 2)[0] }
+  expect label == "a_{"p1".repeat(99)}a1"
+  expect catalog.fronts(:after(label)) fails :no_room
+
+  // The last of these would need one more digit.
+  last = "a_{"p1".repeat(98)}p2a1"
+  expect catalog.fronts(:after(last), 8) fails :no_room
+  expect catalog.items.size() == 198 and catalog.images.size() == 198
+  expect catalog.fronts(:after(last), 7).size == 7
+}
