@@ -15,7 +15,7 @@ pub type BatchSize = Int where 1 <= it <= max_batch_size
 pub data Batch { size: BatchSize, has_backs: Bool }
 
 // Where a batch goes. An item is named by any of its labels.
-pub type Place = end_of(Album) | after(Text) | before(Text)
+pub type Place = end_of(Album) | after(Text) | before(Text) | inside(Text)
 
 // An item is one leaf, foldout, note or letter.
 data Item { container: Text, position: Position }
@@ -78,6 +78,7 @@ fn Catalog.issue(edit self, image: Image) -> Text {
 fn Catalog.gap_at(self, place: Place) -> Gap fails Refusal {
   match place {
     :end_of(album) => @gap_at_end(spelling.album_container(album))
+    :inside(label) => @gap_at_end(spelling.item_container(@image(label).item))
     :after(label) => {
       name = @image(label).item
       Item { container, position } = @item(name)

@@ -81,6 +81,18 @@ test "missed leaves go after or before an item, which any of its labels can name
   })
 }
 
+test "what's inside an item stays with it, ahead of anything that's put after it" {
+  with_server(() => {
+    expect ask("cam1", 1, "append a 2 2") == "ok a_p1a1 a_p1b1 a_p2a1 a_p2b1"
+    expect ask("cam1", 2, "inside a_p1a1 1 2") == "ok a_p1cp1a1 a_p1cp1b1"
+    expect ask("cam1", 3, "inside a_p1b1 1 1") == "ok a_p1cp2a1"
+    expect ask("cam1", 4, "inside a_p1cp1a1 1 1") == "ok a_p1cp1cp1a1"
+    expect ask("cam1", 5, "before a_p1cp1a1 1 1") == "ok a_p1cp0a1"
+    expect ask("cam1", 6, "after a_p1cp2a1 1 1") == "ok a_p1cp3a1"
+    expect ask("cam1", 7, "after a_p1a1 1 1") == "ok a_p1p1a1"
+  })
+}
+
 test "batches that stations insert at one place at once don't interleave" {
   with_server(() => {
     expect ask("cam0", 0, "append a 2 1") == "ok a_p1a1 a_p2a1"

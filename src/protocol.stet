@@ -37,7 +37,8 @@ pub fn parse(words: [Text]) -> Command fails Refusal {
     }
     ["after", label, size, sides] => :insert(:after(label), parse_batch(size, sides))
     ["before", label, size, sides] => :insert(:before(label), parse_batch(size, sides))
-    ["append" | "after" | "before", ..] => fail :bad_arguments
+    ["inside", label, size, sides] => :insert(:inside(label), parse_batch(size, sides))
+    ["append" | "after" | "before" | "inside", ..] => fail :bad_arguments
     else => fail :unknown_command
   }
 }

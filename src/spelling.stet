@@ -23,6 +23,9 @@ pub table Side | letter: Str {
   back         | "b"
 }
 
+// What's inside an item follows its back, and so never parts the two sides.
+const contents_letter = "c"
+
 // An album has no underscore, so its labels never sort among another album's.
 pub type Album = Text where is_album(it)
 
@@ -61,6 +64,8 @@ fn spell_number(number: Number) -> Text {
 
 // A container is what an item lies in. It's written as the text that all of its labels begin with.
 pub fn album_container(album: Album) -> Text { "{album}_" }
+
+pub fn item_container(item: Str) -> Text { "{item}{contents_letter}" }
 
 // Returns the text that all of an item's labels begin with.
 pub fn item_name(container: Str, position: [Number]) -> Text {
