@@ -2,7 +2,7 @@
 import server/store
 import ./gap
 import ./refusal { Refusal }
-import ./spelling { Album, Position, Side }
+import ./spelling { Album, Position, Side, Take }
 
 // This keeps a reply within one datagram.
 pub const max_batch_size = 100
@@ -27,7 +27,7 @@ ItemIndexes is store.Indexes<Text, Item> {
 }
 
 // What a label stands for.
-data Image { item: Text, side: Side }
+data Image { item: Text, side: Side, take_number: Take = 1 }
 
 // The space between two items that are next to each other in a container, as `gap.between` takes
 // it.
@@ -68,9 +68,27 @@ pub fn Catalog.insert(edit self, place: Place, batch: Batch) -> List<Text> fails
   labels
 }
 
+// Labels the back of an item that was added without one.
+pub fn Catalog.add_back(edit self, label: Str) -> Text fails Refusal {
+  item = @image(label).item
+  if @count_takes(item, :back) > 0 { fail :has_back }
+  @issue(Image { item, side: :back })
+}
+
+// Labels another take of the same side, after all of its earlier ones.
+pub fn Catalog.retake(edit self, label: Str) -> Text fails Refusal {
+  Image { item, side, .. } = @image(label)
+  take_number = Take.of(@count_takes(item, side) + 1) else fail :no_room
+  @issue(Image { item, side, take_number })
+}
+
+fn Catalog.count_takes(self, item: Str, side: Side) -> Int {
+  @images.count_prefix(spelling.page_name(item, side))
+}
+
 // Every label is issued here. `insert` panics on one that's in use, and then nothing is saved.
 fn Catalog.issue(edit self, image: Image) -> Text {
-  label = spelling.label(image.item, image.side)
+  label = spelling.label(image.item, image.side, image.take_number)
   @images.insert(label, image)
   label
 }

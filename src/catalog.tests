@@ -31,3 +31,11 @@ test "a gap that's split over and over fills up, and the batch that doesn't fit 
   expect catalog.items.size() == 198 and catalog.images.size() == 198
   expect catalog.fronts(:after(last), 7).size == 7
 }
+
+test "a hundred retakes stay in order, ahead of the back" {
+  var catalog = Catalog.new()
+  var labels = catalog.fronts(:end_of("a"))
+  for _ in 0..100 { labels.push(catalog.retake("a_p1a1")) }
+  labels.push(catalog.add_back("a_p1a1"))
+  expect labels.last_items(2) == ["a_p1ar101", "a_p1b1"] and labels.is_sorted()
+}

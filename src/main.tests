@@ -109,6 +109,29 @@ test "batches that stations insert at one place at once don't interleave" {
   })
 }
 
+// ## Backs and retakes
+
+test "a back can be labeled later, and a retake follows the side's other takes" {
+  with_server(() => {
+    expect ask("cam1", 1, "append a 1 1") == "ok a_p1a1"
+    expect ask("cam1", 2, "retake a_p1a1") == "ok a_p1a2"
+    expect ask("cam1", 3, "back a_p1a2") == "ok a_p1b1"
+    expect ask("cam1", 4, "back a_p1a1") == "error has_back"
+    expect ask("cam1", 5, "retake a_p1b1") == "ok a_p1b2"
+    expect ask("cam1", 6, "retake a_p1a1") == "ok a_p1a3"
+    expect ask("cam1", 7, "retake a_p1a4") == "error unknown_label"
+  })
+}
+
+test "stations that ask at once never share a back or a retake" {
+  with_server(() => {
+    expect ask("cam0", 0, "append a 1 1") == "ok a_p1a1"
+    requests = ["back a_p1a1", "back a_p1a1", "retake a_p1a1", "retake a_p1a1"]
+    replies = simulate(only: [], () => tasks.map_index(4, i => ask("cam{i}", 1, requests[i])))
+    expect replies.sorted() == ["error has_back", "ok a_p1a2", "ok a_p1a3", "ok a_p1b1"]
+  })
+}
+
 // ## Requests that are sent again
 
 test "a late copy of a refused request is refused again" {

@@ -17,7 +17,7 @@ pub data Header { station: Word, id: Word }
 
 pub data Message { header: Header, words: List<Text> }
 
-pub type Command = insert(Place, Batch)
+pub type Command = insert(Place, Batch) | add_back(Text) | retake(Text)
 
 // Returns none for a datagram that mustn't be answered. That includes a reply, since two servers
 // that answered each other's errors would never stop.
@@ -38,7 +38,9 @@ pub fn parse(words: [Text]) -> Command fails Refusal {
     ["after", label, size, sides] => :insert(:after(label), parse_batch(size, sides))
     ["before", label, size, sides] => :insert(:before(label), parse_batch(size, sides))
     ["inside", label, size, sides] => :insert(:inside(label), parse_batch(size, sides))
-    ["append" | "after" | "before" | "inside", ..] => fail :bad_arguments
+    ["back", label] => :add_back(label)
+    ["retake", label] => :retake(label)
+    ["append" | "after" | "before" | "inside" | "back" | "retake", ..] => fail :bad_arguments
     else => fail :unknown_command
   }
 }

@@ -12,6 +12,9 @@ pub const min_number = -100_000_000
 
 pub type Number = Int where min_number <= it <= max_number
 
+// A side's original is take 1, and its retakes count on from there.
+pub type Take = Int where 1 <= it <= max_number
+
 // An item's place among those beside it. Positions are ordered like section numbers, so 12.1 is
 // between 12 and 13, and 12.0 and 12.-1 are between 12 and 12.1.
 pub type Position = List<Number>
@@ -74,4 +77,10 @@ pub fn item_name(container: Str, position: [Number]) -> Text {
   name
 }
 
-pub fn label(item: Str, side: Side) -> Text { "{item}{side.letter}1" }
+// Returns the text that the labels of every take of one side begin with.
+pub fn page_name(item: Str, side: Side) -> Text { "{item}{side.letter}" }
+
+// The first nine takes need no letter, since digits sort before letters.
+pub fn label(item: Str, side: Side, take_number: Take) -> Text {
+  page_name(item, side) + if take_number <= 9 { "{take_number}" } else { spell_number(take_number) }
+}

@@ -1,4 +1,5 @@
-expect label(item_name(album_container("smith"), [12, 1]), :front) == "smith_q12p1a1"
+expect label(item_name(album_container("smith"), [12, 1]), :front, 1) == "smith_q12p1a1"
+expect label("a_p1", :back, 9) == "a_p1b9" and label("a_p1", :back, 10) == "a_p1bq10"
 expect item_name("", [0, 9, 10, 100, max_number]) == "p0p9q10r100w99999999"
 expect item_name("", [-1, -10, -11, -100, -101, min_number]) == "k9k0j89j00i899d00000000"
 

@@ -38,5 +38,7 @@ pub fn State.answer(edit self, header: Header, command: Command) -> Answer {
 fn State.run(edit self, command: Command) -> List<Text> fails Refusal {
   match command {
     :insert(place, batch) => @catalog.insert(place, batch)
+    :add_back(label) => [@catalog.add_back(label)]
+    :retake(label) => [@catalog.retake(label)]
   }
 }
