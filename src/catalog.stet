@@ -29,6 +29,15 @@ ItemIndexes is store.Indexes<Text, Item> {
 // What a label stands for.
 data Image { item: Text, side: Side, take_number: Take = 1 }
 
+// Only originals count as pages.
+data ImageIndexes { pages_of_album: store.Index<Text> }
+
+ImageIndexes is store.Indexes<Text, Image> {
+  fn add_keys(edit self, label: Text, image: Image) {
+    if image.take_number == 1 { @pages_of_album.add(spelling.album_of(label)) }
+  }
+}
+
 // The space between two items that are next to each other in a container, as `gap.between` takes
 // it.
 data Gap { container: Text, lower: Position, upper: Position? }
@@ -36,7 +45,7 @@ data Gap { container: Text, lower: Position, upper: Position? }
 pub type Catalog {
   // Items are keyed by their names, so they're in reading order.
   items: store.Table<Text, Item, store.InMemory, ItemIndexes> = store.Table(),
-  images: store.Table<Text, Image> = store.Table(),  // by label
+  images: store.Table<Text, Image, store.InMemory, ImageIndexes> = store.Table(),  // by label
 }
 
 pub Catalog is store.Tables
@@ -122,3 +131,34 @@ fn Catalog.items_in(self, container: Str) -> ItemWalk {
 }
 
 fn first_position(take walk: ItemWalk) -> Position? { (try walk.next()).value().position }
+
+// ## Looking things up
+
+// Pages count from 1.
+pub data PagePosition { page: Size, total: Size }
+
+pub fn Catalog.position(self, label: Str) -> PagePosition fails Refusal {
+  if not @images.has(label) { fail :unknown_label }
+  album = spelling.album_of(label)
+  PagePosition {
+    page: @images.all_with_key(it => it.pages_of_album, album).through(label).count(),
+    total: @images.count_by(it => it.pages_of_album, album),
+  }
+}
+
+// Each neighbor is given by its first label, and is none at that end of the album.
+pub data Neighbors { previous: Text?, next: Text? }
+
+// Goes in reading order, so into and out of the items that hold others.
+pub fn Catalog.neighbors(self, label: Str) -> Neighbors fails Refusal {
+  name = @image(label).item
+  container = spelling.album_container(spelling.album_of(name))
+  Neighbors {
+    previous: first_label(@items.all().with_prefix(container).before(name).reversed()),
+    next: first_label(@items.all().with_prefix(container).after(name)),
+  }
+}
+
+fn first_label(take walk: store.Iter<Text, Item>) -> Text? {
+  spelling.label((try walk.next()).key(), :front, 1)
+}

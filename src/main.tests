@@ -132,6 +132,44 @@ test "stations that ask at once never share a back or a retake" {
   })
 }
 
+// ## Looking things up
+
+test "a page's position moves as pages are inserted ahead of it, and retakes don't count" {
+  with_server(() => {
+    expect ask("cam1", 1, "append a 2 2") == "ok a_p1a1 a_p1b1 a_p2a1 a_p2b1"
+    expect ask("cam1", 2, "append a-2 1 1") == "ok a-2_p1a1"
+    expect ask("cam1", 0, "position a_p2a1") == "ok 3 4"
+    expect ask("cam1", 3, "inside a_p1a1 1 1") == "ok a_p1cp1a1"
+    expect ask("cam1", 4, "retake a_p1b1") == "ok a_p1b2"
+    expect ask("cam1", 0, "position a_p2a1") == "ok 4 5"
+    expect ask("cam1", 0, "position a_p1b2") == "ok 2 5"
+    expect ask("cam1", 0, "position a_p3a1") == "error unknown_label"
+  })
+}
+
+test "an item's neighbors are the ones read before and after it, in its own album" {
+  with_server(() => {
+    for id, album in ["a", "b", "c"] { _ = ask("cam0", id, "append {album} 2 2") }
+    expect ask("cam1", 1, "inside b_p1a1 1 1") == "ok b_p1cp1a1"
+    expect ask("cam1", 0, "neighbors b_p1b1") == "ok - b_p1cp1a1"
+    expect ask("cam1", 0, "neighbors b_p1cp1a1") == "ok b_p1a1 b_p2a1"
+    expect ask("cam1", 0, "neighbors b_p2a1") == "ok b_p1cp1a1 -"
+    expect ask("cam1", 0, "neighbors b_p3a1") == "error unknown_label"
+    expect ask("cam1", 0, "neighbors") == "error bad_arguments"
+  })
+}
+
+test "a query doesn't show labels that aren't saved yet" {
+  with_server(() => {
+    expect ask("cam1", 1, "append a 1 1") == "ok a_p1a1"
+    set_disk_fault(:slow(5s))
+    expect write_bytes("cam1", "cam1 2 append a 1 1", 1s).bytes().is_empty()
+    expect ask("cam2", 0, "neighbors a_p1a1") == "ok - -"
+    expect send("cam1", "") == "cam1 2 ok a_p2a1\n"
+    expect ask("cam2", 0, "neighbors a_p1a1") == "ok - a_p2a1"
+  })
+}
+
 // ## Requests that are sent again
 
 test "a late copy of a refused request is refused again" {

@@ -17,7 +17,12 @@ pub data Header { station: Word, id: Word }
 
 pub data Message { header: Header, words: List<Text> }
 
+pub type Request = command(Command) | query(Query)
+
+// A command issues labels. It's saved in its receipt.
 pub type Command = insert(Place, Batch) | add_back(Text) | retake(Text)
+
+pub type Query = neighbors(Text) | position(Text)
 
 // Returns none for a datagram that mustn't be answered. That includes a reply, since two servers
 // that answered each other's errors would never stop.
@@ -30,7 +35,16 @@ pub fn read_message(datagram: [u8]) -> Message? {
   Message { header, words: words[2..].map(word => copy word) }
 }
 
-pub fn parse(words: [Text]) -> Command fails Refusal {
+pub fn parse(words: [Text]) -> Request fails Refusal {
+  match words {
+    ["neighbors", label] => :query(:neighbors(label))
+    ["position", label] => :query(:position(label))
+    ["neighbors" | "position", ..] => fail :bad_arguments
+    else => :command(parse_command(words))
+  }
+}
+
+fn parse_command(words: [Text]) -> Command fails Refusal {
   match words {
     ["append", album, size, sides] => {
       :insert(:end_of(Album.of(album) else fail :bad_arguments), parse_batch(size, sides))

@@ -66,7 +66,10 @@ fn spell_number(number: Number) -> Text {
 }
 
 // A container is what an item lies in. It's written as the text that all of its labels begin with.
-pub fn album_container(album: Album) -> Text { "{album}_" }
+pub fn album_container(album: Str) -> Text { "{album}_" }
+
+// Returns the album of a label or of an item's name.
+pub fn album_of(name: Str) -> Str { name.cut('_').0 }
 
 pub fn item_container(item: Str) -> Text { "{item}{contents_letter}" }
 

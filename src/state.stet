@@ -2,7 +2,7 @@
 import server/saved_state
 import server/store
 import ./catalog { Catalog }
-import ./protocol { Command, Header }
+import ./protocol { Command, Header, Query }
 import ./refusal { Answer, Refusal }
 
 // What a station asked for, and what it was told. Receipts never expire, since a station may come
@@ -40,5 +40,19 @@ fn State.run(edit self, command: Command) -> List<Text> fails Refusal {
     :insert(place, batch) => @catalog.insert(place, batch)
     :add_back(label) => [@catalog.add_back(label)]
     :retake(label) => [@catalog.retake(label)]
+  }
+}
+
+// A query leaves no receipt, so its answer is always the current one.
+pub fn State.look_up(self, query: Query) -> List<Text> fails Refusal {
+  match query {
+    :neighbors(label) => {
+      neighbors = @catalog.neighbors(label)
+      [neighbors.previous else "-", neighbors.next else "-"]
+    }
+    :position(label) => {
+      position = @catalog.position(label)
+      ["{position.page}", "{position.total}"]
+    }
   }
 }

@@ -2,7 +2,7 @@
 import net
 import tasks
 import server/rules
-import ./protocol { Message }
+import ./protocol { Command, Header, Message }
 import ./refusal { Answer }
 import ./state { database }
 
@@ -40,8 +40,17 @@ fn handle(socket: net.Socket, datagram: Datagram) {
 }
 
 fn respond(message: Message) -> Answer {
-  command = protocol.parse(message.words) catch refusal { return :refused(refusal) }
-  database.change(rules.no_caller(), (state, _) => state.answer(message.header, command)) catch e {
+  request = protocol.parse(message.words) catch refusal { return :refused(refusal) }
+  match request {
+    :command(command) => save_and_answer(message.header, command)
+    :query(query) => Answer.ok(database.state().look_up(query)) catch refusal {
+      Answer.refused(refusal)
+    }
+  }
+}
+
+fn save_and_answer(header: Header, command: Command) -> Answer {
+  database.change(rules.no_caller(), (state, _) => state.answer(header, command)) catch e {
     Log.line("can't save a change: {e}")
     :refused(if e.status == 507 { :full } else { :unavailable })
   }
