@@ -1,0 +1,135 @@
+// Compares the server's state with a model of albums as plain lists. The model knows nothing about
+// how labels are chosen or spelled. It only writes each one down where the station asked for it.
+import random
+
+// `depth` is how many items this one is inside. Each side lists its takes.
+data Leaf { depth: Int, fronts: List<Text>, backs: List<Text> }
+
+// Leaves are in reading order.
+data Model { album: Text, leaves: List<Leaf> = [] }
+
+fn Model.labels(self) -> List<Text> { @leaves.flat_map(leaf => leaf.fronts + leaf.backs) }
+
+// Returns the index just past a leaf and everything that's inside it.
+fn Model.end_of(self, at: Int) -> Int {
+  var end = at + 1
+  while end < @leaves.size and @leaves[end].depth > @leaves[at].depth { end += 1 }
+  end
+}
+
+type Verb = append | after | before | inside | back | retake | repeat
+type BatchCount = Int where 1 <= it <= 12
+
+data Step { verb: Verb, in_first_album: Bool, pick: u16, count: BatchCount, has_backs: Bool }
+
+data Exchange { request: Text, answer: Answer }
+
+// A request's id is its index in `history`.
+type Station { state: State = State {}, history: List<Exchange> = [] }
+
+fn Station.send(edit self, id: Int, request: Str) -> Answer {
+  message = protocol.read_message("cam {id} {request}") else panic("it's a request")
+  match protocol.parse(message.words) {
+    :command(command) => @state.answer(message.header, command)
+    :query(query) => :ok(@state.look_up(query))
+  }
+}
+
+fn Station.ask(edit self, request: Str) -> Answer {
+  answer = @send(@history.size, request)
+  @history.push(Exchange { request, answer })
+  answer
+}
+
+fn Station.ask_for(edit self, count: Int, request: Str) -> List<Text> {
+  :ok(labels) = @ask(request) else panic("{request} was refused")
+  expect labels.size == count
+  labels
+}
+
+fn Station.insert(edit self, edit model: Model, place: Str, step: Step, at: Int, depth: Int) {
+  sides = if step.has_backs { 2 } else { 1 }
+  labels = @ask_for(step.count * sides, "{place} {step.count} {sides}")
+  for offset in 0..step.count {
+    own = labels[offset * sides..(offset + 1) * sides]
+    model.leaves.insert(at + offset, Leaf { depth, fronts: [own[0]], backs: copy own[1..] })
+  }
+}
+
+fn Station.take_step(edit self, edit model: Model, step: Step) {
+  if step.verb is :append or model.leaves.is_empty() {
+    return @insert(edit model, "append {model.album}", step, model.leaves.size, 0)
+  }
+
+  labels = model.labels()
+  label = labels[Int(step.pick) % labels.size]
+  at = model.leaves.find_where(leaf => leaf.fronts.has(label) or leaf.backs.has(label))
+    else panic("the label came from a leaf")
+  depth = model.leaves[at].depth
+  match step.verb {
+    :append => panic("that was done above")
+    :after => @insert(edit model, "after {label}", step, model.end_of(at), depth)
+    :before => @insert(edit model, "before {label}", step, at, depth)
+    :inside => @insert(edit model, "inside {label}", step, model.end_of(at), depth + 1)
+    :back if model.leaves[at].backs.is_empty() =>
+      model.leaves[at].backs = @ask_for(1, "back {label}")
+    :back => expect @ask("back {label}") == :refused(:has_back)
+    :retake => {
+      var retakes = List<Text>()
+      for _ in 0..step.count { retakes.append(@ask_for(1, "retake {label}")) }
+      edit leaf = model.leaves[at]
+      if leaf.fronts.has(label) { leaf.fronts.extend(retakes) } else { leaf.backs.extend(retakes) }
+    }
+    :repeat => {
+      id = Int(step.pick) % @history.size
+      earlier = copy @history[id]
+      expect @send(id, earlier.request) == earlier.answer
+    }
+  }
+}
+
+fn Station.expect_lookups(edit self, model: Model) {
+  pages =
+    model.leaves.flat_map(leaf => [leaf.fronts, leaf.backs].filter(takes => not takes.is_empty()))
+  for at, takes in pages {
+    for label in takes {
+      expect @send(0, "position {label}") == :ok(["{at + 1}", "{pages.size}"])
+    }
+  }
+
+  firsts: List<Text> = ["-"] + model.leaves.map(leaf => leaf.fronts[0]) + ["-"]
+  for at, leaf in model.leaves {
+    for label in leaf.fronts + leaf.backs {
+      expect @send(0, "neighbors {label}") == :ok([firsts[at], firsts[at + 2]])
+    }
+  }
+}
+
+fn expect_agreement(steps: [Step]) {
+  var station = Station {}, models = [Model { album: "a-2" }, Model { album: "a" }]
+  for step in steps {
+    edit model = models[if step.in_first_album { 0 } else { 1 }]
+    station.take_step(edit model, step)
+  }
+
+  // No ending can change the order, since no label begins with another.
+  labels = models[0].labels() + models[1].labels()
+  for at in 1..labels.size { expect labels[at - 1] + "~" < labels[at] }
+  for model in models { station.expect_lookups(model) }
+}
+
+test "labels sort in the model's reading order, and lookups agree with it" (steps: List<Step>) {
+  expect_agreement(steps)
+}
+
+test "they still agree after a long day's work" {
+  spread = each(20, 60_000)  // With a small one, the work crowds into an album's first pages.
+  var rng = random.new(each(1..=3))
+  expect_agreement(List.filled_by(400, _ => Step {
+    verb: Verb.all[rng.below(Verb.all.size)],
+    in_first_album: rng.below(4) == 0,
+    pick: u16(rng.below(spread)),
+    count: 1 + rng.below(12),
+    has_backs: rng.below(2) == 0,
+  }))
+}
