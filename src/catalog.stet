@@ -52,6 +52,21 @@ pub Catalog is store.Tables
 
 pub fn Catalog.new() -> Catalog { Catalog {} }
 
+pub fn Catalog.keeps_all_of(self, earlier: Catalog) -> Bool {
+  @items.all_old_rows(earlier.items, _ => false)
+    and @images.all_old_rows(earlier.images, _ => false)
+}
+
+// The same, in a form that proofs can carry from one edit to the next.
+pub spec fn Catalog.extends(self, earlier: Catalog) -> Bool {
+  (every name: Text {
+    earlier.items.row(name) is none or @items.row(name) == earlier.items.row(name)
+  })
+    and every label: Text {
+      earlier.images.row(label) is none or @images.row(label) == earlier.images.row(label)
+    }
+}
+
 fn Catalog.image(self, label: Str) -> Image fails Refusal {
   @images.get(label) else fail :unknown_label
 }
@@ -62,6 +77,16 @@ fn Catalog.item(self, name: Str) -> Item { @items.get(name) else panic("every im
 
 // Adds a batch, and returns its labels in reading order. If it's refused, nothing is added.
 pub fn Catalog.insert(edit self, place: Place, batch: Batch) -> List<Text> fails Refusal {
+  claim if fails { identical(self, old self) }
+  claim @extends(old self)
+
+  // Each label is new, and is on record from now on.
+  claim if succeeds {
+    every label in result {
+      (old @images).row(label) is none and @images.row(label) is not none
+    }
+  }
+
   Gap { container, lower, upper } = @gap_at(place)
   positions = gap.between(lower, upper, batch.size) else fail :no_room
   names = positions.map(position => spelling.item_name(container, position))
@@ -69,6 +94,11 @@ pub fn Catalog.insert(edit self, place: Place, batch: Batch) -> List<Text> fails
 
   var labels = List<Text>()
   for at, name in names {
+    invariant @extends(old self)
+    invariant every label in labels {
+      (old @images).row(label) is none and @images.row(label) is not none
+    }
+
     @items.insert(name, Item { container, position: positions[at] })
     labels.push(@issue(Image { item: name, side: :front }))
     if batch.has_backs { labels.push(@issue(Image { item: name, side: :back })) }
@@ -79,6 +109,10 @@ pub fn Catalog.insert(edit self, place: Place, batch: Batch) -> List<Text> fails
 
 // Labels the back of an item that was added without one.
 pub fn Catalog.add_back(edit self, label: Str) -> Text fails Refusal {
+  claim if succeeds {
+    (old @images).row(result) is none and @images.row(result) is not none
+  }
+
   item = @image(label).item
   if @count_takes(item, :back) > 0 { fail :has_back }
   @issue(Image { item, side: :back })
@@ -86,6 +120,10 @@ pub fn Catalog.add_back(edit self, label: Str) -> Text fails Refusal {
 
 // Labels another take of the same side, after all of its earlier ones.
 pub fn Catalog.retake(edit self, label: Str) -> Text fails Refusal {
+  claim if succeeds {
+    (old @images).row(result) is none and @images.row(result) is not none
+  }
+
   Image { item, side, .. } = @image(label)
   take_number = Take.of(@count_takes(item, side) + 1) else fail :no_room
   @issue(Image { item, side, take_number })

@@ -39,3 +39,19 @@ test "a hundred retakes stay in order, ahead of the back" {
   labels.push(catalog.add_back("a_p1a1"))
   expect labels.last_items(2) == ["a_p1ar101", "a_p1b1"] and labels.is_sorted()
 }
+
+test "a catalog that has changed or lost a row doesn't keep all of the earlier one" {
+  var earlier = Catalog.new()
+  _ = earlier.fronts(:end_of("a"))
+  var later = copy earlier
+  _ = later.fronts(:end_of("a"))
+  expect later.keeps_all_of(earlier)
+
+  match each(0..3) {
+    0 => later.images.remove("a_p1a1")
+    1 => later.images.put("a_p1a1", Image { item: "a_p2", side: :front })
+    else => later.items.remove("a_p1")
+  }
+
+  expect not later.keeps_all_of(earlier)
+}

@@ -19,12 +19,45 @@ pub State is store.Tables
 pub const database = saved_state.Database<State>.new()
 
 pub State is saved_state.Stored {
-  fn rules(_before: State, _after: State, edit _tx: saved_state.Tx) {}
+  // This runs after every change, and nothing is saved if a rule is broken.
+  fn rules(before: State, after: State, edit tx: saved_state.Tx) {
+    kept_labels = tx.keeps_rule(
+      "an issued label is never changed or removed",
+      after.catalog.keeps_all_of(before.catalog),
+    )
+    proved require kept_labels
+
+    kept_receipts = tx.keeps_rule(
+      "a receipt is never changed or removed",
+      after.receipts.all_old_rows(before.receipts, _ => false),
+    )
+    proved require kept_receipts
+  }
 }
 
 // Carries out a command, unless its header has been seen before. A refusal gets a receipt too, or a
 // late copy of the request could issue labels that its station no longer expects.
 pub fn State.answer(edit self, header: Header, command: Command) -> Answer {
+  // A request that's sent again gets its first answer, and changes nothing.
+  spec earlier = (old @receipts).row((header.station, header.id))
+  claim if earlier is some(receipt) {
+    identical(self, old self)
+      and result == if receipt.command == command { receipt.answer } else { :refused(:id_in_use) }
+  }
+
+  // A new request's answer is remembered.
+  claim if earlier is none {
+    @receipts.row((header.station, header.id)) is some(receipt)
+      and receipt.command == command
+      and receipt.answer == result
+  }
+
+  claim @catalog.extends(old @catalog)
+  claim @receipts.differs_only_at(old @receipts, (header.station, header.id))
+
+  // A request that's refused issues nothing.
+  claim if result is :refused(_) { identical(@catalog, old @catalog) }
+
   key: (Text, Text) = (header.station, header.id)
   if @receipts.get(key) is some(receipt) {
     return if receipt.command == command { receipt.answer } else { :refused(:id_in_use) }

@@ -133,3 +133,17 @@ test "they still agree after a long day's work" {
     has_backs: rng.below(2) == 0,
   }))
 }
+
+test "the store refuses a change that drops a receipt or a label" {
+  var station = Station {}
+  _ = station.ask("append a 1 1")
+  var after = copy station.state, tx = saved_state.fake_tx("", Moment.epoch())
+  if each(true, false) {
+    after.receipts.remove(("cam", "0"))
+  } else {
+    after.catalog = Catalog.new()
+  }
+
+  saved_state.run_rules(station.state, after, edit tx)
+  expect tx.broken_rule is not none
+}
