@@ -6,6 +6,7 @@
 //                a1    its front, first take
 //
 // Issued labels are permanent, so nothing here may ever change how one is spelled.
+part spelling_order
 
 pub const max_number = 99_999_999
 pub const min_number = -100_000_000
@@ -18,6 +19,11 @@ pub type Take = Int where 1 <= it <= max_number
 // An item's place among those beside it. Positions are ordered like section numbers, so 12.1 is
 // between 12 and 13, and 12.0 and 12.-1 are between 12 and 12.1.
 pub type Position = List<Number>
+
+pub spec fn is_before(a: [Number], b: [Number]) -> Bool {
+  if a.size == 0 or b.size == 0 { return b.size > 0 }
+  if a[0] == b[0] { is_before(a[1..], b[1..]) } else { a[0] < b[0] }
+}
 
 // These letters sort ahead of any number's. So an item's own images come before an item whose
 // position merely begins with its own.
@@ -61,6 +67,8 @@ table band_of(number: Number) -> Band {
 }
 
 fn spell_number(number: Number) -> Text {
+  claim result.bytes == spelled_number(number)
+
   band = band_of(number)
   "{band.letter}{(number + band.offset).zero_pad(band.digits)}"
 }
@@ -75,8 +83,16 @@ pub fn item_container(item: Str) -> Text { "{item}{contents_letter}" }
 
 // Returns the text that all of an item's labels begin with.
 pub fn item_name(container: Str, position: [Number]) -> Text {
+  claim result.bytes == container.bytes + spelled(position)
+
   var name: Text = container
-  for number in position { name.add(spell_number(number)) }
+  for at, number in position {
+    invariant name.bytes == container.bytes + spelled(position[..at])
+
+    proof spelled_one_more(position, at)
+    name.add(spell_number(number))
+  }
+
   name
 }
 
@@ -85,5 +101,7 @@ pub fn page_name(item: Str, side: Side) -> Text { "{item}{side.letter}" }
 
 // The first nine takes need no letter, since digits sort before letters.
 pub fn label(item: Str, side: Side, take_number: Take) -> Text {
+  claim result.starts_with(page_name(item, side))
+
   page_name(item, side) + if take_number <= 9 { "{take_number}" } else { spell_number(take_number) }
 }

@@ -1,0 +1,155 @@
+// Proves that the text order of labels is the reading order. In each claim, `x` and `y` stand for
+// whatever follows in two file names, such as the rest of a label and ".tif".
+part of spelling
+
+// An item's own images, and everything inside it, come before all that belongs to a later item.
+pub proof fn items_sort_by_position(
+  container: Str,
+  earlier: [Number],
+  later: [Number],
+  side: Side,
+  x: [u8],
+  y: [u8],
+) {
+  require is_before(earlier, later)
+
+  spec first = item_name(container, earlier)
+  spec second = item_name(container, later)
+  claim (page_name(first, side).bytes + x).less(second.bytes + y)
+  claim (item_container(first).bytes + x).less(second.bytes + y)
+
+  positions_sort(container.bytes, earlier, later, side.letter.bytes + x, y)
+  positions_sort(container.bytes, earlier, later, contents_letter.bytes + x, y)
+}
+
+// An item's front comes before its back, and both come before what's inside it.
+pub proof fn fronts_sort_before_backs_and_contents(item: Str, x: [u8], y: [u8]) {
+  claim (page_name(item, :front).bytes + x).less(page_name(item, :back).bytes + y)
+  claim (page_name(item, :front).bytes + x).less(item_container(item).bytes + y)
+  claim (page_name(item, :back).bytes + x).less(item_container(item).bytes + y)
+
+  less_past(page_name(item, :front).bytes + x, page_name(item, :back).bytes + y, item.size)
+  less_past(page_name(item, :front).bytes + x, item_container(item).bytes + y, item.size)
+  less_past(page_name(item, :back).bytes + x, item_container(item).bytes + y, item.size)
+}
+
+// A side's takes come in the order that they were made.
+pub proof fn takes_sort(item: Str, side: Side, earlier: Take, later: Take, x: [u8], y: [u8]) {
+  require earlier < later
+
+  claim (label(item, side, earlier).bytes + x).less(label(item, side, later).bytes + y)
+
+  spec page = page_name(item, side).bytes
+  if earlier > 9 {
+    numbers_sort(page, earlier, later, x, y)
+  } else {
+    less_past(label(item, side, earlier).bytes + x, label(item, side, later).bytes + y, page.size)
+  }
+}
+
+// ## Lemmas
+
+spec fn spelled_number(number: Number) -> [u8] {
+  claim result.size >= 1 and result[0] > 'c'
+
+  band = band_of(number)
+  band.letter.bytes + zero_padded(number + band.offset, band.digits)
+}
+
+spec fn spelled(position: [Number]) -> [u8] {
+  first = position.first() else return []
+  spelled_number(first) + spelled(position[1..])
+}
+
+proof fn spelled_one_more(position: [Number], size: Int) {
+  require 0 <= size < position.size
+
+  claim spelled(position[..size + 1]) == spelled(position[..size]) + spelled_number(position[size])
+
+  if size > 0 { spelled_one_more(position[1..], size - 1) }
+}
+
+proof fn positions_sort(start: [u8], earlier: [Number], later: [Number], x: [u8], y: [u8]) {
+  require is_before(earlier, later), x.size > 0, x[0] <= 'c'
+  decreases earlier.size
+
+  claim (start + spelled(earlier) + x).less(start + spelled(later) + y)
+
+  if earlier.size == 0 {
+    less_past(start + spelled(earlier) + x, start + spelled(later) + y, start.size)
+  } else if earlier[0] == later[0] {
+    positions_sort(start + spelled_number(earlier[0]), earlier[1..], later[1..], x, y)
+  } else {
+    numbers_sort(start, earlier[0], later[0], spelled(earlier[1..]) + x, spelled(later[1..]) + y)
+  }
+}
+
+proof fn numbers_sort(start: [u8], lower: Number, higher: Number, x: [u8], y: [u8]) {
+  require lower < higher
+
+  claim (start + spelled_number(lower) + x).less(start + spelled_number(higher) + y)
+
+  spec low = band_of(lower)
+  spec high = band_of(higher)
+  bands_rise(lower, higher)
+  if low == high {
+    fills_its_band(lower)
+    fills_its_band(higher)
+    digits_sort(
+      start + low.letter.bytes,
+      zero_padded(lower + low.offset, low.digits),
+      zero_padded(higher + low.offset, low.digits),
+      x,
+      y,
+    )
+  } else {
+    less_past(start + spelled_number(lower) + x, start + spelled_number(higher) + y, start.size)
+  }
+}
+
+proof fn bands_rise(lower: Number, higher: Number) {
+  require lower < higher
+
+  spec low = band_of(lower)
+  spec high = band_of(higher)
+  claim low.letter.size == 1 and high.letter.size == 1
+  claim low == high or low.letter[0] < high.letter[0]
+}
+
+proof fn fills_its_band(number: Number) {
+  spec band = band_of(number)
+  spec digits = zero_padded(number + band.offset, band.digits)
+  claim digits.size == band.digits and are_digits(digits)
+  claim value_of_digits(digits, 10) == number + band.offset
+
+  number_reads_back(number + band.offset, band.digits)
+}
+
+spec fn are_digits(text: [u8]) -> Bool {
+  every c in text { '0' <= c <= '9' }
+}
+
+proof fn digits_sort(start: [u8], a: [u8], b: [u8], x: [u8], y: [u8]) {
+  require a.size == b.size, are_digits(a), are_digits(b)
+  require value_of_digits(a, 10) < value_of_digits(b, 10)
+  decreases a.size
+
+  claim (start + a + x).less(start + b + y)
+
+  spec last = a.size - 1
+  if value_of_digits(a[..last], 10) < value_of_digits(b[..last], 10) {
+    digits_sort(start, a[..last], b[..last], [a[last]] + x, [b[last]] + y)
+  } else {
+    same_value_same_digits(a[..last], b[..last])
+    less_past(start + a + x, start + b + y, start.size + last)
+  }
+}
+
+proof fn same_value_same_digits(a: [u8], b: [u8]) {
+  require a.size == b.size, are_digits(a), are_digits(b)
+  require value_of_digits(a, 10) == value_of_digits(b, 10)
+
+  claim a == b
+
+  if a.size > 0 { same_value_same_digits(a[..a.size - 1], b[..b.size - 1]) }
+}
