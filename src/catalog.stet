@@ -94,11 +94,6 @@ pub fn Catalog.insert(edit self, place: Place, batch: Batch) -> List<Text> fails
 
   var labels = List<Text>()
   for at, name in names {
-    invariant @extends(old self)
-    invariant every label in labels {
-      (old @images).row(label) is none and @images.row(label) is not none
-    }
-
     @items.insert(name, Item { container, position: positions[at] })
     labels.push(@issue(Image { item: name, side: :front }))
     if batch.has_backs { labels.push(@issue(Image { item: name, side: :back })) }

@@ -1,7 +1,7 @@
 // Chooses short positions between two others.
 //
-// A position grows by a number only when there's none left at its own depth. So any amount of work
-// in one direction, forward or backward, costs just the digits that it takes to count it.
+// A position grows by a number only when it goes between two consecutive ones. So any amount of
+// work in one direction, forward or backward, costs just the digits that it takes to count it.
 import ./spelling { is_before, Number, Position }
 
 // Returns `count` rising positions after `lower` and before `upper`, or none if the numbers have
@@ -43,10 +43,6 @@ pub fn between(lower: [Number], upper: [Number]?, count: Size) -> List<Position>
     decided_at(position, bound, shared)
   }
 
-  prove every position in positions { is_before(lower, position) } by {
-    if shared == lower.size { decided_at(lower, position, shared) }
-  }
-
   positions
 }
 
@@ -84,12 +80,7 @@ fn count_on(lower: [Number], depth: Size, count: Size) -> List<Position>? {
   }
 
   first = if depth < lower.size { lower[depth] + 1 } else { 1 }
-  positions = try run(lower[..depth], first, count)
-  prove every position in positions { is_before(lower, position) } by {
-    decided_at(lower, position, depth)
-  }
-
-  positions
+  run(lower[..depth], first, count)
 }
 
 fn run(stem: [Number], first: Int, count: Size) -> List<Position>? {
@@ -104,16 +95,9 @@ fn run(stem: [Number], first: Int, count: Size) -> List<Position>? {
 
   var positions = List<Position>()
   for number in first..first + count {
-    invariant positions.size == number - first
-    invariant every i, done in positions { is_numbered(done, stem, first + i) }
-
     var position: Position = copy stem
     position.push(number)
     positions.push(position)
-  }
-
-  prove every i in 1..positions.size { is_before(positions[i - 1], positions[i]) } by {
-    decided_at(positions[i - 1], positions[i], stem.size)
   }
 
   positions

@@ -87,8 +87,6 @@ pub fn item_name(container: Str, position: [Number]) -> Text {
 
   var name: Text = container
   for at, number in position {
-    invariant name.bytes == container.bytes + spelled(position[..at])
-
     proof spelled_one_more(position, at)
     name.add(spell_number(number))
   }

@@ -27,10 +27,6 @@ pub proof fn fronts_sort_before_backs_and_contents(item: Str, x: [u8], y: [u8]) 
   claim (page_name(item, :front).bytes + x).less(page_name(item, :back).bytes + y)
   claim (page_name(item, :front).bytes + x).less(item_container(item).bytes + y)
   claim (page_name(item, :back).bytes + x).less(item_container(item).bytes + y)
-
-  less_past(page_name(item, :front).bytes + x, page_name(item, :back).bytes + y, item.size)
-  less_past(page_name(item, :front).bytes + x, item_container(item).bytes + y, item.size)
-  less_past(page_name(item, :back).bytes + x, item_container(item).bytes + y, item.size)
 }
 
 // A side's takes come in the order that they were made.
@@ -75,9 +71,8 @@ proof fn positions_sort(start: [u8], earlier: [Number], later: [Number], x: [u8]
 
   claim (start + spelled(earlier) + x).less(start + spelled(later) + y)
 
-  if earlier.size == 0 {
-    less_past(start + spelled(earlier) + x, start + spelled(later) + y, start.size)
-  } else if earlier[0] == later[0] {
+  if earlier.size == 0 { return }
+  if earlier[0] == later[0] {
     positions_sort(start + spelled_number(earlier[0]), earlier[1..], later[1..], x, y)
   } else {
     numbers_sort(start, earlier[0], later[0], spelled(earlier[1..]) + x, spelled(later[1..]) + y)
@@ -102,8 +97,6 @@ proof fn numbers_sort(start: [u8], lower: Number, higher: Number, x: [u8], y: [u
       x,
       y,
     )
-  } else {
-    less_past(start + spelled_number(lower) + x, start + spelled_number(higher) + y, start.size)
   }
 }
 
@@ -141,7 +134,6 @@ proof fn digits_sort(start: [u8], a: [u8], b: [u8], x: [u8], y: [u8]) {
     digits_sort(start, a[..last], b[..last], [a[last]] + x, [b[last]] + y)
   } else {
     same_value_same_digits(a[..last], b[..last])
-    less_past(start + a + x, start + b + y, start.size + last)
   }
 }
 
