@@ -1,0 +1,30 @@
+// Words that requests are made of, and some that are just outside what's allowed.
+const vocabulary: List<Text> = [
+  "append", "after", "before", "inside", "back", "retake", "neighbors", "position", "ok", "error",
+  "a", "a_p1a1", "0", "1", "2", "100", "101", "-1", "99999999999999999999", "é", "\0",
+]
+
+test "any words get a reply that another server would ignore" (picks: List<u8>) {
+  words = picks.map(pick => vocabulary[Int(pick) % vocabulary.size])
+  message = read_message("cam1 1 {words.join(" ")}") else return
+  answer = {
+    _ = parse(message.words)
+    Answer.ok(message.words)
+  } catch refusal {
+    Answer.refused(refusal)
+  }
+
+  expect read_message(message.header.reply(answer)) is none
+}
+
+test "a datagram is answered only if it begins with its reply's header" (datagram: List<u8>) {
+  message = read_message(datagram) else return
+  expect datagram.trim_start().starts_with(message.header.station)
+}
+
+test "a station's name and a request's id have up to 64 characters" {
+  longest = "x".repeat(64)
+  expect read_message("{longest} {longest} position a") is not none
+  expect read_message(each("{longest}x 1".bytes, "cam1 {longest}x".bytes, "Cam1 1") + " position a")
+    is none
+}
