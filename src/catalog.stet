@@ -80,6 +80,10 @@ pub fn Catalog.insert(edit self, place: Place, batch: Batch) -> List<Text> fails
   claim if fails { identical(self, old self) }
   claim @extends(old self)
 
+  claim if succeeds {
+    result.size == if batch.has_backs { 2 * batch.size } else { batch.size }
+  }
+
   // Each label is new, and is on record from now on.
   claim if succeeds {
     every label in result {
@@ -94,6 +98,8 @@ pub fn Catalog.insert(edit self, place: Place, batch: Batch) -> List<Text> fails
 
   var labels = List<Text>()
   for at, name in names {
+    invariant labels.size == if batch.has_backs { 2 * at } else { at }
+
     @items.insert(name, Item { container, position: positions[at] })
     labels.push(@issue(Image { item: name, side: :front }))
     if batch.has_backs { labels.push(@issue(Image { item: name, side: :back })) }

@@ -8,10 +8,9 @@ import ./spelling { is_before, Number, Position }
 // run out. `lower` is empty at the start of a container, and `upper` is none at its end.
 pub fn between(lower: [Number], upper: [Number]?, count: Size) -> List<Position>? {
   spec is_gap = if upper is some(next) { is_before(lower, next) } else { true }
+  claim if result is some(positions) { positions.size == count and are_rising(positions) }
   claim if result is some(positions) and is_gap {
-    positions.size == count
-      and (every position in positions { is_between(lower, position, upper) })
-      and are_rising(positions)
+    every position in positions { is_between(lower, position, upper) }
   }
 
   // A position is at most one number longer than the one before its gap.
