@@ -90,7 +90,8 @@ def real_tools_sort_file_names_in_reading_order():
     labels = station.ask("append mixed 100 2")
     for _ in range(300):
         verb = rng.choice(["after", "before", "inside"])
-        labels += station.ask(f"{verb} {rng.choice(labels[:5] + labels[-5:])} {rng.randint(1, 12)} 2")
+        label = rng.choice(labels[:5] + labels[-5:])
+        labels += station.ask(f"{verb} {label} {rng.randint(1, 12)} 2")
     for _ in range(12):
         labels += station.ask(f"retake {labels[0]}")
 
@@ -99,7 +100,9 @@ def real_tools_sort_file_names_in_reading_order():
     names = [label + rng.choice([".tif", "_raw.dng", " copy.jpg"]) for label in labels]
     for flags in [[], ["--ignore-case"], ["--dictionary-order"], ["--version-sort"]]:
         shuffled = "\n".join(rng.sample(names, len(names)))
-        output = subprocess.check_output(["sort"] + flags, input=shuffled, text=True, env=os.environ | {"LC_ALL": "C"})
+        output = subprocess.check_output(
+            ["sort"] + flags, input=shuffled, text=True, env=os.environ | {"LC_ALL": "C"}
+        )
         assert output.splitlines() == names, flags
 
 
