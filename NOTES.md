@@ -19,3 +19,14 @@
 3. If I send a request again, I get the same labels, and no more are issued.
 4. My batch goes where I asked, in one piece, even if another station inserts there at the same time.
 5. Nothing comes between a front and its back, or an original and its retakes, but their own retakes.
+
+## Other rules
+- A datagram gets no reply if it's over 512 bytes, isn't UTF-8, lacks a valid station, id and
+  command word, or is itself a reply.
+- A request is known by its station and id, and not by the address that it came from.
+- `unknown_label`, `has_back` and `no_room` are remembered like labels, so trying a refused request
+  afresh takes a new id. A malformed request or a lookup doesn't use up its id.
+- Nothing can be deleted or moved. A label that was issued by mistake still counts as a page.
+- A batch is whole when it's issued. A later request may still name one of its items, and insert there.
+- Takes from the tenth on are spelled like other numbers, as in `smith_p1aq10`.
+- A restored backup doesn't know the labels that were issued after it, and would issue them again.
