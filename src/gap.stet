@@ -39,6 +39,7 @@ pub fn between(lower: [Number], upper: [Number]?, count: Size) -> List<Position>
   prove every position in positions {
     if is_gap { is_before(position, bound) }
   } by {
+    // Each position parts from the upper bound at the same number that `lower` does.
     decided_at(position, bound, shared)
   }
 

@@ -86,6 +86,8 @@ proof fn numbers_sort(start: [u8], lower: Number, higher: Number, x: [u8], y: [u
 
   spec low = band_of(lower)
   spec high = band_of(higher)
+
+  // Between bands the letter decides, and within one the digits do.
   bands_rise(lower, higher)
   if low == high {
     fills_its_band(lower)
