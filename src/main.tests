@@ -1,7 +1,8 @@
 // These tests run the real main on a simulated network, disk and clock.
 import tasks
 import server/scenarios {
-  checkpoint, power_loss, send_sigterm, set_disk_fault, start, udp_connect_to, wait, write_bytes,
+  checkpoint, kill, power_loss, send_sigterm, set_disk_fault, start, udp_connect_to, wait,
+  write_bytes,
 }
 
 with scenarios
@@ -249,22 +250,105 @@ test "a shutdown waits for a request that has begun" {
   })
 }
 
-// This runs many times, with a crash, a power loss, a full disk or a failed sync at each step.
-test "whatever fails, labels that were sent are kept, and asking again issues no others" {
-  with_server(() => {
-    heard = simulate(() => tasks.map_index(2, i => ask("cam{i}", 1, "append a 2 1")))
+// ## Crashes and disk faults
 
-    // Another station gets in first, and would take any labels that had been forgotten.
-    other = ask("cam2", 1, "append a 2 1")
-    power_loss()
-    start([])
-    retried = List.filled_by(2, i => ask("cam{i}", 1, "append a 2 1"))
-    for i, reply in heard {
-      expect reply == retried[i] or reply is "" | "error full" | "error unavailable"
+// Two stations send a request while something fails, a third sends it afterward, and a fourth comes
+// last. `replies` is what the four would get if they asked in turn and nothing failed. The test
+// runs many times, with a crash, a power loss, a full disk or a failed sync at each step.
+fn expect_survives_faults(request: Str, replies: [Text]) {
+  heard = simulate(() => tasks.map_index(2, i => ask("cam{i}", 1, request)))
+
+  // Another station gets in first, and would take any labels that had been forgotten.
+  other = ask("cam2", 1, request)
+  power_loss()
+  start([])
+  retried = List.filled_by(2, i => ask("cam{i}", 1, request))
+  for i, reply in heard {
+    expect reply == retried[i] or reply is "" | "error full" | "error unavailable"
+  }
+
+  expect (retried + [other]).sorted() == replies[..3].sorted()
+  expect ask("cam2", 1, request) == other
+  expect ask("cam3", 1, request) == replies[3]
+}
+
+test "whatever fails, labels that were sent are kept, and asking again issues no others" {
+  with_server(() => expect_survives_faults("append a 2 1", [
+    "ok a_p1a1 a_p2a1", "ok a_p3a1 a_p4a1", "ok a_p5a1 a_p6a1", "ok a_p7a1 a_p8a1",
+  ]))
+}
+
+fn with_two_leaves(scenario: fn()) {
+  with_server(() => {
+    expect ask("setup", 1, "append a 2 1") == "ok a_p1a1 a_p2a1"
+    scenario()
+  })
+}
+
+test "whatever fails, a batch after an item is issued once, and whole" {
+  with_two_leaves(() => expect_survives_faults("after a_p1a1 2 1", [
+    "ok a_p1p1a1 a_p1p2a1",
+    "ok a_p1k9a1 a_p1p0a1",
+    "ok a_p1k7a1 a_p1k8a1",
+    "ok a_p1k5a1 a_p1k6a1",
+  ]))
+}
+
+test "whatever fails, a batch before an item is issued once, and whole" {
+  with_two_leaves(() => expect_survives_faults("before a_p2a1 1 2", [
+    "ok a_p1p1a1 a_p1p1b1",
+    "ok a_p1p2a1 a_p1p2b1",
+    "ok a_p1p3a1 a_p1p3b1",
+    "ok a_p1p4a1 a_p1p4b1",
+  ]))
+}
+
+test "whatever fails, a batch inside an item is issued once, and whole" {
+  with_two_leaves(() => expect_survives_faults("inside a_p1a1 2 1", [
+    "ok a_p1cp1a1 a_p1cp2a1",
+    "ok a_p1cp3a1 a_p1cp4a1",
+    "ok a_p1cp5a1 a_p1cp6a1",
+    "ok a_p1cp7a1 a_p1cp8a1",
+  ]))
+}
+
+test "whatever fails, just one station gets a back, and it gets it again when it asks again" {
+  with_two_leaves(() => expect_survives_faults("back a_p1a1", [
+    "ok a_p1b1", "error has_back", "error has_back", "error has_back",
+  ]))
+}
+
+test "whatever fails, each request for a retake gets one take, and no take is skipped" {
+  with_two_leaves(() => expect_survives_faults("retake a_p1a1", [
+    "ok a_p1a2", "ok a_p1a3", "ok a_p1a4", "ok a_p1a5",
+  ]))
+}
+
+test "every kind of request gets its first answer after a restart, and issues nothing more" {
+  exchanges: List<(Text, Text)> = [
+    ("retake a_p1b1", "error unknown_label"),
+    ("back a_p1a1", "ok a_p1b1"),
+    ("back a_p1a1", "error has_back"),
+    ("retake a_p1b1", "ok a_p1b2"),
+    ("retake a_p1a1", "ok a_p1a2"),
+    ("after a_p1a2 1 1", "ok a_p1p1a1"),
+    ("before a_p1b2 1 1", "ok a_p0a1"),
+    ("inside a_p1b1 1 2", "ok a_p1cp1a1 a_p1cp1b1"),
+  ]
+
+  with_two_leaves(() => {
+    for id, (request, reply) in exchanges { expect ask("cam1", id, request) == reply }
+
+    match each(0..3) {
+      0 => kill()
+      1 => power_loss()
+      else => send_sigterm()
     }
 
-    expect (retried + [other]).sorted()
-      == ["ok a_p1a1 a_p2a1", "ok a_p3a1 a_p4a1", "ok a_p5a1 a_p6a1"]
-    expect ask("cam2", 2, "append a 1 1") == "ok a_p7a1"
+    start([])
+    for id, (request, reply) in exchanges { expect ask("cam1", id, request) == reply }
+    expect ask("cam2", 0, "position a_p2a1") == "ok 7 7"
+    expect ask("cam2", 1, "retake a_p1a1") == "ok a_p1a3"
+    expect ask("cam2", 2, "retake a_p1b1") == "ok a_p1b3"
   })
 }
