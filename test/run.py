@@ -1,69 +1,21 @@
 #!/usr/bin/env python3
 # Checks the built server on real sockets and a real disk: many stations at once, a kill, the
 # largest replies, and the order that real tools give its file names.
-import itertools
 import os
 import random
-import socket
 import subprocess
-import time
 from concurrent.futures import ThreadPoolExecutor
 
-ADDRESS = ("127.0.0.1", int(os.environ["PORT"]))
-servers = []
+from harness import ADDRESS, Station, launch, start, walk
 
 
-def launch(data, port=ADDRESS[1], **settings):
-    command = [os.environ["PROGRAM"], "--listen", f"127.0.0.1:{port}", "--data", data]
-    servers.append(subprocess.Popen(command, stdout=subprocess.PIPE, env=os.environ | settings))
-    return servers[-1]
-
-
-def start(data, **settings):
-    server = launch(data, **settings)
-    assert server.stdout.readline().startswith(b"listening on")
-    return server
-
-
-class Station:
-    def __init__(self, name):
-        self.name, self.ids = name, itertools.count()
-        self.socket = socket.socket(socket.AF_INET, socket.SOCK_DGRAM)
-        self.socket.settimeout(0.2)
-
-    def send(self, id, request):
-        header = [self.name, str(id)]
-        deadline = time.monotonic() + 30
-        while time.monotonic() < deadline:
-            self.socket.sendto(" ".join(header + [request]).encode(), ADDRESS)
-            try:
-                while (words := self.socket.recv(65536).decode().split())[:2] != header:
-                    pass  # It's a late copy of an earlier reply.
-                return words[2:]
-            except socket.timeout:
-                pass
-        raise AssertionError(f"no reply to {request}")
-
-    def ask(self, request):
-        status, *words = self.send(next(self.ids), request)
-        assert status == "ok", (request, words)
-        return words
-
-
-# Follows neighbors from an album's first item to its last.
-def walk(station, label):
-    fronts = []
-    while label != "-":
-        fronts.append(label)
-        label = station.ask(f"neighbors {label}")[1]
-    return fronts
-
-
+# Returns the server that replaced the one that was killed.
 def stations_share_a_gap_through_a_kill(server):
     lead = Station("lead")
     first, last = lead.ask("append busy 2 1")
 
     def work(number):
+        nonlocal server
         station = Station(f"cam{number}")
         place = f"after {first}" if number % 2 else f"before {last}"
         batches = []
@@ -72,7 +24,7 @@ def stations_share_a_gap_through_a_kill(server):
             if number == 0 and id == 10:
                 server.kill()
                 server.wait()
-                start("data", DATA_THERE="1")
+                server = start("data", DATA_THERE="1")
         assert batches == [station.send(id, f"{place} 5 2") for id in range(25)]
         assert all(batch[0] == "ok" for batch in batches)
         return [batch[1:] for batch in batches]
@@ -83,6 +35,7 @@ def stations_share_a_gap_through_a_kill(server):
     labels = [first] + sum(sorted(batches), []) + [last]
     assert len(labels) == 4002 and labels == sorted(set(labels))
     assert lead.ask(f"position {last}") == ["4002", "4002"]
+    return server
 
 
 def real_tools_sort_file_names_in_reading_order():
@@ -124,14 +77,9 @@ def a_second_server_cannot_issue_the_same_labels():
     assert launch("mistyped", port=ADDRESS[1] + 1, DATA_THERE="1").wait(30) == 2
 
 
-try:
-    stations_share_a_gap_through_a_kill(start("data"))
-    running = servers[-1]
-    real_tools_sort_file_names_in_reading_order()
-    the_largest_reply_arrives()
-    a_second_server_cannot_issue_the_same_labels()
-    running.terminate()
-    assert running.wait(30) == 0
-finally:
-    for server in servers:
-        server.kill()
+running = stations_share_a_gap_through_a_kill(start("data"))
+real_tools_sort_file_names_in_reading_order()
+the_largest_reply_arrives()
+a_second_server_cannot_issue_the_same_labels()
+running.terminate()
+assert running.wait(30) == 0
