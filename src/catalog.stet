@@ -4,6 +4,8 @@ import ./gap
 import ./refusal { Refusal }
 import ./spelling { Album, Position, Side, Take }
 
+part catalog_rules
+
 // This keeps a reply within one datagram.
 pub const max_batch_size = 100
 
@@ -79,6 +81,7 @@ fn Catalog.item(self, name: Str) -> Item { @items.get(name) else panic("every im
 pub fn Catalog.insert(edit self, place: Place, batch: Batch) -> List<Text> fails Refusal {
   claim if fails { identical(self, old self) }
   claim @extends(old self)
+  claim if (old self).is_valid() { @is_valid() }
 
   claim if succeeds {
     result.size == if batch.has_backs { 2 * batch.size } else { batch.size }
@@ -99,8 +102,11 @@ pub fn Catalog.insert(edit self, place: Place, batch: Batch) -> List<Text> fails
   var labels = List<Text>()
   for at, name in names {
     invariant labels.size == if batch.has_backs { 2 * at } else { at }
+    invariant if (old self).is_valid() { @is_valid() and @has_container(container) }
 
+    proof if (old self).is_valid() { spelling.item_name_is_name(container, positions[at]) }
     @items.insert(name, Item { container, position: positions[at] })
+    prove if (old self).is_valid() { @is_valid() }
     labels.push(@issue(Image { item: name, side: :front }))
     if batch.has_backs { labels.push(@issue(Image { item: name, side: :back })) }
   }
@@ -110,6 +116,7 @@ pub fn Catalog.insert(edit self, place: Place, batch: Batch) -> List<Text> fails
 
 // Labels the back of an item that was added without one.
 pub fn Catalog.add_back(edit self, label: Str) -> Text fails Refusal {
+  claim if (old self).is_valid() { @is_valid() }
   claim if succeeds {
     (old @images).row(result) is none and @images.row(result) is not none
   }
@@ -121,6 +128,7 @@ pub fn Catalog.add_back(edit self, label: Str) -> Text fails Refusal {
 
 // Labels another take of the same side, after all of its earlier ones.
 pub fn Catalog.retake(edit self, label: Str) -> Text fails Refusal {
+  claim if (old self).is_valid() { @is_valid() }
   claim if succeeds {
     (old @images).row(result) is none and @images.row(result) is not none
   }
@@ -136,12 +144,19 @@ fn Catalog.count_takes(self, item: Str, side: Side) -> Int {
 
 // Every label is issued here. `insert` panics on one that's in use, and then nothing is saved.
 fn Catalog.issue(edit self, image: Image) -> Text {
+  claim result.bytes == spelling.spelled_label(image.item, image.side, image.take_number)
+  claim (old @images).row(result) is none and @images.row(result) == image
+  claim @images.differs_only_at(old @images, result) and identical(@items, old @items)
+  claim if (old self).is_valid() and (old self).can_issue(image) { @is_valid() }
+
   label = spelling.label(image.item, image.side, image.take_number)
   @images.insert(label, image)
   label
 }
 
 fn Catalog.gap_at(self, place: Place) -> Gap fails Refusal {
+  claim if succeeds and @is_valid() { @has_container(result.container) }
+
   match place {
     :end_of(album) => @gap_at_end(spelling.album_container(album))
     :inside(label) => @gap_at_end(spelling.item_container(@image(label).item))

@@ -6,7 +6,7 @@
 //                a1    its front, first take
 //
 // Issued labels are permanent, so nothing here may ever change how one is spelled.
-part spelling_order
+part spelling_order, spelling_shape
 
 pub const max_number = 99_999_999
 pub const min_number = -100_000_000
@@ -83,7 +83,7 @@ pub fn item_container(item: Str) -> Text { "{item}{contents_letter}" }
 
 // Returns the text that all of an item's labels begin with.
 pub fn item_name(container: Str, position: [Number]) -> Text {
-  claim result.bytes == container.bytes + spelled(position)
+  claim result.bytes == spelled_name(container, position)
 
   var name: Text = container
   for at, number in position {
@@ -100,6 +100,7 @@ pub fn page_name(item: Str, side: Side) -> Text { "{item}{side.letter}" }
 // The first nine takes need no letter, since digits sort before letters.
 pub fn label(item: Str, side: Side, take_number: Take) -> Text {
   claim result.starts_with(page_name(item, side))
+  claim result.bytes == spelled_label(item, side, take_number)
 
   page_name(item, side) + if take_number <= 9 { "{take_number}" } else { spell_number(take_number) }
 }

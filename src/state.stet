@@ -32,8 +32,18 @@ pub State is saved_state.Stored {
       after.receipts.all_old_rows(before.receipts, _ => false),
     )
     proved require kept_receipts
+
+    // The tests that break a rule on purpose skip its proof.
+    if not tx.skips_proof {
+      proved require if before.is_valid() { after.is_valid() }
+    }
   }
 }
+
+// This is true of a new store, and `rules` proves that every change keeps it true.
+spec fn State.is_valid(self) -> Bool { @catalog.is_valid() }
+
+pub proof fn new_state_is_valid() { claim State {}.is_valid() }
 
 // Carries out a command, unless its header has been seen before. A refusal gets a receipt too, or a
 // late copy of the request could issue labels that its station no longer expects.
@@ -52,6 +62,7 @@ pub fn State.answer(edit self, header: Header, command: Command) -> Answer {
       and receipt.answer == result
   }
 
+  claim if (old self).is_valid() { @is_valid() }
   claim @catalog.extends(old @catalog)
   claim @receipts.differs_only_at(old @receipts, (header.station, header.id))
 

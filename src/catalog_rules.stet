@@ -1,0 +1,56 @@
+// What's true of every catalog that requests can build. `State.rules` proves that each change keeps
+// it so, and the claims about where labels sort start from it.
+part of catalog
+
+pub spec fn Catalog.is_valid(self) -> Bool {
+  @has_valid_items() and @has_valid_images() and @counts_every_take()
+}
+
+// An item's name spells its place, which is in an album or inside another item.
+spec fn Catalog.has_valid_items(self) -> Bool {
+  every name: Text {
+    if @items.row(name) is some(item) {
+      name.bytes == spelling.spelled_name(item.container, item.position)
+        and item.position.size > 0
+        and spelling.is_name(name)
+        and @has_container(item.container)
+    }
+  }
+}
+
+spec fn Catalog.has_container(self, container: Text) -> Bool {
+  spelling.is_name(container)
+    and (container.ends_with("_") or any outer: Text {
+      container.bytes == outer.bytes + "c" and @items.row(outer) is not none
+    })
+}
+
+// A label spells its image, which is of an item that's on record.
+spec fn Catalog.has_valid_images(self) -> Bool {
+  every label: Text {
+    if @images.row(label) is some(image) {
+      label.bytes == spelling.spelled_label(image.item, image.side, image.take_number)
+        and @items.row(image.item) is not none
+    }
+  }
+}
+
+// No take's number is above its side's count of takes, so one more than that count is the highest.
+spec fn Catalog.counts_every_take(self) -> Bool {
+  every label: Text {
+    every page: Text {
+      if @images.row(label) is some(image)
+          and page.bytes == spelling.spelled_page(image.item, image.side) {
+        image.take_number <= @images.count_in(:prefix(page))
+      }
+    }
+  }
+}
+
+spec fn Catalog.can_issue(self, image: Image) -> Bool {
+  @items.row(image.item) is not none and every page: Text {
+    if page.bytes == spelling.spelled_page(image.item, image.side) {
+      image.take_number <= @images.count_in(:prefix(page)) + 1
+    }
+  }
+}

@@ -1,0 +1,73 @@
+// Proves that a label can be read in only one way. Its album ends at the first underscore, and its
+// item's name at the first side's letter after that.
+part of spelling
+
+// These are `item_name`, `page_name` and `label`, in a form that proofs can work with.
+pub spec fn spelled_name(container: [u8], position: [Number]) -> [u8] {
+  container + spelled(position)
+}
+
+pub spec fn spelled_page(item: [u8], side: Side) -> [u8] { item + side.letter.bytes }
+
+pub spec fn spelled_label(item: [u8], side: Side, take_number: Take) -> [u8] {
+  spelled_page(item, side) + spelled_take(take_number)
+}
+
+spec fn spelled_take(take_number: Take) -> [u8] {
+  if take_number <= 9 { signed_decimal(take_number) } else { spelled_number(take_number) }
+}
+
+// Whether this could be a container or an item's name.
+pub spec fn is_name(text: [u8]) -> Bool {
+  text.has('_') and every at in 0..text.size {
+    every later in at + 1..text.size {
+      if text[at] == '_' { text[later] is not 'a' | 'b' | '_' }
+    }
+  }
+}
+
+// An item's name is well formed if its container is.
+pub proof fn item_name_is_name(container: [u8], position: [Number]) {
+  require is_name(container)
+  claim is_name(spelled_name(container, position))
+
+  position_is_numbers(position)
+}
+
+// A label begins with no side's name but its own.
+pub proof fn label_has_one_page(
+  item: [u8],
+  side: Side,
+  take_number: Take,
+  other: [u8],
+  other_side: Side,
+) {
+  require is_name(item), is_name(other)
+  require spelled_label(item, side, take_number).starts_with(spelled_page(other, other_side))
+  claim item == other and side == other_side
+
+  spec text = spelled_label(item, side, take_number)
+  prove text[item.size] is 'a' | 'b' and text[other.size] is 'a' | 'b'
+  prove every at in 0..item.size { text[at] == item[at] }
+  prove every at in 0..other.size { text[at] == other[at] }
+  prove item.size == other.size
+}
+
+// ## Lemmas
+
+// Numbers are spelled without the letters that mark a side, an item's contents or an album's end.
+spec fn are_numbers(text: [u8]) -> Bool {
+  every c in text { '0' <= c <= '9' or c > 'c' }
+}
+
+proof fn position_is_numbers(position: [Number]) {
+  claim are_numbers(spelled(position))
+
+  if position.size > 0 {
+    fills_its_band(position[0])
+    bands_have_one_letter(position[0])
+    position_is_numbers(position[1..])
+  }
+}
+
+proof fn bands_have_one_letter(number: Number) { claim band_of(number).letter.size == 1 }
