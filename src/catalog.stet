@@ -4,7 +4,7 @@ import ./gap
 import ./refusal { Refusal }
 import ./spelling { Album, Position, Side, Take }
 
-part catalog_rules
+part catalog_rules, catalog_order
 
 // This keeps a reply within one datagram.
 pub const max_batch_size = 100

@@ -35,15 +35,53 @@ pub proof fn takes_sort(item: Str, side: Side, earlier: Take, later: Take, x: [u
 
   claim (label(item, side, earlier).bytes + x).less(label(item, side, later).bytes + y)
 
-  spec page = page_name(item, side).bytes
-  if earlier > 9 {
-    numbers_sort(page, earlier, later, x, y)
-  } else {
-    less_past(label(item, side, earlier).bytes + x, label(item, side, later).bytes + y, page.size)
-  }
+  spelled_takes_sort(item, side, earlier, later, x, y)
 }
 
 // ## Lemmas
+
+pub proof fn spelled_takes_sort(item: [u8], side: Side, a: Take, b: Take, x: [u8], y: [u8]) {
+  spec first = spelled_label(item, side, a) + x
+  spec second = spelled_label(item, side, b) + y
+  claim if a < b { first.less(second) }
+
+  if a >= b { return }
+  spec page = spelled_page(item, side)
+  if a > 9 { numbers_sort(page, a, b, x, y) } else { less_past(first, second, page.size) }
+}
+
+// The texts that begin with `start` sort next to each other.
+pub proof fn prefix_is_shared(start: [u8], first: [u8], middle: [u8], last: [u8]) {
+  require first.starts_with(start), last.starts_with(start), first.less(middle), middle.less(last)
+  claim middle.starts_with(start)
+
+  if middle.starts_with(start) { return }
+  sorts_as_its_prefix(start, first, middle)
+  sorts_as_its_prefix(start, last, middle)
+}
+
+// Against a text that doesn't begin with `start`, one that does sorts just as `start` would.
+pub proof fn sorts_as_its_prefix(start: [u8], text: [u8], other: [u8]) {
+  require text.starts_with(start), not other.starts_with(start)
+  claim other.less(text) == other.less(start)
+
+  if start.less(other) {
+    first_difference_decides(start, other, text[start.size..], [])
+  }
+}
+
+pub proof fn first_difference_decides(a: [u8], b: [u8], x: [u8], y: [u8]) {
+  require a.less(b), not b.starts_with(a)
+  claim (a + x).less(b + y)
+
+  spec size = min(a.size, b.size)
+  if a[..size] == b[..size] {
+    less_past(a, b, size)
+  } else {
+    less_before(a, b, size)
+    less_before(a + x, b + y, size)
+  }
+}
 
 spec fn spelled_number(number: Number) -> [u8] {
   claim result.size >= 1 and result[0] > 'c'

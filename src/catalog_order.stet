@@ -1,0 +1,57 @@
+// Proves how the labels of a valid catalog sort among each other, whatever has been inserted.
+part of catalog
+
+// All that sorts between two labels of one item is that item's too. If those two are of one side,
+// so is all that's between them.
+pub proof fn sides_and_takes_stay_together(
+  catalog: Catalog,
+  first: Text,
+  middle: Text,
+  last: Text,
+) {
+  require catalog.is_valid(), first < middle < last
+  claim if catalog.images.row(first) is some(a)
+      and catalog.images.row(middle) is some(between)
+      and catalog.images.row(last) is some(b)
+      and a.item == b.item {
+    between.item == a.item and (a.side != b.side or between.side == a.side)
+  }
+
+  a = catalog.images.row(first) else return
+  between = catalog.images.row(middle) else return
+  b = catalog.images.row(last) else return
+  if a.item != b.item { return }
+  spelling.prefix_is_shared(a.item, first, middle, last)
+  side: Side = if middle.bytes.get(a.item.size) == 'a' { :front } else { :back }
+  spelling.label_has_one_page(between.item, between.side, between.take_number, a.item, side)
+}
+
+// All that sorts between two labels of one album is in that album too.
+pub proof fn albums_stay_apart(catalog: Catalog, first: Text, middle: Text, last: Text) {
+  require catalog.is_valid(), first < middle < last
+  require catalog.images.row(first) is not none, catalog.images.row(last) is not none
+  require spelling.album_of(first) == spelling.album_of(last)
+  claim spelling.album_of(middle) == spelling.album_of(first)
+
+  prove first.bytes.has('_') and last.bytes.has('_')
+
+  spelling.prefix_is_shared(spelling.album_of(first).bytes + "_", first, middle, last)
+}
+
+// File names sort as their labels do, whatever their endings `x` and `y`.
+pub proof fn endings_dont_matter(catalog: Catalog, earlier: Text, later: Text, x: [u8], y: [u8]) {
+  require catalog.is_valid(), earlier < later
+  require catalog.images.row(earlier) is not none, catalog.images.row(later) is not none
+  claim (earlier.bytes + x).less(later.bytes + y)
+
+  a = catalog.images.row(earlier) else return
+  b = catalog.images.row(later) else return
+  if later.starts_with(earlier) {
+    // They're takes of one side, and no take's spelling begins with another's.
+    spelling.label_has_one_page(b.item, b.side, b.take_number, a.item, a.side)
+    spelling.spelled_takes_sort(a.item, a.side, a.take_number, b.take_number, x, y)
+    spelling.spelled_takes_sort(a.item, a.side, b.take_number, a.take_number, [], [])
+  } else {
+    spelling.first_difference_decides(earlier, later, x, y)
+  }
+}
