@@ -4,7 +4,7 @@ import ./gap
 import ./refusal { Refusal }
 import ./spelling { Album, Position, Side, Take }
 
-part catalog_rules, catalog_order
+part catalog_rules, catalog_order, catalog_promises, catalog_lemmas
 
 // This keeps a reply within one datagram.
 pub const max_batch_size = 100
@@ -121,6 +121,13 @@ pub fn Catalog.add_back(edit self, label: Str) -> Text fails Refusal {
     (old @images).row(result) is none and @images.row(result) is not none
   }
 
+  claim if succeeds { @is_back_of(result, label) }
+
+  // It's refused just if the label is unknown, or the item has a back.
+  claim (fails :unknown_label) == not (old self).has_label(label)
+  claim if (old self).is_valid() { (fails :has_back) == (old self).has_back(label) }
+  claim succeeds or fails :unknown_label or fails :has_back
+
   item = @image(label).item
   if @count_takes(item, :back) > 0 { fail :has_back }
   @issue(Image { item, side: :back })
@@ -133,12 +140,20 @@ pub fn Catalog.retake(edit self, label: Str) -> Text fails Refusal {
     (old @images).row(result) is none and @images.row(result) is not none
   }
 
+  claim if succeeds and (old self).is_valid() { @is_last_take_of(result, label) }
+
+  // It's refused just if the label is unknown, or the takes' numbers have run out.
+  claim (fails :unknown_label) == not (old self).has_label(label)
+  claim succeeds or fails :unknown_label or (fails :no_room and (old self).may_lack_takes())
+
   Image { item, side, .. } = @image(label)
   take_number = Take.of(@count_takes(item, side) + 1) else fail :no_room
+  proof lower_takes_sort_first(self, item, side, take_number)
   @issue(Image { item, side, take_number })
 }
 
 fn Catalog.count_takes(self, item: Str, side: Side) -> Int {
+  proof page_has_only_its_takes(self, item, side)
   @images.count_prefix(spelling.page_name(item, side))
 }
 
