@@ -2,7 +2,9 @@
 import server/store
 import ./gap
 import ./refusal { Refusal }
-import ./spelling { Album, Position, Side, Take }
+import ./spelling {
+  Album, is_before, is_part_of, Number, Position, Side, spelled_label, spelled_name, Take,
+}
 
 part catalog_rules, catalog_order, catalog_promises, catalog_lemmas
 
@@ -94,8 +96,15 @@ pub fn Catalog.insert(edit self, place: Place, batch: Batch) -> List<Text> fails
     }
   }
 
+  // The labels rise, and sort together where they were asked for.
+  claim if succeeds and (old self).is_valid() { @has_batch_at(old self, result, place) }
+
   Gap { container, lower, upper } = @gap_at(place)
   positions = gap.between(lower, upper, batch.size) else fail :no_room
+  proof if @is_valid() {
+    batch_fits(self, Gap { container, lower, upper }, place, positions)
+  }
+
   names = positions.map(position => spelling.item_name(container, position))
   if names.any(name => name.size > max_item_name_size) { fail :no_room }
 
@@ -103,10 +112,13 @@ pub fn Catalog.insert(edit self, place: Place, batch: Batch) -> List<Text> fails
   for at, name in names {
     invariant labels.size == if batch.has_backs { 2 * at } else { at }
     invariant if (old self).is_valid() { @is_valid() and @has_container(container) }
+    invariant @extends(old self)
+    invariant if (old self).is_valid() { @has_batch_at(old self, labels, place) }
+    invariant if (old self).is_valid() {
+      every label in labels { at == names.size or label < names[at] }
+    }
 
-    proof if (old self).is_valid() { spelling.item_name_is_name(container, positions[at]) }
-    @items.insert(name, Item { container, position: positions[at] })
-    prove if (old self).is_valid() { @is_valid() }
+    @add_item(name, Item { container, position: positions[at] })
     labels.push(@issue(Image { item: name, side: :front }))
     if batch.has_backs { labels.push(@issue(Image { item: name, side: :back })) }
   }
@@ -157,6 +169,18 @@ fn Catalog.count_takes(self, item: Str, side: Side) -> Int {
   @images.count_prefix(spelling.page_name(item, side))
 }
 
+fn Catalog.add_item(edit self, name: Str, item: Item) {
+  claim (old @items).row(name) is none and @items.row(name) == item
+  claim @items.differs_only_at(old @items, name) and identical(@images, old @images)
+  claim if (old self).is_valid() and (old self).can_add(name, item) { @is_valid() }
+
+  proof if @has_container(item.container) {
+    spelling.item_name_is_name(item.container, item.position)
+  }
+
+  @items.insert(name, item)
+}
+
 // Every label is issued here. `insert` panics on one that's in use, and then nothing is saved.
 fn Catalog.issue(edit self, image: Image) -> Text {
   claim result.bytes == spelling.spelled_label(image.item, image.side, image.take_number)
@@ -170,26 +194,41 @@ fn Catalog.issue(edit self, image: Image) -> Text {
 }
 
 fn Catalog.gap_at(self, place: Place) -> Gap fails Refusal {
-  claim if succeeds and @is_valid() { @has_container(result.container) }
+  claim if succeeds { @has_place(place) } else { fails :unknown_label and not @has_place(place) }
+  claim if succeeds and @is_valid() { @is_gap_at(result, place) }
 
   match place {
     :end_of(album) => @gap_at_end(spelling.album_container(album))
     :inside(label) => @gap_at_end(spelling.item_container(@image(label).item))
-    :after(label) => {
-      name = @image(label).item
-      Item { container, position } = @item(name)
-      Gap { container, lower: position, upper: first_position(@items_in(container).after(name)) }
-    }
-    :before(label) => {
-      name = @image(label).item
-      Item { container, position } = @item(name)
-      lower = first_position(@items_in(container).before(name).reversed()) else []
-      Gap { container, lower, upper: position }
-    }
+    :after(label) => @gap_after(@image(label).item)
+    :before(label) => @gap_before(@image(label).item)
   }
 }
 
+fn Catalog.gap_after(self, name: Str) -> Gap {
+  claim @items.row(name)?.container == result.container
+  claim if @has_valid_items() { @parts_items(result, other => not name.less(other)) }
+
+  Item { container, position } = @item(name)
+  later = @items_in(container).after(name)
+  prove @walks_just(later.plan, container, other => name.less(other))
+  Gap { container, lower: position, upper: first_position(later) }
+}
+
+fn Catalog.gap_before(self, name: Str) -> Gap {
+  claim @items.row(name)?.container == result.container
+  claim if @has_valid_items() { @parts_items(result, other => other.less(name)) }
+
+  Item { container, position } = @item(name)
+  earlier = @items_in(container).before(name).reversed()
+  prove @walks_just(earlier.plan, container, other => other.less(name))
+  Gap { container, lower: first_position(earlier) else [], upper: position }
+}
+
 fn Catalog.gap_at_end(self, container: Str) -> Gap {
+  claim result.container == container
+  claim if @has_valid_items() { @parts_items(result, _ => true) }
+
   Gap { container, lower: first_position(@items_in(container).reversed()) else [], upper: none }
 }
 
@@ -199,7 +238,12 @@ fn Catalog.items_in(self, container: Str) -> ItemWalk {
   @items.all_with_key(it => it.container, container)
 }
 
-fn first_position(take walk: ItemWalk) -> Position? { (try walk.next()).value().position }
+fn first_position(take walk: ItemWalk) -> Position? {
+  proved require is_whole(walk)
+  claim is_first_position((old walk).plan, result)
+
+  (try walk.next()).value().position
+}
 
 // ## Looking things up
 

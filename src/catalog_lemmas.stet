@@ -1,6 +1,238 @@
 // The lemmas that join the spelling of labels to the catalog's rows.
 part of catalog
 
+// ## Batches
+
+spec fn Catalog.is_gap_at(self, found: Gap, place: Place) -> Bool {
+  found.container.bytes == @container_at(place)
+    and @has_container(found.container)
+    and @parts_items(found, name => @is_item_ahead_of(name, place))
+}
+
+// Whether the items of a gap's container that pass `is_ahead` are below it, and the rest above it.
+spec fn Catalog.parts_items(self, found: Gap, is_ahead: fn([u8]) -> Bool) -> Bool {
+  lower = spelled_name(found.container, found.lower)
+  (if found.upper is some(upper) { lower.less(spelled_name(found.container, upper)) } else { true })
+    and every name: Text {
+      if @items.row(name) is some(item) and item.container == found.container {
+        if is_ahead(name) {
+          not lower.less(name)
+        } else {
+          found.upper is some(upper) and not name.bytes.less(spelled_name(found.container, upper))
+        }
+      }
+    }
+}
+
+// Whether a walk has just the items of a container that pass `is_wanted`.
+spec fn Catalog.walks_just(
+  self,
+  plan: store.WalkPlan<Text, Item>,
+  container: Text,
+  is_wanted: fn([u8]) -> Bool,
+) -> Bool {
+  (every name: Text {
+    if plan.rows.get(name) is some(item) {
+      @items.row(name) == item and item.container == container and is_wanted(name)
+    }
+  })
+    and every name: Text {
+      if @items.row(name) is some(item) and item.container == container and is_wanted(name) {
+        plan.rows.get(name) is not none
+      }
+    }
+}
+
+// Whether a walk has yet to give all of its rows, and gives them in order.
+spec fn is_whole(walk: ItemWalk) -> Bool {
+  not walk.has_started
+    and walk.plan.is_exact
+    and not walk.plan.is_limited
+    and walk.rows_allowed() > 0
+    and identical(walk.rows_left(), walk.plan.rows)
+}
+
+spec fn is_first_position(plan: store.WalkPlan<Text, Item>, first: Position?) -> Bool {
+  position = first else return every name: Text { plan.rows.get(name) is none }
+  any name: Text {
+    plan.rows.get(name)?.position == position and every other: Text {
+      plan.rows.get(other) is none or not plan.has_before(other, name)
+    }
+  }
+}
+
+// This is `is_ahead_of`, for an item in the batch's own container.
+spec fn Catalog.is_item_ahead_of(self, name: [u8], place: Place) -> Bool {
+  match place {
+    :end_of(_) | :inside(_) => true
+    :after(named) => not @item_of(named).less(name)
+    :before(named) => name.less(@item_of(named))
+  }
+}
+
+proof fn batch_fits(catalog: Catalog, found: Gap, place: Place, positions: [Position]) {
+  require catalog.is_valid(), catalog.has_place(place), catalog.is_gap_at(found, place)
+  require gap.are_rising(positions)
+  require if gap.is_gap(found.lower, found.upper) {
+    every position in positions { gap.is_between(found.lower, position, found.upper) }
+  }
+
+  claim every position in positions {
+    catalog.sorts_at(spelled_label(spelled_name(found.container, position), :front, 1), place)
+      and catalog.sorts_at(spelled_label(spelled_name(found.container, position), :back, 1), place)
+  } by {
+    if found.upper is some(upper) {
+      spelling.names_sort_by_position(found.container, found.lower, upper)
+    }
+
+    gap_is_at_place(catalog, found, place, position, :front)
+    gap_is_at_place(catalog, found, place, position, :back)
+  }
+
+  claim every at in 1..positions.size {
+    spelled_label(spelled_name(found.container, positions[at - 1]), :back, 1)
+      .less(spelled_name(found.container, positions[at]))
+  } by {
+    spelling.names_sort_by_position(found.container, positions[at - 1], positions[at])
+    spelling.parts_sort_as_items(
+      found.container,
+      positions[at - 1],
+      positions[at],
+      spelled_label(spelled_name(found.container, positions[at - 1]), :back, 1),
+      spelled_name(found.container, positions[at]),
+    )
+  }
+}
+
+// The labels of a new item in the gap sort where the batch was asked for.
+proof fn gap_is_at_place(
+  catalog: Catalog,
+  found: Gap,
+  place: Place,
+  position: [Number],
+  side: Side,
+) {
+  require catalog.is_valid(), catalog.has_place(place), catalog.is_gap_at(found, place)
+  require is_before(found.lower, position)
+  require if found.upper is some(upper) { is_before(position, upper) } else { true }
+
+  spec new_label = spelled_label(spelled_name(found.container, position), side, 1)
+  claim catalog.sorts_at(new_label, place)
+
+  spelling.names_sort_by_position(found.container, found.lower, position)
+  if found.upper is some(upper) {
+    spelling.names_sort_by_position(found.container, position, upper)
+  }
+
+  prove every label: Text {
+    if catalog.has_label(label) { catalog.sorts_against(new_label, label, place) }
+  } by {
+    if label.starts_with(found.container) {
+      label_has_holder(catalog, label, found.container)
+      prove every holder: Text {
+        if catalog.is_holder(holder, label, found.container) {
+          catalog.sorts_against(new_label, label, place)
+        }
+      } by {
+        if catalog.items.row(holder) is some(item) {
+          is_ahead_as_its_holder(catalog, place, found.container, holder, label)
+          spelling.parts_sort_as_items(found.container, item.position, position, label, new_label)
+          spelling.parts_sort_as_items(found.container, position, item.position, new_label, label)
+        }
+      }
+    } else {
+      is_ahead_as_the_container(catalog, place, label)
+      spelling.sorts_as_its_prefix(found.container, new_label, label)
+    }
+  }
+}
+
+spec fn Catalog.sorts_against(self, text: [u8], label: [u8], place: Place) -> Bool {
+  if @is_ahead_of(label, place) { label.less(text) } else { text.less(label) }
+}
+
+// A label from outside the batch's container is ahead of the place if it's ahead of the container.
+proof fn is_ahead_as_the_container(catalog: Catalog, place: Place, label: [u8]) {
+  spec container = catalog.container_at(place)
+
+  require catalog.is_valid(), catalog.has_place(place), not label.starts_with(container)
+
+  claim catalog.is_ahead_of(label, place) == label.less(container)
+
+  match place {
+    :end_of(_) | :inside(_) => {}
+    :after(named) => spelling.sorts_as_its_prefix(container, catalog.item_of(named) + "c", label)
+    :before(named) => spelling.sorts_as_its_prefix(container, catalog.item_of(named) + "a", label)
+  }
+}
+
+// A label from inside it is ahead of the place if the item that holds it is.
+proof fn is_ahead_as_its_holder(
+  catalog: Catalog,
+  place: Place,
+  container: Text,
+  holder: Text,
+  label: [u8],
+) {
+  require catalog.is_valid(),
+    catalog.has_place(place),
+    container.bytes == catalog.container_at(place)
+  require catalog.is_holder(holder, label, container)
+  claim catalog.is_ahead_of(label, place) == catalog.is_item_ahead_of(holder, place)
+
+  if place is :after(named) | :before(named)
+      and catalog.images.row(named) is some(image)
+      and catalog.items.row(image.item) is some(item)
+      and catalog.items.row(holder) is some(other) {
+    spec mark = image.item.bytes + if place is :after(_) { "c".bytes } else { "a".bytes }
+    spelling.parts_sort_as_items(container, other.position, item.position, label, mark)
+    spelling.parts_sort_as_items(container, item.position, other.position, mark, label)
+    if label.starts_with(mark) {
+      spelling.parts_sort_as_items(container, item.position, other.position, label, label)
+    }
+  }
+}
+
+// Whether `holder` lies directly in `container`, and `label` is its own or that of something in it.
+spec fn Catalog.is_holder(self, holder: Text, label: [u8], container: Text) -> Bool {
+  @items.row(holder) is some(item) and item.container == container and is_part_of(label, holder)
+}
+
+// Each label that begins with a container belongs to one of that container's items.
+proof fn label_has_holder(catalog: Catalog, label: Text, container: Text) {
+  require catalog.is_valid(), catalog.has_label(label), catalog.has_container(container)
+  require label.starts_with(container)
+  claim any holder: Text { catalog.is_holder(holder, label, container) }
+
+  image = catalog.images.row(label) else return
+  spelling.container_ends_before_side(container, image.item, image.side, image.take_number)
+  item_has_holder(catalog, image.item, label, container)
+}
+
+// Goes outward from the item `name` until it reaches one that lies in the container.
+proof fn item_has_holder(catalog: Catalog, name: Text, label: [u8], container: Text) {
+  require catalog.is_valid(), catalog.items.row(name) is not none, catalog.has_container(container)
+  require is_part_of(label, name), name.starts_with(container)
+  decreases name.size
+  claim any holder: Text { catalog.is_holder(holder, label, container) }
+
+  item = catalog.items.row(name) else return
+  spelling.container_ends_before_position(container, item.container, item.position)
+  if item.container == container {
+    prove catalog.is_holder(name, label, container)
+    return
+  }
+
+  prove not item.container.ends_with("_")
+  prove every outer: Text {
+    if item.container.bytes == outer.bytes + "c" and catalog.items.row(outer) is not none {
+      any holder: Text { catalog.is_holder(holder, label, container) }
+    }
+  } by {
+    item_has_holder(catalog, outer, label, container)
+  }
+}
+
 // ## Backs and retakes
 
 proof fn page_has_only_its_takes(catalog: Catalog, item: Str, side: Side) {

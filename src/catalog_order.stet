@@ -55,3 +55,38 @@ pub proof fn endings_dont_matter(catalog: Catalog, earlier: Text, later: Text, x
     spelling.first_difference_decides(earlier, later, x, y)
   }
 }
+
+// No older label sorts among a batch's. The batch is in the album that was asked for, and on the
+// right side of the label that was named.
+pub proof fn batch_is_whole_and_beside_its_label(
+  earlier: Catalog,
+  later: Catalog,
+  labels: [Text],
+  place: Place,
+) {
+  require earlier.is_valid(), earlier.has_place(place), later.has_batch_at(earlier, labels, place)
+
+  claim every older: Text {
+    if earlier.has_label(older) {
+      (every label in labels { older < label }) or (every label in labels { label < older })
+    }
+  }
+
+  claim every label in labels {
+    match place {
+      :end_of(album) => spelling.album_of(label) == album
+      :after(named) | :inside(named) =>
+        named < label and spelling.album_of(label) == spelling.album_of(named)
+      :before(named) => label < named and spelling.album_of(label) == spelling.album_of(named)
+    }
+  } by {
+    match place {
+      :end_of(album) => spelling.album_is_named(album, label)
+      :after(named) | :inside(named) | :before(named) => {
+        prove earlier.has_label(named)
+        prove earlier.is_ahead_of(named, place) == (place is not :before(_))
+        spelling.album_is_shared(earlier.container_of(named), label, named)
+      }
+    }
+  }
+}

@@ -4,6 +4,73 @@ part of catalog
 
 pub spec fn Catalog.has_label(self, label: Text) -> Bool { @images.row(label) is not none }
 
+// ## Batches
+
+// Whether `labels` rise, and lie together at `place` among the labels of `earlier`.
+pub spec fn Catalog.has_batch_at(self, earlier: Catalog, labels: [Text], place: Place) -> Bool {
+  are_rising(labels) and every label in labels {
+    earlier.sorts_at(label, place) and @lies_in(label, earlier.container_at(place))
+  }
+}
+
+spec fn are_rising(labels: [Text]) -> Bool {
+  every j in 0..labels.size {
+    every i in 0..j { labels[i] < labels[j] }
+  }
+}
+
+// Whether `text` sorts after each label that's ahead of `place`, and before all the others.
+spec fn Catalog.sorts_at(self, text: [u8], place: Place) -> Bool {
+  every label: Text {
+    if @has_label(label) {
+      if @is_ahead_of(label, place) { label.bytes.less(text) } else { text.less(label) }
+    }
+  }
+}
+
+// A batch follows all of its album, or all of an item and its contents, or else it goes just ahead
+// of an item's front.
+spec fn Catalog.is_ahead_of(self, label: [u8], place: Place) -> Bool {
+  match place {
+    :end_of(album) => is_before_or_in(label, album.bytes + "_")
+    :after(named) | :inside(named) => is_before_or_in(label, @item_of(named) + "c")
+    :before(named) => label.less(@item_of(named) + "a")
+  }
+}
+
+spec fn is_before_or_in(label: [u8], container: [u8]) -> Bool {
+  label.less(container) or label.starts_with(container)
+}
+
+// A batch lies in the album or the item that's named, or else in whatever that item lies in.
+spec fn Catalog.container_at(self, place: Place) -> [u8] {
+  match place {
+    :end_of(album) => album.bytes + "_"
+    :inside(named) => @item_of(named) + "c"
+    :after(named) | :before(named) => @container_of(named)
+  }
+}
+
+spec fn Catalog.lies_in(self, label: Text, container: [u8]) -> Bool {
+  @container_of(label) == container and label.starts_with(container)
+}
+
+spec fn Catalog.item_of(self, label: Text) -> [u8] {
+  if @images.row(label) is some(image) { image.item.bytes } else { [] }
+}
+
+spec fn Catalog.container_of(self, label: Text) -> [u8] {
+  image = @images.row(label) else return []
+  if @items.row(image.item) is some(item) { item.container.bytes } else { [] }
+}
+
+pub spec fn Catalog.has_place(self, place: Place) -> Bool {
+  match place {
+    :end_of(_) => true
+    :after(named) | :before(named) | :inside(named) => @has_label(named)
+  }
+}
+
 // ## Backs and retakes
 
 // Whether the item that has the label `named` has any label for its back.

@@ -47,6 +47,12 @@ spec fn Catalog.counts_every_take(self) -> Bool {
   }
 }
 
+spec fn Catalog.can_add(self, name: [u8], item: Item) -> Bool {
+  name == spelled_name(item.container, item.position)
+    and item.position.size > 0
+    and @has_container(item.container)
+}
+
 spec fn Catalog.can_issue(self, image: Image) -> Bool {
   @items.row(image.item) is not none and every page: Text {
     if page.bytes == spelling.spelled_page(image.item, image.side) {

@@ -7,9 +7,8 @@ import ./spelling { is_before, Number, Position }
 // Returns `count` rising positions after `lower` and before `upper`, or none if the numbers have
 // run out. `lower` is empty at the start of a container, and `upper` is none at its end.
 pub fn between(lower: [Number], upper: [Number]?, count: Size) -> List<Position>? {
-  spec is_gap = if upper is some(next) { is_before(lower, next) } else { true }
   claim if result is some(positions) { positions.size == count and are_rising(positions) }
-  claim if result is some(positions) and is_gap {
+  claim if result is some(positions) and is_gap(lower, upper) {
     every position in positions { is_between(lower, position, upper) }
   }
 
@@ -37,7 +36,7 @@ pub fn between(lower: [Number], upper: [Number]?, count: Size) -> List<Position>
   }
 
   prove every position in positions {
-    if is_gap { is_before(position, bound) }
+    if is_gap(lower, upper) { is_before(position, bound) }
   } by {
     // Each position parts from the upper bound at the same number that `lower` does.
     decided_at(position, bound, shared)
@@ -46,11 +45,15 @@ pub fn between(lower: [Number], upper: [Number]?, count: Size) -> List<Position>
   positions
 }
 
-spec fn is_between(lower: [Number], position: [Number], upper: [Number]?) -> Bool {
+pub spec fn is_gap(lower: [Number], upper: [Number]?) -> Bool {
+  if upper is some(next) { is_before(lower, next) } else { true }
+}
+
+pub spec fn is_between(lower: [Number], position: [Number], upper: [Number]?) -> Bool {
   is_before(lower, position) and if upper is some(next) { is_before(position, next) } else { true }
 }
 
-spec fn are_rising(positions: [Position]) -> Bool {
+pub spec fn are_rising(positions: [Position]) -> Bool {
   every i in 1..positions.size { is_before(positions[i - 1], positions[i]) }
 }
 

@@ -40,6 +40,32 @@ pub proof fn takes_sort(item: Str, side: Side, earlier: Take, later: Take, x: [u
 
 // ## Lemmas
 
+pub proof fn names_sort_by_position(container: [u8], a: [Number], b: [Number]) {
+  claim spelled_name(container, a).less(spelled_name(container, b)) == is_before(a, b)
+
+  positions_are_ordered(a, b)
+  if is_before(a, b) { positions_sort(container, a, b, "a", []) }
+  if is_before(b, a) { positions_sort(container, b, a, "a", []) }
+}
+
+// What belongs to two items of one container sorts as their names do.
+pub proof fn parts_sort_as_items(container: [u8], a: [Number], b: [Number], x: [u8], y: [u8]) {
+  spec first = spelled_name(container, a)
+  spec second = spelled_name(container, b)
+  claim if first.less(second) and is_part_of(x, first) and y.starts_with(second) { x.less(y) }
+
+  names_sort_by_position(container, a, b)
+  if is_before(a, b) and is_part_of(x, first) and y.starts_with(second) {
+    positions_sort(container, a, b, x[first.size..], y[second.size..])
+  }
+}
+
+proof fn positions_are_ordered(a: [Number], b: [Number]) {
+  claim is_before(a, b) or a == b or is_before(b, a)
+
+  if a.size > 0 and b.size > 0 { positions_are_ordered(a[1..], b[1..]) }
+}
+
 pub proof fn spelled_takes_sort(item: [u8], side: Side, a: Take, b: Take, x: [u8], y: [u8]) {
   spec first = spelled_label(item, side, a) + x
   spec second = spelled_label(item, side, b) + y

@@ -53,6 +53,53 @@ pub proof fn label_has_one_page(
   prove item.size == other.size
 }
 
+pub proof fn album_is_named(album: Album, text: Str) {
+  require text.starts_with(album.bytes + "_")
+  claim album_of(text) == album
+
+  prove text[album.size] == '_'
+  prove every at in 0..album.size { text[at] == album[at] and text[at] != '_' }
+}
+
+pub proof fn album_is_shared(start: [u8], a: Str, b: Str) {
+  require start.has('_'), a.starts_with(start), b.starts_with(start)
+  claim album_of(a) == album_of(b)
+}
+
+// Whether `text` is one of an item's own labels, or belongs to something that's inside it.
+pub spec fn is_part_of(text: [u8], item: [u8]) -> Bool {
+  text.starts_with(item) and text.size > item.size and text[item.size] is 'a'..='c'
+}
+
+spec fn ends_as_container(text: [u8]) -> Bool { text.last() is some('_' | 'c') }
+
+// A container that a label begins with doesn't reach into its side and take,
+pub proof fn container_ends_before_side(
+  container: [u8],
+  item: [u8],
+  side: Side,
+  take_number: Take,
+) {
+  require ends_as_container(container),
+    spelled_label(item, side, take_number).starts_with(container)
+  claim item.starts_with(container)
+
+  number_is_numbers(take_number)
+  prove are_numbers(spelled_take(take_number))
+  prove spelled_label(item, side, take_number)[container.size - 1] == container[container.size - 1]
+  prove container.size <= item.size
+}
+
+// or into its item's position.
+pub proof fn container_ends_before_position(container: [u8], inner: [u8], position: [Number]) {
+  require ends_as_container(container), spelled_name(inner, position).starts_with(container)
+  claim inner.starts_with(container)
+
+  position_is_numbers(position)
+  prove spelled_name(inner, position)[container.size - 1] == container[container.size - 1]
+  prove container.size <= inner.size
+}
+
 // ## Lemmas
 
 // Numbers are spelled without the letters that mark a side, an item's contents or an album's end.
@@ -64,10 +111,14 @@ proof fn position_is_numbers(position: [Number]) {
   claim are_numbers(spelled(position))
 
   if position.size > 0 {
-    fills_its_band(position[0])
-    bands_have_one_letter(position[0])
+    number_is_numbers(position[0])
     position_is_numbers(position[1..])
   }
 }
 
-proof fn bands_have_one_letter(number: Number) { claim band_of(number).letter.size == 1 }
+proof fn number_is_numbers(number: Number) {
+  claim are_numbers(spelled_number(number))
+
+  fills_its_band(number)
+  prove band_of(number).letter.size == 1
+}
