@@ -98,6 +98,12 @@ pub fn Catalog.insert(edit self, place: Place, batch: Batch) -> List<Text> fails
 
   // The labels rise, and sort together where they were asked for.
   claim if succeeds and (old self).is_valid() { @has_batch_at(old self, result, place) }
+  claim if succeeds { @are_new_items(old self, result, batch) }
+
+  // It's refused just if the label is unknown, or the container is near its limits.
+  claim (fails :unknown_label) == not (old self).has_place(place)
+  claim succeeds or fails :unknown_label or fails :no_room
+  claim if (old self).is_valid() and (old self).has_room_at(place) { never fails :no_room }
 
   Gap { container, lower, upper } = @gap_at(place)
   positions = gap.between(lower, upper, batch.size) else fail :no_room
@@ -106,13 +112,19 @@ pub fn Catalog.insert(edit self, place: Place, batch: Batch) -> List<Text> fails
   }
 
   names = positions.map(position => spelling.item_name(container, position))
+  prove every position in positions {
+    spelled_name(container, position).size <= spelled_name(container, lower).size + 9
+  } by {
+    spelling.name_grows_by_one_number(container, lower, position)
+  }
+
   if names.any(name => name.size > max_item_name_size) { fail :no_room }
 
   var labels = List<Text>()
   for at, name in names {
     invariant labels.size == if batch.has_backs { 2 * at } else { at }
     invariant if (old self).is_valid() { @is_valid() and @has_container(container) }
-    invariant @extends(old self)
+    invariant @extends(old self) and @are_new_items(old self, labels, batch)
     invariant if (old self).is_valid() { @has_batch_at(old self, labels, place) }
     invariant if (old self).is_valid() {
       every label in labels { at == names.size or label < names[at] }
@@ -196,6 +208,7 @@ fn Catalog.issue(edit self, image: Image) -> Text {
 fn Catalog.gap_at(self, place: Place) -> Gap fails Refusal {
   claim if succeeds { @has_place(place) } else { fails :unknown_label and not @has_place(place) }
   claim if succeeds and @is_valid() { @is_gap_at(result, place) }
+  claim if succeeds { @is_between_items(result) }
 
   match place {
     :end_of(album) => @gap_at_end(spelling.album_container(album))
@@ -206,6 +219,7 @@ fn Catalog.gap_at(self, place: Place) -> Gap fails Refusal {
 }
 
 fn Catalog.gap_after(self, name: Str) -> Gap {
+  claim @is_between_items(result)
   claim @items.row(name)?.container == result.container
   claim if @has_valid_items() { @parts_items(result, other => not name.less(other)) }
 
@@ -216,6 +230,7 @@ fn Catalog.gap_after(self, name: Str) -> Gap {
 }
 
 fn Catalog.gap_before(self, name: Str) -> Gap {
+  claim @is_between_items(result)
   claim @items.row(name)?.container == result.container
   claim if @has_valid_items() { @parts_items(result, other => other.less(name)) }
 
@@ -226,6 +241,7 @@ fn Catalog.gap_before(self, name: Str) -> Gap {
 }
 
 fn Catalog.gap_at_end(self, container: Str) -> Gap {
+  claim @is_between_items(result)
   claim result.container == container
   claim if @has_valid_items() { @parts_items(result, _ => true) }
 

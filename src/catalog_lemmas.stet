@@ -24,6 +24,18 @@ spec fn Catalog.parts_items(self, found: Gap, is_ahead: fn([u8]) -> Bool) -> Boo
     }
 }
 
+// Whether each end of a gap is an item's position, or else an end of the container.
+spec fn Catalog.is_between_items(self, found: Gap) -> Bool {
+  (found.lower.size == 0 or @has_item_at(found.container, found.lower))
+    and if found.upper is some(upper) { @has_item_at(found.container, upper) } else { true }
+}
+
+spec fn Catalog.has_item_at(self, container: Text, position: [Number]) -> Bool {
+  any name: Text {
+    @items.row(name) is some(item) and item.container == container and item.position == position
+  }
+}
+
 // Whether a walk has just the items of a container that pass `is_wanted`.
 spec fn Catalog.walks_just(
   self,

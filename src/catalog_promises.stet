@@ -64,6 +64,31 @@ spec fn Catalog.container_of(self, label: Text) -> [u8] {
   if @items.row(image.item) is some(item) { item.container.bytes } else { [] }
 }
 
+// Whether `labels` are the originals of items that `earlier` didn't have. If the batch has backs,
+// each follows its own front.
+pub spec fn Catalog.are_new_items(self, earlier: Catalog, labels: [Text], batch: Batch) -> Bool {
+  every at, label in labels {
+    @images.row(label) is some(image)
+      and image.take_number == 1
+      and earlier.items.row(image.item) is none
+      and if batch.has_backs and at % 2 == 1 {
+        image.side is :back and @item_of(labels[at - 1]) == image.item.bytes
+      } else {
+        image.side is :front
+      }
+  }
+}
+
+// Whether any batch fits. A name may have 200 bytes, and one more number takes up to 9. No number
+// has more than 8 digits, and a batch uses up to 100 of them.
+pub spec fn Catalog.has_room_at(self, place: Place) -> Bool {
+  @container_at(place).size <= 191 and every name: Text {
+    if @items.row(name) is some(item) and item.container.bytes == @container_at(place) {
+      name.size <= 191 and every number in item.position { -99_999_900 <= number < 99_999_900 }
+    }
+  }
+}
+
 pub spec fn Catalog.has_place(self, place: Place) -> Bool {
   match place {
     :end_of(_) => true

@@ -12,9 +12,11 @@ pub fn between(lower: [Number], upper: [Number]?, count: Size) -> List<Position>
     every position in positions { is_between(lower, position, upper) }
   }
 
-  // A position isn't empty, and is at most one number longer than the one before its gap.
+  // A position is one number added to some or all of the one before its gap.
   claim if result is some(positions) {
-    every position in positions { 1 <= position.size <= lower.size + 1 }
+    every position in positions {
+      1 <= position.size <= lower.size + 1 and position[..position.size - 1].is_prefix_of(lower)
+    }
   }
 
   // There's always room, unless a neighbor is within `count` of the last number there is.

@@ -100,6 +100,18 @@ pub proof fn container_ends_before_position(container: [u8], inner: [u8], positi
   prove container.size <= inner.size
 }
 
+pub proof fn name_grows_by_one_number(container: [u8], lower: [Number], position: [Number]) {
+  require position.size > 0, position[..position.size - 1].is_prefix_of(lower)
+  decreases position.size
+  claim spelled_name(container, position).size <= spelled_name(container, lower).size + 9
+
+  if position.size > 1 {
+    name_grows_by_one_number(container, lower[1..], position[1..])
+  } else {
+    fills_its_band(position[0])
+  }
+}
+
 // ## Lemmas
 
 // Numbers are spelled without the letters that mark a side, an item's contents or an album's end.
