@@ -90,11 +90,7 @@ pub fn Catalog.insert(edit self, place: Place, batch: Batch) -> List<Text> fails
   }
 
   // Each label is new, and is on record from now on.
-  claim if succeeds {
-    every label in result {
-      (old @images).row(label) is none and @images.row(label) is not none
-    }
-  }
+  claim if succeeds { @adds_just(old self, result) }
 
   // The labels rise, and sort together where they were asked for.
   claim if succeeds and (old self).is_valid() { @has_batch_at(old self, result, place) }
@@ -125,6 +121,7 @@ pub fn Catalog.insert(edit self, place: Place, batch: Batch) -> List<Text> fails
     invariant labels.size == if batch.has_backs { 2 * at } else { at }
     invariant if (old self).is_valid() { @is_valid() and @has_container(container) }
     invariant @extends(old self) and @are_new_items(old self, labels, batch)
+    invariant @adds_just(old self, labels)
     invariant if (old self).is_valid() { @has_batch_at(old self, labels, place) }
     invariant if (old self).is_valid() {
       every label in labels { at == names.size or label < names[at] }
@@ -141,10 +138,7 @@ pub fn Catalog.insert(edit self, place: Place, batch: Batch) -> List<Text> fails
 // Labels the back of an item that was added without one.
 pub fn Catalog.add_back(edit self, label: Str) -> Text fails Refusal {
   claim if (old self).is_valid() { @is_valid() }
-  claim if succeeds {
-    (old @images).row(result) is none and @images.row(result) is not none
-  }
-
+  claim if succeeds { @adds_just(old self, [result]) }
   claim if succeeds { @is_back_of(result, label) }
 
   // It's refused just if the label is unknown, or the item has a back.
@@ -160,10 +154,7 @@ pub fn Catalog.add_back(edit self, label: Str) -> Text fails Refusal {
 // Labels another take of the same side, after all of its earlier ones.
 pub fn Catalog.retake(edit self, label: Str) -> Text fails Refusal {
   claim if (old self).is_valid() { @is_valid() }
-  claim if succeeds {
-    (old @images).row(result) is none and @images.row(result) is not none
-  }
-
+  claim if succeeds { @adds_just(old self, [result]) }
   claim if succeeds and (old self).is_valid() { @is_last_take_of(result, label) }
 
   // It's refused just if the label is unknown, or the takes' numbers have run out.

@@ -4,6 +4,17 @@ part of catalog
 
 pub spec fn Catalog.has_label(self, label: Text) -> Bool { @images.row(label) is not none }
 
+// Whether the labels that `earlier` didn't have are just `labels`, which has none of them twice.
+pub spec fn Catalog.adds_just(self, earlier: Catalog, labels: [Text]) -> Bool {
+  (every label in labels { @has_label(label) and not earlier.has_label(label) })
+    and (every label: Text {
+      not @has_label(label) or earlier.has_label(label) or labels.has(label)
+    })
+    and every j in 0..labels.size {
+      every i in 0..j { labels[i] != labels[j] }
+    }
+}
+
 // ## Batches
 
 // Whether `labels` rise, and lie together at `place` among the labels of `earlier`.

@@ -41,7 +41,21 @@ pub State is saved_state.Stored {
 }
 
 // This is true of a new store, and `rules` proves that every change keeps it true.
-spec fn State.is_valid(self) -> Bool { @catalog.is_valid() }
+spec fn State.is_valid(self) -> Bool { @catalog.is_valid() and @gives_each_label_once() }
+
+// Every label in a remembered answer is on record, and is in no other request's answer.
+spec fn State.gives_each_label_once(self) -> Bool {
+  every key: (Text, Text) {
+    every label in @labels_given_to(key) {
+      @catalog.has_label(label)
+        and every other: (Text, Text) { other == key or not @labels_given_to(other).has(label) }
+    }
+  }
+}
+
+spec fn State.labels_given_to(self, key: (Text, Text)) -> [Text] {
+  if @receipts.row(key) is some(receipt) and receipt.answer is :ok(labels) { labels } else { [] }
+}
 
 pub proof fn new_state_is_valid() { claim State {}.is_valid() }
 
@@ -66,6 +80,14 @@ pub fn State.answer(edit self, header: Header, command: Command) -> Answer {
   claim @catalog.extends(old @catalog)
   claim @receipts.differs_only_at(old @receipts, (header.station, header.id))
 
+  // A new request's labels are new and different from each other, and no others are issued.
+  claim if earlier is none and result is :ok(labels) { @catalog.adds_just(old @catalog, labels) }
+
+  // They're the labels that it asked for, and it's only refused for a good reason.
+  claim if earlier is none and (old self).is_valid() {
+    is_right_answer(old @catalog, @catalog, command, result)
+  }
+
   // A request that's refused issues nothing.
   claim if result is :refused(_) { identical(@catalog, old @catalog) }
 
@@ -77,6 +99,27 @@ pub fn State.answer(edit self, header: Header, command: Command) -> Answer {
   answer = Answer.ok(@run(command)) catch refusal { Answer.refused(refusal) }
   @receipts.insert(key, Receipt { command, answer })
   answer
+}
+
+spec fn is_right_answer(before: Catalog, after: Catalog, command: Command, answer: Answer) -> Bool {
+  match command {
+    :insert(place, _) if not before.has_place(place) => answer is :refused(:unknown_label)
+    :add_back(named) | :retake(named) if not before.has_label(named) =>
+      answer is :refused(:unknown_label)
+    :insert(place, batch) => match answer {
+      :ok(labels) => labels.size == batch.size * (if batch.has_backs { 2 } else { 1 })
+        and after.are_new_items(before, labels, batch)
+        and after.has_batch_at(before, labels, place)
+      :refused(refusal) => refusal is :no_room and not before.has_room_at(place)
+    }
+    :add_back(named) if before.has_back(named) => answer is :refused(:has_back)
+    :add_back(named) =>
+      answer is :ok(labels) and labels.size == 1 and after.is_back_of(labels[0], named)
+    :retake(named) => match answer {
+      :ok(labels) => labels.size == 1 and after.is_last_take_of(labels[0], named)
+      :refused(refusal) => refusal is :no_room and before.may_lack_takes()
+    }
+  }
 }
 
 fn State.run(edit self, command: Command) -> List<Text> fails Refusal {
