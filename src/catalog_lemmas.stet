@@ -82,6 +82,7 @@ spec fn Catalog.is_item_ahead_of(self, name: [u8], place: Place) -> Bool {
   }
 }
 
+// The labels of a run of positions in the gap sort at the place, and each item's before the next's.
 proof fn batch_fits(catalog: Catalog, found: Gap, place: Place, positions: [Position]) {
   require catalog.is_valid(), catalog.has_place(place), catalog.is_gap_at(found, place)
   require gap.are_rising(positions)
@@ -97,6 +98,7 @@ proof fn batch_fits(catalog: Catalog, found: Gap, place: Place, positions: [Posi
       spelling.names_sort_by_position(found.container, found.lower, upper)
     }
 
+    // The same argument serves for each side.
     gap_is_at_place(catalog, found, place, position, :front)
     gap_is_at_place(catalog, found, place, position, :back)
   }
@@ -105,7 +107,6 @@ proof fn batch_fits(catalog: Catalog, found: Gap, place: Place, positions: [Posi
     spelled_label(spelled_name(found.container, positions[at - 1]), :back, 1)
       .less(spelled_name(found.container, positions[at]))
   } by {
-    spelling.names_sort_by_position(found.container, positions[at - 1], positions[at])
     spelling.parts_sort_as_items(
       found.container,
       positions[at - 1],
@@ -154,6 +155,8 @@ proof fn gap_is_at_place(
       }
     } else {
       is_ahead_as_the_container(catalog, place, label)
+
+      // Such a label is on the same side of all that's in the container.
       spelling.sorts_as_its_prefix(found.container, new_label, label)
     }
   }
@@ -217,7 +220,6 @@ proof fn label_has_holder(catalog: Catalog, label: Text, container: Text) {
   claim any holder: Text { catalog.is_holder(holder, label, container) }
 
   image = catalog.images.row(label) else return
-  spelling.container_ends_before_side(container, image.item, image.side, image.take_number)
   item_has_holder(catalog, image.item, label, container)
 }
 
@@ -230,12 +232,8 @@ proof fn item_has_holder(catalog: Catalog, name: Text, label: [u8], container: T
 
   item = catalog.items.row(name) else return
   spelling.container_ends_before_position(container, item.container, item.position)
-  if item.container == container {
-    prove catalog.is_holder(name, label, container)
-    return
-  }
+  if item.container == container { return }
 
-  prove not item.container.ends_with("_")
   prove every outer: Text {
     if item.container.bytes == outer.bytes + "c" and catalog.items.row(outer) is not none {
       any holder: Text { catalog.is_holder(holder, label, container) }

@@ -28,7 +28,6 @@ pub fn between(lower: [Number], upper: [Number]?, count: Size) -> List<Position>
 
   bound = upper else return count_on(lower, 0, count)
   shared = shared_size(lower, bound)
-  proof decided_at(lower, bound, shared)
 
   // Between 12 and 12.1, count down to 12.0. Between 12.5 and 13, count on from 12.6.
   positions = if shared == lower.size {

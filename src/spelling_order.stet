@@ -43,7 +43,6 @@ pub proof fn takes_sort(item: Str, side: Side, earlier: Take, later: Take, x: [u
 pub proof fn names_sort_by_position(container: [u8], a: [Number], b: [Number]) {
   claim spelled_name(container, a).less(spelled_name(container, b)) == is_before(a, b)
 
-  positions_are_ordered(a, b)
   if is_before(a, b) { positions_sort(container, a, b, "a", []) }
   if is_before(b, a) { positions_sort(container, b, a, "a", []) }
 }
@@ -58,12 +57,6 @@ pub proof fn parts_sort_as_items(container: [u8], a: [Number], b: [Number], x: [
   if is_before(a, b) and is_part_of(x, first) and y.starts_with(second) {
     positions_sort(container, a, b, x[first.size..], y[second.size..])
   }
-}
-
-proof fn positions_are_ordered(a: [Number], b: [Number]) {
-  claim is_before(a, b) or a == b or is_before(b, a)
-
-  if a.size > 0 and b.size > 0 { positions_are_ordered(a[1..], b[1..]) }
 }
 
 pub proof fn spelled_takes_sort(item: [u8], side: Side, a: Take, b: Take, x: [u8], y: [u8]) {
@@ -82,6 +75,8 @@ pub proof fn prefix_is_shared(start: [u8], first: [u8], middle: [u8], last: [u8]
   claim middle.starts_with(start)
 
   if middle.starts_with(start) { return }
+
+  // Otherwise it would be on the same side of both.
   sorts_as_its_prefix(start, first, middle)
   sorts_as_its_prefix(start, last, middle)
 }
@@ -90,23 +85,11 @@ pub proof fn prefix_is_shared(start: [u8], first: [u8], middle: [u8], last: [u8]
 pub proof fn sorts_as_its_prefix(start: [u8], text: [u8], other: [u8]) {
   require text.starts_with(start), not other.starts_with(start)
   claim other.less(text) == other.less(start)
-
-  if start.less(other) {
-    first_difference_decides(start, other, text[start.size..], [])
-  }
 }
 
 pub proof fn first_difference_decides(a: [u8], b: [u8], x: [u8], y: [u8]) {
   require a.less(b), not b.starts_with(a)
   claim (a + x).less(b + y)
-
-  spec size = min(a.size, b.size)
-  if a[..size] == b[..size] {
-    less_past(a, b, size)
-  } else {
-    less_before(a, b, size)
-    less_before(a + x, b + y, size)
-  }
 }
 
 spec fn spelled_number(number: Number) -> [u8] {

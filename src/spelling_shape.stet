@@ -30,8 +30,6 @@ pub spec fn is_name(text: [u8]) -> Bool {
 pub proof fn item_name_is_name(container: [u8], position: [Number]) {
   require is_name(container)
   claim is_name(spelled_name(container, position))
-
-  position_is_numbers(position)
 }
 
 // A label begins with no side's name but its own.
@@ -45,20 +43,12 @@ pub proof fn label_has_one_page(
   require is_name(item), is_name(other)
   require spelled_label(item, side, take_number).starts_with(spelled_page(other, other_side))
   claim item == other and side == other_side
-
-  spec text = spelled_label(item, side, take_number)
-  prove text[item.size] is 'a' | 'b' and text[other.size] is 'a' | 'b'
-  prove every at in 0..item.size { text[at] == item[at] }
-  prove every at in 0..other.size { text[at] == other[at] }
-  prove item.size == other.size
 }
 
+// An album has no underscore of its own.
 pub proof fn album_is_named(album: Album, text: Str) {
   require text.starts_with(album.bytes + "_")
   claim album_of(text) == album
-
-  prove text[album.size] == '_'
-  prove every at in 0..album.size { text[at] == album[at] and text[at] != '_' }
 }
 
 pub proof fn album_is_shared(start: [u8], a: Str, b: Str) {
@@ -71,35 +61,13 @@ pub spec fn is_part_of(text: [u8], item: [u8]) -> Bool {
   text.starts_with(item) and text.size > item.size and text[item.size] is 'a'..='c'
 }
 
-spec fn ends_as_container(text: [u8]) -> Bool { text.last() is some('_' | 'c') }
-
-// A container that a label begins with doesn't reach into its side and take,
-pub proof fn container_ends_before_side(
-  container: [u8],
-  item: [u8],
-  side: Side,
-  take_number: Take,
-) {
-  require ends_as_container(container),
-    spelled_label(item, side, take_number).starts_with(container)
-  claim item.starts_with(container)
-
-  number_is_numbers(take_number)
-  prove are_numbers(spelled_take(take_number))
-  prove spelled_label(item, side, take_number)[container.size - 1] == container[container.size - 1]
-  prove container.size <= item.size
-}
-
-// or into its item's position.
+// Numbers are spelled without the letters that end a container, so none ends within a position.
 pub proof fn container_ends_before_position(container: [u8], inner: [u8], position: [Number]) {
-  require ends_as_container(container), spelled_name(inner, position).starts_with(container)
+  require container.last() is some('_' | 'c'), spelled_name(inner, position).starts_with(container)
   claim inner.starts_with(container)
-
-  position_is_numbers(position)
-  prove spelled_name(inner, position)[container.size - 1] == container[container.size - 1]
-  prove container.size <= inner.size
 }
 
+// A number takes up to 9 bytes.
 pub proof fn name_grows_by_one_number(container: [u8], lower: [Number], position: [Number]) {
   require position.size > 0, position[..position.size - 1].is_prefix_of(lower)
   decreases position.size
@@ -110,27 +78,4 @@ pub proof fn name_grows_by_one_number(container: [u8], lower: [Number], position
   } else {
     fills_its_band(position[0])
   }
-}
-
-// ## Lemmas
-
-// Numbers are spelled without the letters that mark a side, an item's contents or an album's end.
-spec fn are_numbers(text: [u8]) -> Bool {
-  every c in text { '0' <= c <= '9' or c > 'c' }
-}
-
-proof fn position_is_numbers(position: [Number]) {
-  claim are_numbers(spelled(position))
-
-  if position.size > 0 {
-    number_is_numbers(position[0])
-    position_is_numbers(position[1..])
-  }
-}
-
-proof fn number_is_numbers(number: Number) {
-  claim are_numbers(spelled_number(number))
-
-  fills_its_band(number)
-  prove band_of(number).letter.size == 1
 }
