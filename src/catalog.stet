@@ -96,7 +96,7 @@ pub fn Catalog.insert(edit self, place: Place, batch: Batch) -> List<Text> fails
   claim if succeeds and (old self).is_valid() { @has_batch_at(old self, result, place) }
   claim if succeeds { @are_new_items(old self, result, batch) }
 
-  // It's refused just if the label is unknown, or the container is near its limits.
+  // It's only refused if the label is unknown, or the container is near its limits.
   claim (fails :unknown_label) == not (old self).has_place(place)
   claim succeeds or fails :unknown_label or fails :no_room
   claim if (old self).is_valid() and (old self).has_room_at(place) { never fails :no_room }
@@ -157,7 +157,7 @@ pub fn Catalog.retake(edit self, label: Str) -> Text fails Refusal {
   claim if succeeds { @adds_just(old self, [result]) }
   claim if succeeds and (old self).is_valid() { @is_last_take_of(result, label) }
 
-  // It's refused just if the label is unknown, or the takes' numbers have run out.
+  // It's only refused if the label is unknown, or the takes' numbers have run out.
   claim (fails :unknown_label) == not (old self).has_label(label)
   claim succeeds or fails :unknown_label or (fails :no_room and (old self).may_lack_takes())
 

@@ -32,6 +32,17 @@ test "a gap that's split over and over fills up, and the batch that doesn't fit 
   expect catalog.fronts(:after(last), 7).size == 7
 }
 
+test "an album whose numbers have run out refuses a batch at its end, and still takes one elsewhere" {
+  var catalog = Catalog.new()
+  catalog.add_item("a_w99999998", Item { container: "a_", position: [99_999_998] })
+  last = catalog.issue(Image { item: "a_w99999998", side: :front })
+
+  expect catalog.fronts(:end_of("a"), 2) fails :no_room
+  expect catalog.fronts(:end_of("a")) == ["a_w99999999a1"]
+  expect catalog.fronts(:after("a_w99999999a1")) fails :no_room
+  expect catalog.fronts(:after(last), 2) == ["a_w99999998p1a1", "a_w99999998p2a1"]
+}
+
 test "a hundred retakes stay in order, ahead of the back" {
   var catalog = Catalog.new()
   var labels = catalog.fronts(:end_of("a"))

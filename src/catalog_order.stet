@@ -1,6 +1,28 @@
 // Proves how the labels of a valid catalog sort among each other, whatever has been inserted.
 part of catalog
 
+// An item's front sorts before its back, a side's takes in order, and all of those before what's
+// inside the item.
+pub proof fn an_item_sorts_in_reading_order(catalog: Catalog, first: Text, second: Text) {
+  require catalog.is_valid()
+  claim if catalog.images.row(first) is some(a) and catalog.images.row(second) is some(b) {
+    if a.item == b.item and a.side is :front and b.side is :back { first < second }
+  }
+
+  claim if catalog.images.row(first) is some(a) and catalog.images.row(second) is some(b) {
+    if a.item == b.item and a.side == b.side { (first < second) == (a.take_number < b.take_number) }
+  }
+
+  claim if catalog.has_label(first) and second.starts_with(catalog.item_of(first) + "c") {
+    first < second
+  }
+
+  a = catalog.images.row(first) else return
+  b = catalog.images.row(second) else return
+  spelling.spelled_takes_sort(a.item, a.side, a.take_number, b.take_number, [], [])
+  spelling.spelled_takes_sort(a.item, a.side, b.take_number, a.take_number, [], [])
+}
+
 // All that sorts between two labels of one item is that item's too. If those two are of one side,
 // so is all that's between them.
 pub proof fn sides_and_takes_stay_together(
