@@ -15,10 +15,12 @@
 
 ## Rules that must always hold
 1. Sorting my file names as plain text puts them in reading order, whatever is inserted later.
-2. A label that I was given never changes, and is never given for anything else, even after a crash.
-3. If I send a request again, I get the same labels, and no more are issued.
+2. A label that I was given never changes, and is never given for anything else, even after a crash
+   or an upgrade.
+3. If I send a request again, even to a later version, I get the same labels, and no more are issued.
 4. My batch goes where I asked, in one piece, even if another station inserts there at the same time.
 5. Nothing comes between a front and its back, or an original and its retakes, but their own retakes.
+6. Another album's labels never sort among mine.
 
 ## Other rules
 - A datagram gets no reply if it's over 512 bytes, isn't UTF-8, lacks a valid station, id and

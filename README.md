@@ -75,21 +75,49 @@ it restarts. A UUID will do. Ignore replies that have another ID.
 | `full`, `unavailable` | The server is out of space, or couldn't confirm the save. Send it again later, with the same ID |
 
 ## What's proved, and what's tested
-Proved, taking the store library's word for its tables:
-- Text order follows position, whatever ending a file name has. An item's images and contents sort
-  before a later item's, a front before its back, both before the contents, and takes in order.
-- Given the two items around a gap, a batch's positions rise and lie strictly between them.
-- A batch that's accepted gets one label for each side.
-- Every label that's issued is new, and no request changes or removes a label or a remembered answer.
-- The answer to a request for labels is remembered. A repeat gets that answer and changes nothing,
-  and a request that the catalog refuses issues no labels.
+### Proved
+A new request's answer (`State.answer` in src/state.stet):
+- Its labels are new, none comes twice, and no others are issued. No label is ever in the answers to
+  two requests. A request that's refused issues none.
+- A batch has a front for each of its new items, followed by that item's back if backs were asked
+  for. Its labels rise, and sort at the place that was asked for, in that album, with no older label
+  among them.
+- `back` gives the first back of the item that was named. `retake` gives a take of the item and side
+  that were named, which sorts after that side's other takes.
+- The catalog answers `unknown_label` just when the label hasn't been issued, and `has_back` just
+  when the item has a back. A batch doesn't get `no_room` while the names in the album or item that it
+  goes into have at most 191 characters, and their numbers aren't within 100 of running out. Nor
+  does a retake, below 99,999,999 labels.
+- The answer is remembered. A repeat gets that answer, and changes nothing.
 
-Checked on every change: a label that's already in use can't be issued, and nothing is saved if one
-would be. The proof that labels are new rests on that check.
+The labels that have been issued, after any requests at all (src/catalog_order.stet):
+- An item's front sorts before its back, a side's takes in order, and all of those before its contents.
+- Nothing sorts between two takes of a side but that side's takes, or between a front and its back
+  but that item's takes.
+- One album's labels never sort among another's.
+- File names sort as their labels do, whatever their endings.
+- No request changes or removes a label or a remembered answer.
 
-Only tested:
-- Finding the items around a gap, giving each label its place, which requests are accepted, parsing,
-  `neighbors` and `position`. They are compared with a model that keeps each album as a plain list.
-- That simultaneous batches don't interleave, and that labels which were sent survive crashes, power
-  failures and full disks. Those run in simulation, and test/run.py also kills the real server.
-- How short labels stay.
+### Where the proofs stop
+- They go from a parsed request to its answer. They don't cover reading the datagram, writing the
+  reply or saving to disk, and they take the store library's word for its tables.
+- They start from an empty data folder, and show that every change keeps its rows consistent.
+  Nothing checks that of a folder as it's opened, so they don't cover one that something else wrote.
+- They're about requests that get an answer, and don't rule out a panic, which would save nothing.
+- "Sorts" means byte by byte.
+
+### Checked on every change
+A label that's already in use can't be issued, and nothing is saved if one would be. The proof that
+labels are new rests on that check.
+
+### Only tested
+- Parsing, the text of replies, `neighbors` and `position`. Requests and lookups are compared with a
+  model that keeps each album as a plain list.
+- That simultaneous requests take effect one at a time, and that labels which were sent survive
+  crashes, power failures and full disks. The faults are simulated for each request that issues
+  labels, and test/run.py also kills the real server.
+- That this build gives an earlier build's answers from its data folder, and fits new labels among
+  its old ones. test/upgrade.py opens each folder in test/earlier-builds, where record.py says how
+  to add one. It's this test and the examples, and not the proofs, that keep the spelling fixed.
+- The order of `sort` with `--ignore-case`, `--dictionary-order` or `--version-sort`.
+- How short labels stay, and just where `no_room` begins.
