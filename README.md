@@ -85,9 +85,9 @@ A new request's answer (`State.answer` in src/state.stet):
 - `back` gives the first back of the item that was named. `retake` gives a take of the item and side
   that were named, which sorts after that side's other takes.
 - The catalog answers `unknown_label` just when the label hasn't been issued, and `has_back` just
-  when the item has a back. A batch doesn't get `no_room` while the names in the album or item that it
-  goes into have at most 191 characters, and their numbers aren't within 100 of running out. Nor
-  does a retake, below 99,999,999 labels.
+  when the item has a back. A batch doesn't get `no_room` while the items that it goes among or into
+  have names of at most 190 characters, and numbers that aren't within 100 of running out. Nor does
+  a retake, below 99,999,999 labels.
 - The answer is remembered. A repeat gets that answer, and changes nothing.
 
 The labels that have been issued, after any requests at all (src/catalog_order.stet):
