@@ -18,9 +18,11 @@ fn send(socket: Str, datagram: [u8]) -> Text {
 }
 
 // Sends a station's request, and returns the reply without its header.
-fn ask(station: Str, id: Int, request: Str) -> Text {
-  send(station, "{station} {id} {request}").trim_prefix("{station} {id} ").trim_end()
+fn ask_from(socket: Str, station: Str, id: Int, request: Str) -> Text {
+  send(socket, "{station} {id} {request}").trim_prefix("{station} {id} ").trim_end()
 }
+
+fn ask(station: Str, id: Int, request: Str) -> Text { ask_from(station, station, id, request) }
 
 test "each album's leaves are numbered in the order that they're appended" {
   with_server(() => {
@@ -255,14 +257,16 @@ test "a shutdown waits for a request that has begun" {
 // Two stations send a request while something fails, a third sends it afterward, and a fourth comes
 // last. `replies` is what the four would get if they asked in turn and nothing failed. The test
 // runs many times, with a crash, a power loss, a full disk or a failed sync at each step.
-fn expect_survives_faults(request: Str, replies: [Text]) {
-  heard = simulate(() => tasks.map_index(2, i => ask("cam{i}", 1, request)))
+fn expect_survives_faults(request: Str, replies: [Text], replay: Str = "") {
+  heard = simulate(replay: replay, () => tasks.map_index(2, i => ask("cam{i}", 1, request)))
 
   // Another station gets in first, and would take any labels that had been forgotten.
   other = ask("cam2", 1, request)
   power_loss()
   start([])
-  retried = List.filled_by(2, i => ask("cam{i}", 1, request))
+
+  // The network may have repeated a reply, which would still be waiting at the first socket.
+  retried = List.filled_by(2, i => ask_from("retry-{i}", "cam{i}", 1, request))
   for i, reply in heard {
     expect reply == retried[i] or reply is "" | "error full" | "error unavailable"
   }
@@ -322,6 +326,16 @@ test "whatever fails, each request for a retake gets one take, and no take is sk
   with_two_leaves(() => expect_survives_faults("retake a_p1a1", [
     "ok a_p1a2", "ok a_p1a3", "ok a_p1a4", "ok a_p1a5",
   ]))
+}
+
+test "a request that met a full disk is carried out once, though its refusal arrived twice" {
+  with_two_leaves(
+    () => expect_survives_faults(
+      "retake a_p1a1",
+      ["ok a_p1a2", "ok a_p1a3", "ok a_p1a4", "ok a_p1a5"],
+      replay: "disk_full(write, 1), repeated(datagram, 3)",
+    )
+  )
 }
 
 test "every kind of request gets its first answer after a restart, and issues nothing more" {
