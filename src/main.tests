@@ -338,6 +338,30 @@ test "a request that met a full disk is carried out once, though its refusal arr
   )
 }
 
+// A copy finds the first one's receipt before it's on disk, and that save may yet fail.
+test "whatever fails, a copy or a query never shows labels that weren't kept" {
+  with_two_leaves(() => {
+    datagrams = ["cam1 1 append a 1 1", "cam1 1 append a 1 1", "cam1 2 neighbors a_p2a1"]
+    heard = simulate(() => tasks.map_index(3, i => send("socket-{i}", datagrams[i])))
+
+    // Another station gets in first, and would take the label if it had been forgotten.
+    power_loss()
+    start([])
+    other = ask("cam2", 1, "append a 1 1")
+    retried = ask("cam1", 1, "append a 1 1")
+    expect [other, retried].sorted() == ["ok a_p3a1", "ok a_p4a1"]
+
+    for reply in heard[..2] {
+      if reply is "" | "cam1 1 error full\n" | "cam1 1 error unavailable\n" { continue }
+      expect reply == "cam1 1 ok a_p3a1\n" and retried == "ok a_p3a1"
+    }
+
+    if heard[2] is not "" | "cam1 2 ok a_p1a1 -\n" {
+      expect heard[2] == "cam1 2 ok a_p1a1 a_p3a1\n" and retried == "ok a_p3a1"
+    }
+  })
+}
+
 test "every kind of request gets its first answer after a restart, and issues nothing more" {
   exchanges: List<(Text, Text)> = [
     ("retake a_p1b1", "error unknown_label"),
