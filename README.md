@@ -9,6 +9,8 @@ sorting the names as plain text gives the reading order, whatever is found and i
 - The folder `data` is the only record of what has been issued, so back it up. After the first start,
   set `DATA_THERE=1`. The server then refuses a missing or mistyped folder, where otherwise it would
   start afresh and issue the same labels again.
+- Stop the server before you move the folder. A restored backup, or any other copy, knows nothing of
+  the labels that were issued after it was made, and issues them again.
 - There's no sign-in, so listen only on the stations' own network.
 - A million labels took about 150 MB of memory and as much disk, and under two seconds to load.
 
@@ -40,7 +42,11 @@ and below zero `k9`, `k8`. A `c` leads to an item's contents. The example above 
     smith_p2b1       leaf 2, back
 
 A thousand items inserted at one place, forward or backward, add five characters at most. Inserting
-between the two newest items adds two each time, and an item's name is limited to 200.
+between the two newest items adds up to two each time, and an item's name is limited to 200.
+
+Sort byte by byte, as `LC_ALL=C ls` does, or keep each album in its own folder. Other orders can mix
+albums: an English locale's `ls` puts `jones-photos_p1a1` between `jones_p9a1` and `jones_q10a1`, and
+a version sort mixes `vol1` with `vol01`.
 
 ## The protocol
 A request is one datagram of up to 512 bytes, `STATION ID COMMAND ARGUMENTS`. The reply is
@@ -63,7 +69,8 @@ has up to 40, and can't begin with a hyphen.
 
 **Give every request a new ID, and send it again unchanged until it's answered.** The server
 remembers the answer to each request for labels forever, so a station mustn't start its ids over when
-it restarts. A UUID will do. Ignore replies that have another ID.
+it restarts. A UUID will do if it's in lower case, since an ID with a capital gets no reply. Ignore
+replies that have another ID.
 
 | Reason | Meaning |
 |-|-|
@@ -71,7 +78,7 @@ it restarts. A UUID will do. Ignore replies that have another ID.
 | `id_in_use` | The station has used this ID to ask for other labels |
 | `unknown_label` | That label hasn't been issued |
 | `has_back` | The item's back already has a label. Use `retake` for another |
-| `no_room` | The gap has no more labels that are short enough |
+| `no_room` | The labels would be too long, or their numbers have run out. A smaller batch may still fit |
 | `full`, `unavailable` | The server is out of space, or couldn't confirm the save. Send it again later, with the same ID |
 
 ## What's proved, and what's tested
@@ -119,5 +126,5 @@ labels are new rests on that check.
 - That this build gives an earlier build's answers from its data folder, and fits new labels among
   its old ones. test/upgrade.py opens each folder in test/earlier-builds, where record.py says how
   to add one. It's this test and the examples, and not the proofs, that keep the spelling fixed.
-- The order of `sort` with `--ignore-case`, `--dictionary-order` or `--version-sort`.
+- That `sort` keeps one album in order with `--ignore-case`, `--dictionary-order` or `--version-sort`.
 - How short labels stay, and just where `no_room` begins.
