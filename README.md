@@ -92,9 +92,10 @@ A new request's answer (`State.answer` in src/state.stet):
 - `back` gives the first back of the item that was named. `retake` gives a take of the item and side
   that were named, which sorts after that side's other takes.
 - The catalog answers `unknown_label` just when the label hasn't been issued, and `has_back` just
-  when the item has a back. A batch doesn't get `no_room` while the items that it goes among or into
-  have names of at most 190 characters, and numbers that aren't within 100 of running out. Nor does
-  a retake, below 99,999,999 labels.
+  when the item has a back.
+- A batch doesn't get `no_room` while every item in its album has a name of at most 190 characters,
+  and numbers that aren't within 100 of running out. Nor does a retake, while the server has under
+  99,999,999 labels.
 - The answer is remembered. A repeat gets that answer, and changes nothing.
 
 The labels that have been issued, after any requests at all (src/catalog_order.stet):
@@ -106,8 +107,9 @@ The labels that have been issued, after any requests at all (src/catalog_order.s
 - No request changes or removes a label or a remembered answer.
 
 ### Where the proofs stop
-- They go from a parsed request to its answer. They don't cover reading the datagram, writing the
-  reply or saving to disk, and they take the store library's word for its tables.
+- They go from a parsed request to its answer. They don't cover reading the datagram, passing on its
+  station and id, writing the reply or saving to disk. They take the store library's word for its
+  tables.
 - They start from an empty data folder, and show that every change keeps its rows consistent.
   Nothing checks that of a folder as it's opened, so they don't cover one that something else wrote.
 - They're about requests that get an answer, and don't rule out a panic, which would save nothing.
@@ -127,4 +129,4 @@ labels are new rests on that check.
   its old ones. test/upgrade.py opens each folder in test/earlier-builds, where record.py says how
   to add one. It's this test and the examples, and not the proofs, that keep the spelling fixed.
 - That `sort` keeps one album in order with `--ignore-case`, `--dictionary-order` or `--version-sort`.
-- How short labels stay, and just where `no_room` begins.
+- How short labels stay, that they fit in a file name, and just where `no_room` begins.
