@@ -3,7 +3,23 @@
 ## Open questions about the spec
 - **Who may ask for labels?** The spec has no sign-in, so anyone who can reach the port may. A label
   can't be withdrawn, and a reply can be much larger than its request, so the port has to stay on
-  the stations' own network.
+  the stations' own network. Refusals are remembered too, so one sender can fill the server's memory,
+  and then no station gets new labels.
+- **What should happen after a backup is restored?** The server doesn't know the labels that were
+  issued since, and issues them again. So it does if its journal is cut short after a crash. Avoiding
+  that takes a second record, or a way to tell it the file names that exist.
+- **Should a missing data folder stop the server?** It warns and starts afresh, and so issues the same
+  labels again, unless `DATA_THERE=1` is set. It could refuse unless it's told that this is the first
+  start.
+- **May a station ever start its ids over?** It mustn't today. If it does, and asks for the same
+  thing, it gets the old labels for a new page, since that looks like a retransmission.
+- **Does "plain text sorting" include a locale's order?** It's taken to mean byte by byte. An English
+  locale can mix the albums `jones` and `jones-photos`, and the server could refuse such a name. A
+  Czech one misplaces an item's contents once over a thousand have been put ahead of the first.
+- **May a gap fill up for good?** Splitting the newest gap about 80 to 190 times, or nesting about 50
+  to 65 deep, ends in `no_room`, so that labels fit in file names.
+- **Is 100 items enough for a batch?** A longer run takes several requests. Another station's batch
+  can come between two `append`s, so continue `after` the last label that you were given.
 - **Where does something inside an item go?** The spec keeps fronts with their backs, so it goes
   after the item's back, and never between the two sides. A letter that lies loose between two
   leaves can be put `after` the first of them, or `inside` it if it belongs to that leaf.
@@ -31,4 +47,3 @@
 - Nothing can be deleted or moved. A label that was issued by mistake still counts as a page.
 - A batch is whole when it's issued. A later request may still name one of its items, and insert there.
 - Takes from the tenth on are spelled like other numbers, as in `smith_p1aq10`.
-- A restored backup doesn't know the labels that were issued after it, and would issue them again.
