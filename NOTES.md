@@ -1,33 +1,12 @@
 # Notes
 
 ## Open questions about the spec
-- **Who may ask for labels?** The spec has no sign-in, so anyone who can reach the port may. A label
-  can't be withdrawn, and a reply can be much larger than its request, so the port has to stay on
-  the stations' own network. Refusals are remembered too, so one sender can fill the server's memory,
-  and then no station gets new labels.
 - **What should happen after a backup is restored?** The server doesn't know the labels that were
   issued since, and issues them again. So it does if its journal is cut short after a crash. Avoiding
   that takes a second record, or a way to tell it the file names that exist.
 - **Should a missing data folder stop the server?** It warns and starts afresh, and so issues the same
   labels again, unless `DATA_THERE=1` is set. It could refuse unless it's told that this is the first
   start.
-- **May a station ever start its ids over?** It mustn't today. If it does, and asks for the same
-  thing, it gets the old labels for a new page, since that looks like a retransmission.
-- **Does "plain text sorting" include a locale's order?** It's taken to mean byte by byte. An English
-  locale can mix the albums `jones` and `jones-photos`, and the server could refuse such a name. A
-  Czech one misplaces an item's contents once over a thousand have been put ahead of the first.
-- **May a gap fill up for good?** Splitting the newest gap about 80 to 190 times, or nesting about 50
-  to 65 deep, ends in `no_room`, so that labels fit in file names.
-- **Is 100 items enough for a batch?** A longer run takes several requests. Another station's batch
-  can come between two `append`s, so continue `after` the last label that you were given.
-- **Where does something inside an item go?** The spec keeps fronts with their backs, so it goes
-  after the item's back, and never between the two sides. A letter that lies loose between two
-  leaves can be put `after` the first of them, or `inside` it if it belongs to that leaf.
-- **Which of two batches at the same place comes first?** Each goes right beside the item that it
-  names. So the later of two batches `after` one item is read first, and the later of two batches
-  `before` or `inside` one item is read last.
-- **What counts as a page?** Each side that has a label, including those of inserted items. A retake
-  is the same page as its original.
 
 ## Rules that must always hold
 1. Sorting my file names as plain text puts them in reading order, whatever is inserted later.
@@ -39,6 +18,20 @@
 6. Another album's labels never sort among mine.
 
 ## Other rules
+- There's no sign-in, so anyone who can reach the port may ask for labels. Refusals are remembered
+  too, so one sender can fill the server's memory, and then no station gets new labels.
+- A station never starts its ids over. If one does, and asks for the same thing, it gets the old
+  labels for a new page, since that looks like a retransmission.
+- Sorting is byte by byte. No album's name is refused for how a locale would sort it.
+- A gap may fill for good. Splitting the newest gap about 80 to 190 times, or nesting about 50 to 65
+  deep, ends in `no_room`, so that labels fit in file names.
+- A batch has 100 items at most. Another station's batch can come between two `append`s, so a longer
+  run continues `after` the last label that it was given.
+- An item's contents follow its back, and never go between its two sides.
+- Each batch goes right beside the item that it names. So the later of two batches `after` one item
+  is read first, and the later of two batches `before` or `inside` one item is read last.
+- Each side that has a label is a page, including those of inserted items. A retake is the same page
+  as its original.
 - A datagram gets no reply if it's over 512 bytes, isn't UTF-8, lacks a valid station, id and
   command word, or is itself a reply.
 - A request is known by its station and id, and not by the address that it came from.
