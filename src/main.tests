@@ -204,6 +204,19 @@ test "an id can't be used for a different request" {
   })
 }
 
+test "a station and an id may have capitals, and are compared exactly" {
+  with_server(() => {
+    id = "AEA621FE-C985-4C03-B720-C11C35DA34B0"
+    for _ in 0..2 {
+      expect send("cam1", "Cam1 {id} append lee 1 1") == "Cam1 {id} ok lee_p1a1\n"
+    }
+
+    lower = id.lower_ascii()
+    expect send("cam1", "Cam1 {lower} append lee 1 1") == "Cam1 {lower} ok lee_p2a1\n"
+    expect send("cam1", "cam1 {id} append lee 1 1") == "cam1 {id} ok lee_p3a1\n"
+  })
+}
+
 test "copies of a request that arrive together issue one batch" {
   with_server(() => {
     replies = simulate(only: [], () => {
