@@ -28,3 +28,19 @@ test "a station's name and a request's id have up to 64 characters" {
   expect read_message(each("{longest}x 1".bytes, "cam1 {longest}x".bytes, "Cam1 1") + " position a")
     is none
 }
+
+const word_characters = "ABCDEFGHIJKLMNOPQRSTUVWXYZabcdefghijklmnopqrstuvwxyz0123456789-"
+
+test "a station and an id may have any letter, digit or hyphen, and the reply repeats them" {
+  byte = u8(each(0..128))
+  if byte.is_space() { return }
+
+  word = "{Char(byte)}x{Char(byte)}"
+  header = each("{word} 1", "cam1 {word}")
+  message = read_message("{header} position a")
+  if word_characters.has(byte) {
+    expect message is some(it) and it.header.reply(:ok(["1", "1"])) == "{header} ok 1 1\n"
+  } else {
+    expect message is none
+  }
+}
