@@ -64,13 +64,13 @@ A request is one datagram of up to 512 bytes, `STATION ID COMMAND ARGUMENTS`. Th
 | `position LABEL` | That side's current page number, from 1, and the album's count of pages |
 
 COUNT is 1 to 100 items, and SIDES is 1 for fronts only or 2 for fronts and backs. A batch's labels
-come in reading order. STATION and ID have up to 64 lower-case letters, digits and hyphens. An ALBUM
-has up to 40, and can't begin with a hyphen.
+come in reading order. STATION and ID have up to 64 letters (A to Z and a to z), digits and hyphens.
+They're compared exactly, so `Cam1` and `cam1` are two stations. An ALBUM has up to 40 lower-case
+letters, digits and hyphens, and can't begin with a hyphen.
 
 **Give every request a new ID, and send it again unchanged until it's answered.** The server
 remembers the answer to each request for labels forever, so a station mustn't start its ids over when
-it restarts. A UUID will do if it's in lower case, since an ID with a capital gets no reply. Ignore
-replies that have another ID.
+it restarts. A UUID will do. Ignore replies that have another ID.
 
 | Reason | Meaning |
 |-|-|

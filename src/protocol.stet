@@ -9,7 +9,7 @@ pub const max_request_size = 512
 pub type Word = Text where is_word(it)
 
 fn is_word(text: Str) -> Bool {
-  1 <= text.size <= 64 and text.bytes.all(c => c is 'a'..='z' | '0'..='9' | '-')
+  1 <= text.size <= 64 and text.bytes.all(c => c is 'A'..='Z' | 'a'..='z' | '0'..='9' | '-')
 }
 
 // This begins a request and its reply.

@@ -25,7 +25,7 @@ test "a datagram is answered only if it begins with its reply's header" (datagra
 test "a station's name and a request's id have up to 64 characters" {
   longest = "x".repeat(64)
   expect read_message("{longest} {longest} position a") is not none
-  expect read_message(each("{longest}x 1".bytes, "cam1 {longest}x".bytes, "Cam1 1") + " position a")
+  expect read_message(each("{longest}x 1".bytes, "cam1 {longest}x".bytes, "Cäm1 1") + " position a")
     is none
 }
 
