@@ -1,8 +1,8 @@
 // These tests run the real main on a simulated network, disk and clock.
 import tasks
 import server/scenarios {
-  checkpoint, kill, power_loss, send_sigterm, set_disk_fault, start, udp_connect_to, wait,
-  write_bytes,
+  checkpoint, kill, main_host, power_loss, send_sigterm, set_disk_fault, start, start_command,
+  udp_connect_to, wait, write_bytes,
 }
 
 with scenarios
@@ -401,5 +401,24 @@ test "every kind of request gets its first answer after a restart, and issues no
     expect ask("cam2", 0, "position a_p2a1") == "ok 7 7"
     expect ask("cam2", 1, "retake a_p1a1") == "ok a_p1a3"
     expect ask("cam2", 2, "retake a_p1b1") == "ok a_p1b3"
+  })
+}
+
+// ## The data folder
+
+// Returns the log of a start that has to exit with code 2.
+fn refused_start(arguments: Str) -> Text {
+  server = start_command("--listen 127.0.0.1:8090 {arguments}")
+  expect server.wait_for_exit(1m) == 2 and server.stdout() == ""
+  server.stderr()
+}
+
+test "a mistyped folder is refused, and isn't created" {
+  with_server(() => {
+    expect ask("cam1", 1, "append smith 1 1") == "ok smith_p1a1"
+    send_sigterm()
+    log = refused_start("--data dtaa")
+    expect log.contains("dtaa") and log.contains("--new")
+    expect not main_host().edit_disk(disk => disk.is_folder("dtaa"))
   })
 }
