@@ -1,8 +1,8 @@
 // These tests run the real main on a simulated network, disk and clock.
 import tasks
 import server/scenarios {
-  checkpoint, kill, main_host, power_loss, send_sigterm, set_disk_fault, start, start_command,
-  udp_connect_to, wait, write_bytes,
+  checkpoint, kill, main_host, power_loss, read_file_bytes, remove_file, send_sigterm,
+  set_disk_fault, start, start_command, udp_connect_to, wait, write_bytes, write_file,
 }
 
 with scenarios
@@ -420,5 +420,38 @@ test "a mistyped folder is refused, and isn't created" {
     log = refused_start("--data dtaa")
     expect log.contains("dtaa") and log.contains("--new")
     expect not main_host().edit_disk(disk => disk.is_folder("dtaa"))
+  })
+}
+
+// Removes a file, or keeps just its first bytes, as a copy that went wrong might.
+fn lose_file(path: Str, bytes_left: Size?) {
+  bytes = read_file_bytes(path) else panic("{path} is missing")
+  if bytes_left is some(size) {
+    write_file(path, bytes.first_items(size))
+  } else {
+    remove_file(path)
+  }
+}
+
+test "whatever the folder has lost, the server either knows its labels or doesn't start" {
+  with_server(() => {
+    expect ask("cam1", 1, "append a 1 1") == "ok a_p1a1"
+    send_sigterm()
+
+    for name in ["state.0", "state.1"] {
+      if each(true, false) { lose_file("data/{name}", each(none, 0, 1, 64)) }
+    }
+
+    if each(true, false) {
+      for name in ["state.end", "state.repeats", "state.room"] { remove_file("data/{name}") }
+    }
+
+    write_file("data/README.txt", "This isn't the server's.")
+    server = start_command("--listen 127.0.0.1:8090 --data data")
+    if server.wait_for_exit(1m) is some(code) {
+      expect code is 2 | 4 and server.stdout() == ""
+    } else {
+      expect ask("cam2", 1, "append a 1 1") == "ok a_p2a1"
+    }
   })
 }
