@@ -4,9 +4,6 @@
 - **What should happen after a backup is restored?** The server doesn't know the labels that were
   issued since, and issues them again. So it does if its journal is cut short after a crash. Avoiding
   that takes a second record, or a way to tell it the file names that exist.
-- **Should a missing data folder stop the server?** It warns and starts afresh, and so issues the same
-  labels again, unless `DATA_THERE=1` is set. It could refuse unless it's told that this is the first
-  start.
 
 ## Rules that must always hold
 1. Sorting my file names as plain text puts them in reading order, whatever is inserted later.
@@ -16,6 +13,7 @@
 4. My batch goes where I asked, in one piece, even if another station inserts there at the same time.
 5. Nothing comes between a front and its back, or an original and its retakes, but their own retakes.
 6. Another album's labels never sort among mine.
+7. The server never starts with no data unless I tell it to.
 
 ## Other rules
 - There's no sign-in, so anyone who can reach the port may ask for labels. Refusals are remembered
@@ -40,3 +38,5 @@
 - Nothing can be deleted or moved. A label that was issued by mistake still counts as a page.
 - A batch is whole when it's issued. A later request may still name one of its items, and insert there.
 - Takes from the tenth on are spelled like other numbers, as in `smith_p1aq10`.
+- A folder holds data from its first start on, even if no label has been issued. Other files in it,
+  such as `lost+found`, don't count.

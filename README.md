@@ -4,11 +4,14 @@ sorting the names as plain text gives the reading order, whatever is found and i
 
 ## Running it
     stet build
-    tmp/main --listen 127.0.0.1:7400 --data data
+    tmp/main --listen 127.0.0.1:7400 --data data --new   # the first start
+    tmp/main --listen 127.0.0.1:7400 --data data         # every later one
 
-- The folder `data` is the only record of what has been issued, so back it up. After the first start,
-  set `DATA_THERE=1`. The server then refuses a missing or mistyped folder, where otherwise it would
-  start afresh and issue the same labels again.
+- The folder `data` is the only record of what has been issued, so back it up.
+- Without `--new`, a folder that's missing or holds no data is refused. With it, a folder that holds
+  data is refused. Either refusal exits with code 2, and changes nothing.
+- `DATA_THERE=1` isn't needed, though the first start's log still advises it. It does no harm on a
+  later start, but unset it for `--new`.
 - Stop the server before you move the folder. A restored backup, or any other copy, knows nothing of
   the labels that were issued after it was made, and issues them again.
 - There's no sign-in, so listen only on the stations' own network.

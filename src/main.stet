@@ -1,4 +1,4 @@
-// labels --listen HOST:PORT --data FOLDER
+// labels --listen HOST:PORT --data FOLDER [--new]
 //
 // A UDP server that issues permanent, sortable labels for scanned pages. README.md has the
 // protocol.
@@ -9,13 +9,18 @@ import serving
 import system
 import tasks
 import server/saved_state
+import ./data_folder
 import ./state { database }
 import ./talk
 
 data Options is cli.Cli {
   listen: net.Address,  // where stations send their requests
   data: cli.File,       // the folder that holds the issued labels
+  new: Bool,            // make the first start, on a folder that holds no data
 }
+
+// The store is never opened, and so never created, unless its folder has passed the check.
+claim before saved_state.Database.open_in(_, folder, _) { data_folder.check(folder, _) returned _ }
 
 fn serve_until_stopped(address: net.Address) {
   _serving = serving.begin()
@@ -32,12 +37,14 @@ fn serve_until_stopped(address: net.Address) {
   if not was_told_to_stop { fail error.other("the socket failed") }
 }
 
-// The exit code is 2 for a bad option, 3 if the data is in use, 4 if it's damaged, and 1 for any
-// other failure.
+// The exit code is 2 for a bad option or the wrong folder, 3 if the data is in use, 4 if it's
+// damaged, and 1 for any other failure.
 fn main() {
   system.private_file_modes()
   options = cli.read<Options>("labels")
-  with saved_state.Store = database.open_in(options.data.path()) {
+  folder = options.data.path()
+  data_folder.check(folder, options.new)
+  with saved_state.Store = database.open_in(folder) {
     database.upkeep().run(() => serve_until_stopped(options.listen))
   }
 }

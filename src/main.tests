@@ -7,8 +7,19 @@ import server/scenarios {
 
 with scenarios
 
+// Starts the server, or restarts it. Later starts get the same options, even those after a fault.
+fn start_with(options: [Text]) {
+  start(["--listen", "127.0.0.1:8090", "--data", "data"] + options)
+}
+
+fn with_empty_disk(scenario: fn()) { scenarios.run(main, autostart: false, scenario) }
+
 fn with_server(scenario: fn()) {
-  scenarios.run(main, settings: ["--listen", "127.0.0.1:8090", "--data", "data"], scenario)
+  with_empty_disk(() => {
+    start_with(["--new"])
+    start_with([])
+    scenario()
+  })
 }
 
 // Sends a datagram from the named socket, and returns the reply, which is empty if none came.
@@ -411,6 +422,41 @@ fn refused_start(arguments: Str) -> Text {
   server = start_command("--listen 127.0.0.1:8090 {arguments}")
   expect server.wait_for_exit(1m) == 2 and server.stdout() == ""
   server.stderr()
+}
+
+// Returns the log of a start that has to exit with code 2, and leave the disk as it was.
+fn refused_untouched(arguments: Str) -> Text {
+  changes = main_host().edit_disk(disk => disk.changes_tried)
+  log = refused_start(arguments)
+  expect main_host().edit_disk(disk => disk.changes_tried) == changes
+  log
+}
+
+test "the first start takes --new, and no later one does" {
+  with_empty_disk(() => {
+    expect refused_untouched("--data data").contains("data is missing or holds no data")
+    if each(true, false) {
+      main_host().edit_disk(disk => { disk.folders["data"] = true })
+      expect refused_untouched("--data data").contains("data is missing or holds no data")
+    }
+
+    start_with(["--new"])
+    labels = "ok smith_p1a1 smith_p1b1 smith_p2a1 smith_p2b1"
+    expect ask("cam1", 1, "append smith 2 2") == labels
+    if each(true, false) { send_sigterm() } else { kill() }
+
+    expect refused_untouched("--data data --new").contains("data already holds data")
+    start_with(each([], ["DATA_THERE=1"]))
+    expect ask("cam2", 1, "append smith 1 1") == "ok smith_p3a1"
+    expect ask("cam1", 1, "append smith 2 2") == labels
+  })
+}
+
+test "--new is refused after the first start, even if no label was issued" {
+  with_server(() => {
+    send_sigterm()
+    expect refused_untouched("--data data --new").contains("Start without --new")
+  })
 }
 
 test "a mistyped folder is refused, and isn't created" {

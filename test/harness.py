@@ -9,15 +9,15 @@ import time
 ADDRESS = ("127.0.0.1", int(os.environ["PORT"]))
 
 
-def launch(data, port=ADDRESS[1], **settings):
-    command = [os.environ["PROGRAM"], "--listen", f"127.0.0.1:{port}", "--data", data]
+def launch(data, *options, port=ADDRESS[1], **settings):
+    command = [os.environ["PROGRAM"], "--listen", f"127.0.0.1:{port}", "--data", data, *options]
     server = subprocess.Popen(command, stdout=subprocess.PIPE, env=os.environ | settings)
     atexit.register(server.kill)
     return server
 
 
-def start(data, **settings):
-    server = launch(data, **settings)
+def start(data, *options, **settings):
+    server = launch(data, *options, **settings)
     assert server.stdout.readline().startswith(b"listening on")
     return server
 

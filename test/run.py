@@ -24,7 +24,7 @@ def stations_share_a_gap_through_a_kill(server):
             if number == 0 and id == 10:
                 server.kill()
                 server.wait()
-                server = start("data", DATA_THERE="1")
+                server = start("data")
         assert batches == [station.send(id, f"{place} 5 2") for id in range(25)]
         assert all(batch[0] == "ok" for batch in batches)
         return [batch[1:] for batch in batches]
@@ -74,10 +74,12 @@ def the_largest_reply_arrives():
 
 def a_second_server_cannot_issue_the_same_labels():
     assert launch("data", port=ADDRESS[1] + 1).wait(30) == 3
-    assert launch("mistyped", port=ADDRESS[1] + 1, DATA_THERE="1").wait(30) == 2
+    assert launch("mistyped", port=ADDRESS[1] + 1).wait(30) == 2
+    assert not os.path.exists("mistyped")
+    assert launch("data", "--new", port=ADDRESS[1] + 1).wait(30) == 2
 
 
-running = stations_share_a_gap_through_a_kill(start("data"))
+running = stations_share_a_gap_through_a_kill(start("data", "--new"))
 real_tools_sort_file_names_in_reading_order()
 the_largest_reply_arrives()
 a_second_server_cannot_issue_the_same_labels()

@@ -6,7 +6,7 @@ import os
 import tarfile
 from pathlib import Path
 
-from harness import Station, start, walk
+from harness import Station, launch, start, walk
 
 
 def every_request_gets_its_old_reply(exchanges):
@@ -54,8 +54,10 @@ for path in archives:
     commands = [it for it in exchanges if not it["request"].startswith(("position", "neighbors"))]
     issued = [label for it in commands if it["reply"][0] == "ok" for label in it["reply"][1:]]
 
+    assert launch(data, "--new").wait(30) == 2
+
     # The lookups come out the same only if no label is lost, and the repeats issue no more.
-    server = start(data, DATA_THERE="1")
+    server = start(data)
     every_request_gets_its_old_reply(commands + exchanges)
     for album in ["smith", "smith-2"]:
         new_labels_fit_among_the_old(album, issued)

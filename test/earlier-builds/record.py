@@ -70,7 +70,7 @@ def without_owner(member):
 
 with tempfile.TemporaryDirectory() as temporary, tarfile.open(sys.argv[1], "x:xz") as archive:
     folder = Path(temporary)
-    server = start(folder / "data")
+    server = start(folder / "data", "--new")
 
     # One album ends up in the snapshot, and the other in the journal that follows it.
     label_an_album("smith")
