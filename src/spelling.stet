@@ -6,7 +6,7 @@
 //                a1    its front, first take
 //
 // Issued labels are permanent, so nothing here may ever change how one is spelled.
-part spelling_order, spelling_shape
+part spelling_order, spelling_reading, spelling_shape
 
 pub const max_number = 99_999_999
 pub const min_number = -100_000_000

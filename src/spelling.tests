@@ -14,3 +14,30 @@ test "an album's name is safe in a file name, whatever the file system" {
   expect is_album(each("a", "1987-12", "x".repeat(40)))
   expect not is_album(each("", "Smith", "a_b", "a.b", "a/b", "-rf", "é", "x".repeat(41)))
 }
+
+test "a label reads back" (first: Number, rest: Position, side: Side, take_number: Take) {
+  container = each("abc-1_", "abc-1_p1c")
+  position: Position = [first] + rest
+  name = item_name(container, position)
+  expect read_item_name(name) == (container, position)
+  expect read_label(label(name, side, take_number)) == (name, side, take_number)
+}
+
+test "numbers read back where their length changes" {
+  number = Number.of(each(-1, 1) * 10.pow(each(0..=8)) + each(-2..=1)) else return
+  expect read_number(spell_number(number)) == number
+}
+
+test "a side or a take that's spelled another way isn't read" {
+  ending = each("", "a", "a0", "a01", "a10", "ap5", "aq05", "ak9", "A1", "c1", "a1 ", "ax100000000")
+  expect read_label("z_p1{ending}") is none
+}
+
+test "a position that's spelled another way isn't read" {
+  zeros = "0".repeat(30)
+  position =
+    each("", "1", "p", "p10", "q05", "q5", "l9", "o1", "j90", "P1", "p-1", "pé", "k{zeros}")
+  expect read_item_name("z_{position}") is none
+}
+
+expect read_item_name(each("p1", "_p1", "Z_p1", "-z_p1", "y_z_p1")) is none
