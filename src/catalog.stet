@@ -6,7 +6,7 @@ import ./spelling {
   Album, is_before, is_part_of, Number, Position, Side, spelled_label, spelled_name, Take,
 }
 
-part catalog_rules, catalog_order, catalog_promises, catalog_lemmas
+part catalog_recording, catalog_rules, catalog_order, catalog_promises, catalog_lemmas
 
 // This keeps a reply within one datagram.
 pub const max_batch_size = 100

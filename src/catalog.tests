@@ -66,3 +66,30 @@ test "a catalog that has changed or lost a row doesn't keep all of the earlier o
 
   expect not later.keeps_all_of(earlier)
 }
+
+// ## Putting labels on record
+
+fn catalog_of(texts: [Text]) -> Catalog {
+  var catalog = Catalog.new()
+  for text in texts {
+    catalog.put_on_record(read_label(text) else panic("{text} isn't a label"))
+  }
+
+  catalog
+}
+
+test "a label brings in its earlier takes, and the first front of its item and of its holders" {
+  expect catalog_of(["jones_p2cp1b3"]).images.all().keys()
+    == ["jones_p2a1", "jones_p2cp1a1", "jones_p2cp1b1", "jones_p2cp1b2", "jones_p2cp1b3"]
+}
+
+test "it doesn't bring in a back, or the items that it was put between" {
+  expect catalog_of(["a_p5p3ck9cp2a2"]).images.all().keys()
+    == ["a_p5p3a1", "a_p5p3ck9a1", "a_p5p3ck9cp2a1", "a_p5p3ck9cp2a2"]
+}
+
+test "a label is read only if its album, its name and all of its holders are within the limits" {
+  expect read_label(each("{"a".repeat(40)}_p1a1", "a_{"p1".repeat(99)}bw99999999")) is not none
+  expect read_label(each("{"a".repeat(41)}_p1a1", "ab_{"p1".repeat(99)}a1")) is none
+  expect read_label(each("a_cp1a1", "a_p1ccp1a1", "a_q05cp1a1", "A_p1cp1a1", "cp1a1", "")) is none
+}

@@ -1,7 +1,7 @@
 // The saved data, and the rules that every change to it has to follow.
 import server/saved_state
 import server/store
-import ./catalog { Catalog }
+import ./catalog { Catalog, Label }
 import ./protocol { Command, Header, Query }
 import ./refusal { Answer, Refusal }
 
@@ -128,6 +128,20 @@ fn State.run(edit self, command: Command) -> List<Text> fails Refusal {
     :add_back(label) => [@catalog.add_back(label)]
     :retake(label) => [@catalog.retake(label)]
   }
+}
+
+// A change stops taking labels once it has added this many, since the store limits its size.
+const labels_per_change = 10_000
+
+// Puts the first of `labels` on record, as many as suit one change, and returns how many that was.
+pub fn State.put_some_on_record(edit self, labels: [Label]) -> Size {
+  count_before = @catalog.label_count()
+  for at, label in labels {
+    @catalog.put_on_record(label)
+    if @catalog.label_count() - count_before >= labels_per_change { return at + 1 }
+  }
+
+  labels.size
 }
 
 // A query leaves no receipt, so its answer is always the current one.

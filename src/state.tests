@@ -105,33 +105,47 @@ fn Station.expect_lookups(edit self, model: Model) {
   }
 }
 
-fn expect_agreement(steps: [Step]) {
-  var station = Station {}, models = [Model { album: "a-2" }, Model { album: "a" }]
+fn empty_models() -> List<Model> { [Model { album: "a-2" }, Model { album: "a" }] }
+
+fn Station.take_steps(edit self, edit models: List<Model>, steps: [Step]) {
   for step in steps {
     edit model = models[if step.in_first_album { 0 } else { 1 }]
-    station.take_step(edit model, step)
+    @take_step(edit model, step)
   }
+}
 
+fn expect_agreement(steps: [Step]) {
+  var station = Station {}, models = empty_models()
+  station.take_steps(edit models, steps)
+  station.expect_order(models)
+}
+
+fn Station.expect_order(edit self, models: [Model]) {
   // No ending can change the order, since no label begins with another.
   labels = models[0].labels() + models[1].labels()
   for at in 1..labels.size { expect labels[at - 1] + "~" < labels[at] }
-  for model in models { station.expect_lookups(model) }
+  for model in models { @expect_lookups(model) }
 }
 
 test "labels sort in the model's reading order, and lookups agree with it" (steps: List<Step>) {
   expect_agreement(steps)
 }
 
-test "they still agree after a long day's work" {
-  spread = each(20, 60_000)  // With a small one, the work crowds into an album's first pages.
-  var rng = random.new(each(1..=3))
-  expect_agreement(List.filled_by(400, _ => Step {
+// With a small `spread`, the work crowds into an album's first pages.
+fn random_steps(edit rng: random.Rng, count: Size, spread: Int) -> List<Step> {
+  List.filled_by(count, _ => Step {
     verb: Verb.all[rng.below(Verb.all.size)],
     in_first_album: rng.below(4) == 0,
     pick: u16(rng.below(spread)),
     count: 1 + rng.below(12),
     has_backs: rng.below(2) == 0,
-  }))
+  })
+}
+
+test "they still agree after a long day's work" {
+  spread = each(20, 60_000)
+  var rng = random.new(each(1..=3))
+  expect_agreement(random_steps(edit rng, 400, spread))
 }
 
 test "the store refuses a change that drops a receipt or a label" {
@@ -146,4 +160,78 @@ test "the store refuses a change that drops a receipt or a label" {
 
   saved_state.run_rules(station.state, after, edit tx)
   expect tx.broken_rule is not none
+}
+
+// ## Putting labels on record
+
+// Keeps the labels in `known`, their sides' earlier takes, and the first front of each leaf that
+// has one of them or holds a leaf that does.
+fn Model.keeping(self, known: Set<Text>) -> Model {
+  var leaves = List<Leaf>()
+  for at, leaf in @leaves {
+    is_known = @leaves[at..@end_of(at)].any(it => (it.fronts + it.backs).any(l => known.has(l)))
+    if not is_known { continue }
+    last_front = leaf.fronts.find_last_where(label => known.has(label)) else 0
+    last_back = leaf.backs.find_last_where(label => known.has(label)) else -1
+    leaves.push(Leaf {
+      depth: leaf.depth,
+      fronts: copy leaf.fronts[..last_front + 1],
+      backs: copy leaf.backs[..last_back + 1],
+    })
+  }
+
+  Model { album: @album, leaves }
+}
+
+fn all_labels(models: [Model]) -> List<Text> { models.flat_map(model => model.labels()) }
+
+// The server goes back to a backup, and is given a shuffled share of all the labels it had issued.
+fn expect_recovery(backed_up: [Step], lost: [Step], later: [Step], edit rng: random.Rng) {
+  var restored = Station {}, models = empty_models()
+  restored.take_steps(edit models, backed_up)
+  var known = Set.of(all_labels(models)), original = copy restored
+  original.take_steps(edit models, lost)
+
+  one_in = 1 + rng.below(8)
+  var listed = all_labels(models).filter(_ => rng.below(one_in) == 0)
+  rng.shuffle(edit listed)
+  labels = listed.map(text => catalog.read_label(text) else panic("the server issued {text}"))
+  expect restored.state.put_some_on_record(labels) == labels.size
+
+  known.extend(listed)
+  models = models.map(model => model.keeping(known))
+  expect restored.state.catalog.label_count() == all_labels(models).size
+  restored.expect_order(models)
+  for id, earlier in copy restored.history {
+    expect restored.send(id, earlier.request) == earlier.answer
+  }
+
+  // The steps need a request that they can repeat.
+  expect restored.ask("retake z_p1a1") == :refused(:unknown_label)
+  restored.take_steps(edit models, later)
+  restored.expect_order(models)
+}
+
+test "listed labels bring in just what they should, and later ones sort among them" (
+  backed_up: List<Step>,
+  lost: List<Step>,
+  later: List<Step>,
+  seed: u16,
+) {
+  var rng = random.new(seed)
+  expect_recovery(backed_up, lost, later, edit rng)
+}
+
+test "they still do after a long day's work is lost" {
+  spread = each(20, 60_000)
+  var rng = random.new(each(1..=3))
+  backed_up = random_steps(edit rng, each(0, 50), spread)
+  lost = random_steps(edit rng, 150, spread)
+  expect_recovery(backed_up, lost, random_steps(edit rng, 100, spread), edit rng)
+}
+
+test "a change stops at the label that fills it" {
+  var state = State {}
+  labels = ["a_p1as9999", "a_p1as9999", "a_p2a2", "a_p3a1"].filter_map(it => catalog.read_label(it))
+  expect state.put_some_on_record(labels) == 3 and state.catalog.label_count() == 10_001
 }

@@ -1,0 +1,37 @@
+// Puts labels on record that were issued before, and that the catalog has forgotten.
+part of catalog
+
+// A label that the server could have issued, whether or not it's on record.
+pub type Label { pub readonly text: Text, image: Image }
+
+// Returns none unless `text` is spelled just as the server spells labels, and within its limits.
+pub fn read_label(text: Str) -> Label? {
+  (item, side, take_number) = try spelling.read_label(text)
+  if item.size > max_item_name_size or not is_item_name(item) { return none }
+  Label { text, image: Image { item, side, take_number } }
+}
+
+fn is_item_name(name: Str) -> Bool {
+  (container, _) = spelling.read_item_name(name) else return false
+  if spelling.holder_of(container) is some(holder) { is_item_name(holder) } else { true }
+}
+
+pub fn Catalog.label_count(self) -> Size { @images.size() }
+
+// Adds a label, unless it's there already, and those that must have been issued before it.
+pub fn Catalog.put_on_record(edit self, label: Label) {
+  Image { item, side, take_number: last_take } = label.image
+  @put_item_on_record(item)
+  for take_number in @count_takes(item, side) + 1..=last_take {
+    _ = @issue(Image { item, side, take_number })
+  }
+}
+
+// An item comes with its first front, and with the items that it's inside.
+fn Catalog.put_item_on_record(edit self, name: Str) {
+  if @items.has(name) { return }
+  (container, position) = spelling.read_item_name(name) else panic("`read_label` has read it")
+  if spelling.holder_of(container) is some(holder) { @put_item_on_record(holder) }
+  @add_item(name, Item { container, position })
+  _ = @issue(Image { item: name, side: :front })
+}
