@@ -4,6 +4,8 @@ part of catalog
 // A label that the server could have issued, whether or not it's on record.
 pub type Label { pub readonly text: Text, image: Image }
 
+pub fn Label.take_number(self) -> Take { @image.take_number }
+
 // Returns none unless `text` is spelled just as the server spells labels, and within its limits.
 pub fn read_label(text: Str) -> Label? {
   (item, side, take_number) = try spelling.read_label(text)
@@ -15,6 +17,8 @@ fn is_item_name(name: Str) -> Bool {
   (container, _) = spelling.read_item_name(name) else return false
   if spelling.holder_of(container) is some(holder) { is_item_name(holder) } else { true }
 }
+
+pub fn Catalog.has(self, label: Label) -> Bool { @images.has(label.text) }
 
 pub fn Catalog.label_count(self) -> Size { @images.size() }
 

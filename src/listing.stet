@@ -1,0 +1,47 @@
+// Reads the owner's list of file names, each of which begins with a label that was issued.
+import unicode
+import ./catalog { Catalog, Label }
+
+// A take brings in all the earlier ones, so a mistyped one could add millions.
+const max_new_take = 9_999
+
+pub table Fault | explanation: LogLine {
+  no_label      | "doesn't begin with a label"
+  take_too_high | "has a take above 9,999 that isn't on record"
+}
+
+// Lines count from 1, and blank ones count too.
+pub data BadLine { number: Int, text: Text, fault: Fault }
+
+// Returns the label of each line that isn't blank, or fails at the first bad line.
+pub fn read_labels(listing: [u8], on_record: Catalog) -> List<Label> fails BadLine {
+  var labels = List<Label>(), number = 0
+  for line in listing.split('\n') {
+    number += 1
+    if line.trim().is_empty() { continue }
+    label = label_of(line) else fail bad_line(number, line, :no_label)
+    if label.take_number() > max_new_take and not on_record.has(label) {
+      fail bad_line(number, line, :take_too_high)
+    }
+
+    labels.push(label)
+  }
+
+  labels
+}
+
+fn bad_line(number: Int, line: [u8], fault: Fault) -> BadLine {
+  BadLine { number, text: line.trim_end().utf8_lossy(), fault }
+}
+
+const letters_and_digits = ascii_set_where(c => c.is_letter() or c.is_digit())
+
+// A file name's ending needn't be UTF-8. The CR of a Windows line ending is just part of it.
+fn label_of(file_name: [u8]) -> Label? {
+  end = file_name.skip(1 + try file_name.find('_'), letters_and_digits)
+  if file_name.decode_char(end) is some((next, _)) {
+    if unicode.is_letter(next) or unicode.is_digit(next) { return none }
+  }
+
+  catalog.read_label(try file_name[..end].utf8())
+}

@@ -1,0 +1,57 @@
+fn texts_in(listing: [u8], on_record: Catalog = Catalog.new()) -> List<Text> {
+  read_labels(listing, on_record).map(label => label.text)
+}
+
+expect texts_in("").is_empty()
+expect texts_in("\nb-2_p1b1\r\n\r\n \t\na_p1a1.tif\nb-2_p1b1") == ["b-2_p1b1", "a_p1a1", "b-2_p1b1"]
+
+test "an ending begins with anything but a letter or a digit" {
+  for ending in ["", ".tif", "_raw.dng", "-2.tif", " copy é.jpg", "_p2a1", "–x", "\0"] {
+    expect texts_in("a_p1aq10{ending}") == ["a_p1aq10"]
+  }
+
+  expect texts_in("a_p1a1_caf".bytes + [0xe9]) == ["a_p1a1"]
+  expect texts_in("a_p1a1{each("x", "X", "0", "é", "٣")}.tif") fails BadLine { number: 1, .. }
+}
+
+test "a line is bad unless it begins with a label" {
+  text = each(
+    "Thumbs.db",
+    "smith_p10a1.tif",
+    "smith_q05a1.tif",
+    "smith_p9a0.tif",
+    "Smith_p9a1.tif",
+    "scans/smith_p9a1.tif",
+    " smith_p9a1.tif",
+    "._smith_p9a1.tif",
+    "smith_",
+  )
+  expect texts_in("smith_p9a1.tif\r\n\r\n{text}\r\nalso bad") fails e
+    and e == BadLine { number: 3, text, fault: :no_label }
+}
+
+test "a take above 9,999 has to be on record" {
+  expect texts_in("a_p1as9999") == ["a_p1as9999"]
+
+  var on_record = Catalog.new()
+  on_record.put_on_record(label_of("a_p1at10000") else panic("it's a label"))
+  expect texts_in("a_p1at10000.tif", on_record) == ["a_p1at10000"]
+
+  text = each("a_p1at10001", "a_p1bt10000", "a_p1aw99999999")
+  expect texts_in("a_p1at10000\n{text}\nThumbs.db", on_record) fails e
+    and e == BadLine { number: 2, text, fault: :take_too_high }
+}
+
+// Pieces of labels, and some that are just outside what's allowed.
+const pieces: List<Text> = [
+  "z_", "z_p1", "p1", "k9", "q10", "j00", "w99999999", "c", "a1", "b2", "a", "0", "9", "_", ".",
+  "é",
+]
+
+test "a line is either bad or has a label that can be put on record" (picks: List<u8>) {
+  line = "z_" + picks.map(pick => pieces[Int(pick) % pieces.size]).join("") + each("", "p1a1")
+  labels = read_labels(line, Catalog.new()) catch _ { return }
+  var on_record = Catalog.new()
+  on_record.put_on_record(labels[0])
+  expect on_record.has(labels[0]) and line.starts_with(labels[0].text)
+}
