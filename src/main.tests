@@ -501,3 +501,53 @@ test "whatever the folder has lost, the server either knows its labels or doesn'
     }
   })
 }
+
+// ## Restoring a backup
+
+type Backup = List<(Text, List<u8>)>
+
+// Stops the server, and copies the files in its folder.
+fn back_up() -> Backup {
+  send_sigterm()
+  paths = main_host().edit_disk(disk => disk.files.keys()).filter(path => path.starts_with("data/"))
+  paths.map(path => (copy path, read_file_bytes(path) else panic("{path} is missing")))
+}
+
+// Stops the server, and replaces the files in its folder.
+fn restore(backup: Backup) {
+  for (path, _) in back_up() { remove_file(path) }
+  for (path, bytes) in backup { write_file(path, bytes) }
+}
+
+// Starts the server with a list of file names, and returns what it printed before it listened.
+fn start_with_list(file_names: [Text], options: [Text] = []) -> Text {
+  write_file("list", file_names.join("\n"))
+  since = checkpoint()
+  start_with(["--issued", "list"] + options)
+  since.output().cut_text("listening on").0.trim_end()
+}
+
+test "the labels that a backup lacks are put on record for good from their file names" {
+  with_server(() => {
+    first_answer = "ok smith_p1a1 smith_p1b1 smith_p2a1 smith_p2b1"
+    expect ask("cam1", 1, "append smith 2 2") == first_answer
+    backup = back_up()
+    start([])
+    expect ask("cam1", 2, "append smith 1 2") == "ok smith_p3a1 smith_p3b1"
+    expect ask("cam1", 3, "retake smith_p1a1") == "ok smith_p1a2"
+
+    restore(backup)
+    files: List<Text> = ["smith_p3b1_raw.dng", "smith_p1a1.tif", "smith_p3a1.tif", "smith_p1a2.tif"]
+    expect start_with_list(files) == "added 3 labels"
+    expect ask("cam2", 1, "append smith 1 2") == "ok smith_p4a1 smith_p4b1"
+    expect ask("cam2", 2, "retake smith_p1a1") == "ok smith_p1a3"
+    expect ask("cam2", 3, "position smith_p3b1") == "ok 6 8"
+    expect ask("cam1", 1, "append smith 2 2") == first_answer
+
+    kill()
+    start_with([])
+    expect ask("cam2", 3, "position smith_p3b1") == "ok 6 8"
+    expect start_with_list(files) == "added 0 labels"
+    expect ask("cam2", 3, "position smith_p3b1") == "ok 6 8"
+  })
+}
