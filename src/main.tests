@@ -551,3 +551,52 @@ test "the labels that a backup lacks are put on record for good from their file 
     expect ask("cam2", 3, "position smith_p3b1") == "ok 6 8"
   })
 }
+
+data Work { verb: u8, pick: u8 }
+
+// Asks for labels beside those that are in `labels`, and returns the ones that it was given.
+fn do_work(station: Str, work: [Work], labels: [Text]) -> List<Text> {
+  var given = List<Text>()
+  for id, Work { verb, pick } in work {
+    known = labels + given
+    label = known[Int(pick) % known.size]
+    requests = [
+      "append a 1 2",
+      "after {label} 2 1",
+      "before {label} 1 2",
+      "inside {label} 1 1",
+      "back {label}",
+      "retake {label}",
+    ]
+    reply = ask(station, id, requests[Int(verb) % requests.size])
+    if reply == "error has_back" { continue }
+    words = reply.strip_prefix("ok ") else panic("it was refused: {reply}")
+    given.extend(words.words().map(word => copy word))
+  }
+
+  given
+}
+
+test "whatever a restore forgets, no label that has a file is issued again" (
+  backed_up: List<Work>,
+  lost: List<Work>,
+  deleted: List<u8>,
+) {
+  with_server(() => {
+    expect ask("setup", 1, "append a 1 1") == "ok a_p1a1"
+    first: List<Text> = ["a_p1a1"]
+    older = first + do_work("before", backed_up, first)
+    backup = back_up()
+    start([])
+    issued = older + do_work("lost", lost, older)
+
+    restore(backup)
+    gone = deleted.map(pick => issued[Int(pick) % issued.size])
+    scanned = issued.filter(label => not gone.has(label))
+    _ = start_with_list(scanned.reversed().map(label => "{label}.tif"))
+
+    // The same work is the likeliest to be given the same labels.
+    for label in do_work("after", lost, older) { expect not scanned.has(label) }
+    for label in scanned { expect ask("cam1", 0, "position {label}").starts_with("ok ") }
+  })
+}
