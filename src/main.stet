@@ -1,4 +1,4 @@
-// labels --listen HOST:PORT --data FOLDER [--new]
+// labels --listen HOST:PORT --data FOLDER [--new] [--issued FILE]
 //
 // A UDP server that issues permanent, sortable labels for scanned pages. README.md has the
 // protocol.
@@ -9,7 +9,9 @@ import serving
 import system
 import tasks
 import server/saved_state
+import ./catalog { Catalog }
 import ./data_folder
+import ./recovery
 import ./state { database }
 import ./talk
 
@@ -17,6 +19,7 @@ data Options is cli.Cli {
   listen: net.Address,  // where stations send their requests
   data: cli.File,       // the folder that holds the issued labels
   new: Bool,            // make the first start, on a folder that holds no data
+  issued: cli.File?,    // a list of file names, whose labels are put on record
 }
 
 // The store is never opened, and so never created, unless its folder has passed the check.
@@ -37,14 +40,22 @@ fn serve_until_stopped(address: net.Address) {
   if not was_told_to_stop { fail error.other("the socket failed") }
 }
 
-// The exit code is 2 for a bad option or the wrong folder, 3 if the data is in use, 4 if it's
+// The exit code is 2 for a bad option, folder or list, 3 if the data is in use, 4 if it's
 // damaged, and 1 for any other failure.
 fn main() {
   system.private_file_modes()
   options = cli.read<Options>("labels")
   folder = options.data.path()
   data_folder.check(folder, options.new)
+  var list = options.issued.map(file => recovery.read_list(file.path()))
+
+  // A bad list mustn't leave a new store behind.
+  if options.new and list is some(lines) { _ = recovery.labels_in(lines, Catalog.new()) }
+
   with saved_state.Store = database.open_in(folder) {
-    database.upkeep().run(() => serve_until_stopped(options.listen))
+    database.upkeep().run(() => {
+      if list.take() is some(lines) { recovery.put_on_record(lines) }
+      serve_until_stopped(options.listen)
+    })
   }
 }

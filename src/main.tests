@@ -552,6 +552,48 @@ test "the labels that a backup lacks are put on record for good from their file 
   })
 }
 
+test "with no backup at all, --new starts from the list" {
+  with_empty_disk(() => {
+    expect start_with_list(["jones_p2cp1b3.tif"], ["--new"]) == "added 5 labels"
+    expect ask("cam1", 0, "position jones_p2cp1b3") == "ok 3 3"
+    expect ask("cam1", 1, "retake jones_p2cp1b1") == "ok jones_p2cp1b4"
+    expect ask("cam1", 2, "append jones 1 1") == "ok jones_p3a1"
+    expect ask("cam1", 0, "position jones_p1a1") == "error unknown_label"
+  })
+}
+
+test "a list doesn't stand in for --new, or excuse it" {
+  with_server(() => {
+    send_sigterm()
+    write_file("list", "a_p1a1.tif")
+    expect refused_untouched("--data dtaa --issued list").contains("holds no data")
+    expect refused_untouched("--data data --issued list --new").contains("already holds data")
+  })
+}
+
+test "a bad line is named, and nothing is recorded or created" {
+  bad = each("Thumbs.db", "smith_p10a1.tif", "smith_q05a1.tif", "smith_p9a0.tif", "smith_p9at10000")
+  with_server(() => {
+    send_sigterm()
+    write_file("list", "smith_p9a1.tif\r\n{bad}\r\ndesktop.ini\r\n")
+    log = refused_start("--data data --issued list")
+    expect log.contains("line 2 ") and log.ends_with(": {bad}\n")
+    expect log.ends_with(refused_untouched("--data other --new --issued list"))
+
+    start([])
+    expect ask("cam1", 0, "position smith_p9a1") == "error unknown_label"
+  })
+}
+
+test "a list that can't be read is named, and nothing is recorded or created" {
+  with_server(() => {
+    send_sigterm()
+    file = each("lsit", "/tmp")
+    expect refused_untouched("--data data --issued {file}").contains(file)
+    expect refused_untouched("--data other --new --issued {file}").contains(file)
+  })
+}
+
 data Work { verb: u8, pick: u8 }
 
 // Asks for labels beside those that are in `labels`, and returns the ones that it was given.
