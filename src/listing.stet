@@ -5,6 +5,9 @@ import ./catalog { Catalog, Label }
 // A take brings in all the earlier ones, so a mistyped one could add millions.
 const max_new_take = 9_999
 
+// Some Windows programs begin a text file with this.
+const byte_order_mark = "\u{feff}"
+
 pub table Fault | explanation: LogLine {
   no_label      | "doesn't begin with a label"
   take_too_high | "has a take above 9,999 that isn't on record"
@@ -13,10 +16,12 @@ pub table Fault | explanation: LogLine {
 // Lines count from 1, and blank ones count too.
 pub data BadLine { number: Int, text: Text, fault: Fault }
 
+pub fn BadLine.message(self) -> LogLine { "line {@number} {@fault.explanation}: {@text}" }
+
 // Returns the label of each line that isn't blank, or fails at the first bad line.
 pub fn read_labels(listing: [u8], on_record: Catalog) -> List<Label> fails BadLine {
   var labels = List<Label>(), number = 0
-  for line in listing.split('\n') {
+  for line in (listing.strip_prefix(byte_order_mark) else listing).split('\n') {
     number += 1
     if line.trim().is_empty() { continue }
     label = label_of(line) else fail bad_line(number, line, :no_label)

@@ -9,18 +9,20 @@ import serving
 import system
 import tasks
 import server/saved_state
-import ./catalog { Catalog }
 import ./data_folder
 import ./recovery
 import ./state { database }
 import ./talk
 
-data Options is cli.Cli {
-  listen: net.Address,  // where stations send their requests
-  data: cli.File,       // the folder that holds the issued labels
-  new: Bool,            // make the first start, on a folder that holds no data
-  issued: cli.File?,    // a list of file names, whose labels are put on record
+data Options {
+  listen: net.Address,     // where stations send their requests
+  data: cli.File,          // the folder that holds the issued labels
+  new: Bool,               // make the first start, on a folder that holds no data
+  issued: List<cli.File>,  // one list of file names, whose labels are put on record
 }
+
+// `issued` is a list so that a second file can be refused. It would otherwise replace the first.
+Options is cli.Cli { issued as "--issued" }
 
 // The store is never opened, and so never created, unless its folder has passed the check.
 claim before saved_state.Database.open_in(_, folder, _) { data_folder.check(folder, _) returned _ }
@@ -47,11 +49,7 @@ fn main() {
   options = cli.read<Options>("labels")
   folder = options.data.path()
   data_folder.check(folder, options.new)
-  var list = options.issued.map(file => recovery.read_list(file.path()))
-
-  // A bad list mustn't leave a new store behind.
-  if options.new and list is some(lines) { _ = recovery.labels_in(lines, Catalog.new()) }
-
+  var list = recovery.read_list(options.issued, options.new)
   with saved_state.Store = database.open_in(folder) {
     database.upkeep().run(() => {
       if list.take() is some(lines) { recovery.put_on_record(lines) }

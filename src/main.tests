@@ -585,6 +585,34 @@ test "a bad line is named, and nothing is recorded or created" {
   })
 }
 
+test "a line with no label is refused before the folder is opened" {
+  with_server(() => {
+    send_sigterm()
+    write_file("list", "a_p1a1.tif\nThumbs.db")
+    expect refused_untouched("--data data --issued list").contains("line 2 ")
+  })
+}
+
+test "a take above 9,999 may be listed once it's on record" {
+  with_empty_disk(() => {
+    expect start_with_list(["a_p1as9999.tif"], ["--new"]) == "added 9999 labels"
+    expect ask("cam1", 1, "retake a_p1a1") == "ok a_p1at10000"
+    expect start_with_list(["a_p1at10000.tif", "a_p2a1.tif"]) == "added 1 label"
+
+    send_sigterm()
+    write_file("list", "a_p1at10000.tif\nThumbs.db")
+    expect refused_start("--data data --issued list").contains("line 2 ")
+  })
+}
+
+test "a second list is refused, so that the first isn't ignored" {
+  with_server(() => {
+    send_sigterm()
+    for album in ["a", "b"] { write_file(album, "{album}_p1a1.tif") }
+    expect refused_untouched("--data data --issued a --issued b").contains("one list")
+  })
+}
+
 test "a list that can't be read is named, and nothing is recorded or created" {
   with_server(() => {
     send_sigterm()

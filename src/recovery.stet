@@ -1,26 +1,37 @@
 // Carries out --issued, which tells the server of labels that its data folder has forgotten.
+import cli
 import io
 import settings
 import server/rules
-import ./catalog { Catalog, Label }
-import ./listing { BadLine }
+import ./catalog { Catalog }
+import ./listing
 import ./state { database }
 
-// Fails with exit code 2 if the file can't be read.
-pub fn read_list(file: Path) -> List<u8> {
-  io.read(file) catch e { fail settings.invalid("--issued", "{e}") }
+// Returns the list's contents, if one was given. It's called before the store is opened, so that a
+// bad list leaves the folder alone. Only a high take in an old folder has to wait for the store.
+pub fn read_list(files: [cli.File], is_new: Bool) -> List<u8>? {
+  if files.size > 1 {
+    fail refusal("it takes one list, so join these into one file")
+  }
+
+  file = try files.first()
+  list = io.read(file.path()) catch e { fail refusal("{e}") }
+  _ = listing.read_labels(list, Catalog.new()) catch bad {
+    if is_new or bad.fault is :no_label { fail refusal(bad.message()) }
+  }
+
+  list
 }
 
-// Fails with exit code 2 if the list has a bad line.
-pub fn labels_in(list: [u8], on_record: Catalog) -> List<Label> {
-  listing.read_labels(list, on_record) catch BadLine { number, text, fault } {
-    fail settings.invalid("--issued", "line {number} {fault.explanation}: {text}")
-  }
-}
+// This makes the server exit with code 2.
+fn refusal(reason: LogLine) -> settings.Invalid { settings.invalid("--issued", reason) }
 
 // Returns once all of the list's labels are safely on disk. If a line is bad, none is saved.
 pub fn put_on_record(list: [u8]) {
-  labels = labels_in(list, database.state().catalog)
+  labels = listing.read_labels(list, database.state().catalog) catch bad {
+    fail refusal(bad.message())
+  }
+
   count_before = database.state().catalog.label_count()
 
   var saved = 0
