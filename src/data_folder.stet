@@ -27,3 +27,25 @@ fn holds_data(folder: Path) -> Bool {
 fn has_records(journal: Path) -> Bool {
   io.stat(journal) is some(file) and file.size > journal_header_size
 }
+
+// ## A list that's being saved
+// A long list takes many changes, so a crash can leave part of it on record. A file marks the
+// folder meanwhile. It isn't a row in the store, since it has to be there before a new store is.
+
+fn list_marker(folder: Path) -> Path { "{folder}/unfinished-list" }
+
+pub fn begin_list(folder: Path) {
+  io.make_folders(folder)
+  io.save(list_marker(folder), "The server needs its --issued list again.\n")
+}
+
+pub fn finish_list(folder: Path) { io.remove(list_marker(folder)) }
+
+// Fails, with exit code 2, if the last list that was begun wasn't finished.
+pub fn check_list_is_finished(folder: Path) {
+  if not io.exists(list_marker(folder)) { return }
+  fail settings.invalid(
+    "--data",
+    "folder {folder} may lack part of its last list. Start with --issued and that list again",
+  )
+}

@@ -50,9 +50,14 @@ fn main() {
   folder = options.data.path()
   data_folder.check(folder, options.new)
   var list = recovery.read_list(options.issued, options.new)
+
+  // Otherwise a crash could leave a new store that's empty, and that a later start would accept.
+  if options.new and list is not none { data_folder.begin_list(folder) }
+
   with saved_state.Store = database.open_in(folder) {
     database.upkeep().run(() => {
-      if list.take() is some(lines) { recovery.put_on_record(lines) }
+      if list.take() is some(lines) { recovery.put_on_record(folder, lines) }
+      data_folder.check_list_is_finished(folder)
       serve_until_stopped(options.listen)
     })
   }

@@ -2,7 +2,7 @@
 import tasks
 import server/scenarios {
   checkpoint, kill, main_host, power_loss, read_file_bytes, remove_file, send_sigterm,
-  set_disk_fault, start, start_command, udp_connect_to, wait, write_bytes, write_file,
+  set_disk_fault, start, start_command, udp_connect_to, wait, wait_for, write_bytes, write_file,
 }
 
 with scenarios
@@ -524,6 +524,7 @@ fn start_with_list(file_names: [Text], options: [Text] = []) -> Text {
   write_file("list", file_names.join("\n"))
   since = checkpoint()
   start_with(["--issued", "list"] + options)
+  wait_for(1m, () => since.output().contains("listening on"))  // `start` doesn't wait for a list.
   since.output().cut_text("listening on").0.trim_end()
 }
 
@@ -620,6 +621,84 @@ test "a list that can't be read is named, and nothing is recorded or created" {
     expect refused_untouched("--data data --issued {file}").contains(file)
     expect refused_untouched("--data other --new --issued {file}").contains(file)
   })
+}
+
+// This takes two changes to save. With all of it on record, its last label is page 3 of 3.
+const long_list: List<Text> = ["a_p1as9999.tif", "a_p2a2.tif", "a_p3a1.tif"]
+
+test "no request is answered while the list is being saved" {
+  with_server(() => {
+    send_sigterm()
+    write_file("list", long_list.join("\n"))
+    set_disk_fault(:slow(1s))
+    _ = start_command("--listen 127.0.0.1:8090 --data data --issued list")
+
+    udp_connect_to("cam1", 8090)
+    var reply = List<u8>()
+    while reply.is_empty() {
+      reply = write_bytes("cam1", "cam1 0 position a_p3a1", 300ms).bytes()
+    }
+
+    expect reply == "cam1 0 ok 3 3\n"
+  })
+}
+
+test "a list that a full disk cut short has to be given again" {
+  with_server(() => {
+    send_sigterm()
+    files = List.filled_by(20_000, i => "album-{i}_p1a1")
+    write_file("list", files.join("\n"))
+    main_host().edit_disk(disk => { disk.free_bytes = 1_000_000 })
+    server = start_command("--listen 127.0.0.1:8090 --data data --issued list")
+    expect server.wait_for_exit(1m) == 1 and server.stdout() == ""
+
+    main_host().edit_disk(disk => { disk.free_bytes = 1_000_000_000 })
+    expect refused_start("--data data").contains("--issued")
+    _ = start_with_list(files)
+    start_with([])
+    expect ask("cam1", 1, "append album-19999 1 1") == "ok album-19999_p2a1"
+  })
+}
+
+// The folder is new, or else a backup that knows of no label.
+fn expect_list_survives_faults(is_new: Bool) {
+  write_file("list", long_list.join("\n"))
+  options = if is_new { "--issued list --new" } else { "--issued list" }
+  printed = simulate(() => {
+    server = start_command("--listen 127.0.0.1:8090 --data data {options}")
+    wait(1s)
+    server.signal(:kill)
+    server.stdout()
+  })
+
+  // A start script that has no list gets in first.
+  power_loss()
+  server = start_command("--listen 127.0.0.1:8090 --data data")
+  if server.wait_for_exit(1s) is some(code) {
+    expect code == 2 and printed == ""
+  } else if ask("cam1", 0, "position a_p3a1") != "ok 3 3" {
+    // The fault came before the old folder was touched, as if the list had never been given.
+    expect not is_new and printed == ""
+    expect ask("cam1", 0, "position a_p1a1") == "error unknown_label"
+  }
+
+  server.signal(:kill)
+  _ = start_with_list(long_list, if server.stderr().contains("no data") { ["--new"] } else { [] })
+  power_loss()
+  start_with([])
+  expect ask("cam1", 0, "position a_p3a1") == "ok 3 3"
+  expect ask("cam1", 1, "retake a_p1a1") == "ok a_p1at10000"
+}
+
+test "whatever fails, a restored server never answers with only part of its list" {
+  with_server(() => {
+    send_sigterm()
+    expect_list_survives_faults(is_new: false)
+  })
+}
+
+test "whatever fails, a new server never answers without all of its list" {
+  with_empty_disk(() => expect_list_survives_faults(is_new: true))
 }
 
 data Work { verb: u8, pick: u8 }

@@ -4,6 +4,7 @@ import io
 import settings
 import server/rules
 import ./catalog { Catalog }
+import ./data_folder
 import ./listing
 import ./state { database }
 
@@ -27,12 +28,13 @@ pub fn read_list(files: [cli.File], is_new: Bool) -> List<u8>? {
 fn refusal(reason: LogLine) -> settings.Invalid { settings.invalid("--issued", reason) }
 
 // Returns once all of the list's labels are safely on disk. If a line is bad, none is saved.
-pub fn put_on_record(list: [u8]) {
+pub fn put_on_record(folder: Path, list: [u8]) {
   labels = listing.read_labels(list, database.state().catalog) catch bad {
     fail refusal(bad.message())
   }
 
   count_before = database.state().catalog.label_count()
+  data_folder.begin_list(folder)
 
   var saved = 0
   while saved < labels.size {
@@ -40,6 +42,7 @@ pub fn put_on_record(list: [u8]) {
     saved += database.change(rules.no_caller(), (state, _) => state.put_some_on_record(rest))
   }
 
+  data_folder.finish_list(folder)
   added = database.state().catalog.label_count() - count_before
   Console.line(if added == 1 { "added 1 label" } else { "added {added} labels" })
 }
