@@ -29,10 +29,12 @@ fn refusal(reason: LogLine) -> settings.Invalid { settings.invalid("--issued", r
 
 // Returns once all of the list's labels are safely on disk. If a line is bad, none is saved.
 pub fn put_on_record(folder: Path, list: [u8]) {
-  labels = listing.read_labels(list, database.state().catalog) catch bad {
+  var labels = listing.read_labels(list, database.state().catalog) catch bad {
     fail refusal(bad.message())
   }
 
+  // A change is much quicker if its rows are next to each other.
+  labels.sort_by(label => label.text[..])
   count_before = database.state().catalog.label_count()
   data_folder.begin_list(folder)
 
