@@ -168,6 +168,12 @@ pub fn Catalog.retake(edit self, label: Str) -> Text fails Refusal {
 }
 
 fn Catalog.count_takes(self, item: Str, side: Side) -> Int {
+  claim if @is_valid() and @items.row(item) is not none {
+    (result > 0) == any label: Text {
+      @images.row(label) is some(image) and image.item == item and image.side == side
+    }
+  }
+
   proof page_has_only_its_takes(self, item, side)
   @images.count_prefix(spelling.page_name(item, side))
 }
@@ -193,6 +199,18 @@ fn Catalog.issue(edit self, image: Image) -> Text {
 
   label = spelling.label(image.item, image.side, image.take_number)
   @images.insert(label, image)
+  prove every other: Image {
+    if (old self).is_valid() and (old self).can_issue(image) { @has_take_if_counted(other) }
+  } by {
+    prove (old self).skips_no_take() == false or (old self).has_take_if_counted(image)
+    prove (old self).skips_no_take() == false or (old self).has_take_if_counted(other)
+    if spelling.is_name(image.item)
+        and spelling.is_name(other.item)
+        and label.starts_with(spelling.spelled_page(other.item, other.side)) {
+      spelling.label_has_one_page(image.item, image.side, image.take_number, other.item, other.side)
+    }
+  }
+
   label
 }
 

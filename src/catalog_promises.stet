@@ -141,3 +141,27 @@ spec fn Catalog.are_one_page(self, first: Text, second: Text) -> Bool {
 
 // Only a catalog with this many labels can have a side that has used every take's number.
 pub spec fn Catalog.may_lack_takes(self) -> Bool { @images.count_in(:all) >= spelling.max_number }
+
+// ## Listed labels
+
+// Whether each label that `earlier` didn't have is of an image that passes `is_allowed`.
+spec fn Catalog.adds_only(self, earlier: Catalog, is_allowed: fn(Image) -> Bool) -> Bool {
+  every label: Text {
+    if @images.row(label) is some(image) { earlier.has_label(label) or is_allowed(image) }
+  }
+}
+
+// Whether `image` is the label's own, or must have been issued before it.
+spec fn Label.brings_in(self, image: Image) -> Bool {
+  is_first_front_around(image, @image.item)
+    or (image.item == @image.item
+      and image.side == @image.side
+      and image.take_number <= @image.take_number)
+}
+
+// Whether `image` is the first front of the item `name`, or of one that it's inside.
+spec fn is_first_front_around(image: Image, name: [u8]) -> Bool {
+  image.side is :front
+    and image.take_number == 1
+    and (name == image.item.bytes or name.starts_with(image.item.bytes + "c"))
+}

@@ -3,7 +3,7 @@
 part of catalog
 
 pub spec fn Catalog.is_valid(self) -> Bool {
-  @has_valid_items() and @has_valid_images() and @counts_every_take()
+  @has_valid_items() and @has_valid_images() and @counts_every_take() and @skips_no_take()
 }
 
 // An item's name spells its place, which is in an album or inside another item.
@@ -42,6 +42,24 @@ spec fn Catalog.counts_every_take(self) -> Bool {
       if @images.row(label) is some(image)
           and page.bytes == spelling.spelled_page(image.item, image.side) {
         image.take_number <= @images.count_in(:prefix(page))
+      }
+    }
+  }
+}
+
+// Every take up to its side's count of takes is on record.
+spec fn Catalog.skips_no_take(self) -> Bool {
+  every image: Image { @has_take_if_counted(image) }
+}
+
+spec fn Catalog.has_take_if_counted(self, image: Image) -> Bool {
+  every label: Text {
+    every page: Text {
+      if spelling.is_name(image.item)
+          and label.bytes == spelling.spelled_label(image.item, image.side, image.take_number)
+          and page.bytes == spelling.spelled_page(image.item, image.side)
+          and image.take_number <= @images.count_in(:prefix(page)) {
+        @images.row(label) is not none
       }
     }
   }

@@ -27,6 +27,11 @@ Options is cli.Cli { issued as "--issued" }
 // The store is never opened, and so never created, unless its folder has passed the check.
 claim before saved_state.Database.open_in(_, folder, _) { data_folder.check(folder, _) returned _ }
 
+// No request is read after a list has failed, or unless the last one that was begun was finished.
+claim before talk.serve(_) {
+  recovery.put_on_record never failed and data_folder.check_list_is_finished returned _
+}
+
 fn serve_until_stopped(address: net.Address) {
   _serving = serving.begin()
   socket = net.listen_udp(address.host, address.port)

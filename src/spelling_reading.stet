@@ -4,6 +4,10 @@ part of spelling
 
 // The reverse of `label`, which leaves the item's name unread.
 pub fn read_label(text: Str) -> (Text, Side, Take)? {
+  claim if result is some((item, side, take_number)) {
+    text.bytes == spelled_label(item, side, take_number)
+  }
+
   at = try text.bytes.find_last_where(c => c is 'a' | 'b')
   item = try text.slice(0, at)
   side: Side = if text[at] == 'a' { :front } else { :back }
@@ -14,6 +18,12 @@ pub fn read_label(text: Str) -> (Text, Side, Take)? {
 
 // The reverse of `item_name`. The container is an album's, or else has a name that's left unread.
 pub fn read_item_name(name: Str) -> (Text, Position)? {
+  claim if result is some((container, position)) {
+    name.bytes == spelled_name(container, position)
+      and position.size > 0
+      and (container.ends_with("c") or (container.ends_with("_") and is_name(container)))
+  }
+
   start = 1 + try name.bytes.find_last_where(c => c is '_' | 'c')
   container = try name.slice(0, start)
   if container.strip_suffix("_") is some(album) and not is_album(album) { return none }

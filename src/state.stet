@@ -135,6 +135,14 @@ const labels_per_change = 10_000
 
 // Puts the first of `labels` on record, as many as suit one change, and returns how many that was.
 pub fn State.put_some_on_record(edit self, labels: [Label]) -> Size {
+  claim min(1, labels.size) <= result <= labels.size
+  claim if (old self).is_valid() {
+    @is_valid() and every label in labels[..result] { @catalog.has_label(label.text) }
+  }
+
+  // What was on record stays as it is, and so do the remembered answers.
+  claim @catalog.extends(old @catalog) and identical(@receipts, old @receipts)
+
   count_before = @catalog.label_count()
   for at, label in labels {
     @catalog.put_on_record(label)
