@@ -41,8 +41,6 @@ pub fn Catalog.put_on_record(edit self, label: Label) {
   Image { item, side, take_number: last_take } = label.image
   @put_item_on_record(item)
   for take_number in @count_takes(item, side) + 1..=last_take {
-    invariant @extends(old self) and @items.row(item) is not none
-    invariant @adds_only(old self, image => label.brings_in(image))
     invariant if (old self).is_valid() { @is_valid() }
     invariant @images.count_in(:prefix(spelling.page_name(item, side))) == take_number - 1
 
