@@ -69,3 +69,12 @@ for path in archives:
     every_request_gets_its_old_reply(commands)
     server.terminate()
     assert server.wait(30) == 0
+
+    # Every label that the earlier build issued can be listed, and is found to be on record.
+    Path("list").write_text("\n".join(issued))
+    server = launch(data, "--issued", "list")
+    assert server.stdout.readline() == b"added 0 labels\n"
+    assert server.stdout.readline().startswith(b"listening on")
+    every_request_gets_its_old_reply(commands)
+    server.terminate()
+    assert server.wait(30) == 0
