@@ -284,6 +284,9 @@ test "a shutdown waits for a request that has begun" {
 fn expect_survives_faults(request: Str, replies: [Text], replay: Str = "") {
   heard = simulate(replay: replay, () => tasks.map_index(2, i => ask("cam{i}", 1, request)))
 
+  // A server that crashed may still be starting, and a datagram that's sent meanwhile is lost.
+  wait_for(1m, () => ask("probe", 0, "position z_p1a1") == "error unknown_label")
+
   // Another station gets in first, and would take any labels that had been forgotten.
   other = ask("cam2", 1, request)
   power_loss()
@@ -358,6 +361,21 @@ test "a request that met a full disk is carried out once, though its refusal arr
       "retake a_p1a1",
       ["ok a_p1a2", "ok a_p1a3", "ok a_p1a4", "ok a_p1a5"],
       replay: "disk_full(write, 1), repeated(datagram, 3)",
+    )
+  )
+}
+
+test "batches are kept through a crash just after their replies, though the restart is slow" {
+  with_two_leaves(
+    () => expect_survives_faults(
+      "before a_p2a1 1 2",
+      [
+        "ok a_p1p1a1 a_p1p1b1",
+        "ok a_p1p2a1 a_p1p2b1",
+        "ok a_p1p3a1 a_p1p3b1",
+        "ok a_p1p4a1 a_p1p4b1",
+      ],
+      replay: "crash(end_of_work, 1), order(103702453)",
     )
   )
 }
