@@ -144,6 +144,11 @@ pub spec fn Catalog.may_lack_takes(self) -> Bool { @images.count_in(:all) >= spe
 
 // ## Listed labels
 
+// Whether each label that `earlier` didn't have is brought in by one of `labels`.
+pub spec fn Catalog.adds_only_for(self, earlier: Catalog, labels: [Label]) -> Bool {
+  @adds_only(earlier, image => any label in labels { label.brings_in(image) })
+}
+
 // Whether each label that `earlier` didn't have is of an image that passes `is_allowed`.
 spec fn Catalog.adds_only(self, earlier: Catalog, is_allowed: fn(Image) -> Bool) -> Bool {
   every label: Text {

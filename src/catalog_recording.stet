@@ -34,8 +34,6 @@ pub fn Catalog.label_count(self) -> Size { @images.size() }
 pub fn Catalog.put_on_record(edit self, label: Label) {
   claim @extends(old self)
   claim if (old self).is_valid() { @is_valid() and @has_label(label.text) }
-
-  // Nothing else is guessed.
   claim @adds_only(old self, image => label.brings_in(image))
 
   Image { item, side, take_number: last_take } = label.image

@@ -140,6 +140,9 @@ pub fn State.put_some_on_record(edit self, labels: [Label]) -> Size {
     @is_valid() and every label in labels[..result] { @catalog.has_label(label.text) }
   }
 
+  // Nothing else is guessed.
+  claim @catalog.adds_only_for(old @catalog, labels)
+
   // What was on record stays as it is, and so do the remembered answers.
   claim @catalog.extends(old @catalog) and identical(@receipts, old @receipts)
 
