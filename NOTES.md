@@ -1,9 +1,7 @@
 # Notes
 
 ## Open questions about the spec
-- **What should happen after a backup is restored?** The server doesn't know the labels that were
-  issued since, and issues them again. So it does if its journal is cut short after a crash. Avoiding
-  that takes a second record, or a way to tell it the file names that exist.
+None.
 
 ## Rules that must always hold
 1. Sorting my file names as plain text puts them in reading order, whatever is inserted later.
@@ -14,6 +12,12 @@
 5. Nothing comes between a front and its back, or an original and its retakes, but their own retakes.
 6. Another album's labels never sort among mine.
 7. The server never starts with no data unless I tell it to.
+8. A label that I listed is never issued again, and later labels sort in reading order among the
+   listed ones.
+9. No request is answered until my whole list is safely saved.
+
+After a restore, rule 2 covers the labels in the backup or the list, and rule 3 the requests in the
+backup.
 
 ## Other rules
 - There's no sign-in, so anyone who can reach the port may ask for labels. Refusals are remembered
@@ -40,3 +44,9 @@
 - Takes from the tenth on are spelled like other numbers, as in `smith_p1aq10`.
 - A folder holds data from its first start on, even if no label has been issued. Other files in it,
   such as `lost+found`, don't count.
+- A listed label has to begin its line, so a path or a leading space makes a bad line. A line of only
+  spaces is blank, and a UTF-8 byte order mark at the start of the file is skipped.
+- A letter or a digit of any script, as in `smith_p1a1é.tif`, can't begin an ending. The rest of an
+  ending can be any bytes, and isn't searched for more labels.
+- `--issued` can be given only once in a start.
+- The server doesn't remember which list was cut short, so finishing any list lets it start again.

@@ -12,8 +12,8 @@ sorting the names as plain text gives the reading order, whatever is found and i
   data is refused. Either refusal exits with code 2, and changes nothing.
 - `DATA_THERE=1` isn't needed, though the first start's log still advises it. It does no harm on a
   later start, but unset it for `--new`.
-- Stop the server before you move the folder. A restored backup, or any other copy, knows nothing of
-  the labels that were issued after it was made, and issues them again.
+- Stop the server before you copy or move the folder. Follow the steps below to start on a backup, or
+  on any other old copy.
 - There's no sign-in, so listen only on the stations' own network.
 - A million labels took about 150 MB of memory and as much disk, and under two seconds to load.
 
@@ -29,6 +29,41 @@ Try it from bash:
     ask cam1 2 retake smith_p1a1       # cam1 2 ok smith_p1a2
     ask cam1 3 position smith_p2a1     # cam1 3 ok 6 7
     ask cam1 4 neighbors smith_p2a1    # cam1 4 ok smith_p1p1a1 -
+
+## Restoring a backup
+A backup knows nothing of the labels that were issued after it was made. The server can't tell, and
+would issue them again, so give it the names of your scans:
+
+1. Stop the server and the stations, and keep any start script from running.
+2. Move the old folder aside, and put the copy in its place.
+3. List the scans of every album, including those that are still on a station, with one file name on
+   each line and no folders. For example, `find scans -type f -printf '%f\n' > issued.txt`.
+4. Start the server with the list. If there's no backup at all, add `--new`.
+
+       tmp/main --listen 127.0.0.1:7400 --data data --issued issued.txt
+
+5. It prints a count, such as `added 3 labels`, and then listens. Those labels are on record for good,
+   so later starts don't need the list, though it does no harm. Make a new backup.
+
+A line is a label, alone or with an ending that begins with anything but a letter or a digit, such as
+`.tif` or `_raw.dng`. Any order, blank lines, repeats and Windows line endings are fine. A label also
+brings in its side's earlier takes, its item's first front, and the first front of each item that
+it's inside. Half a million labels took about two seconds.
+
+A line is bad if it has no label that the server could have issued, or has a take above 9,999 that
+isn't on record. The server then names the first such line, exits with code 2 and records nothing, so
+mend or remove that line and start again.
+
+If a crash or a full disk stops the server while it's saving a list, it refuses to start without one.
+Give it the same list again. Leave out `--new` if it says that the folder already holds data.
+
+A restore has limits:
+- **A label that has no file yet may be issued again.** So have the stations throw away any labels
+  that they haven't used.
+- **Requests made since the backup are forgotten.** One that's sent again gets new labels.
+
+Use the list too if the log says, after a crash, that bytes were removed from the journal. That's
+usually an unanswered request, but a damaged disk can lose answered ones that way.
 
 ## Labels
 An *item* is a leaf, a foldout, a note or a letter. A label is its album, its position, a side (`a`
@@ -101,7 +136,14 @@ A new request's answer (`State.answer` in src/state.stet):
   99,999,999 labels.
 - The answer is remembered. A repeat gets that answer, and changes nothing.
 
-The labels that have been issued, after any requests at all (src/catalog_order.stet):
+A listed label (`State.put_some_on_record`, and src/catalog_recording.stet):
+- Once a change has taken it, it's on record. All that's proved here then holds for it as for any
+  issued label, so no later request gets it, and later labels sort where they should beside it.
+- Nothing is added with it but its side's earlier takes, and the first fronts of its item and of the
+  items that it's inside.
+- The labels that were on record, and the remembered answers, stay as they are.
+
+The labels that are on record, after any requests and lists at all (src/catalog_order.stet):
 - An item's front sorts before its back, a side's takes in order, and all of those before its contents.
 - Nothing sorts between two takes of a side but that side's takes, or between a front and its back
   but that item's takes.
@@ -113,6 +155,8 @@ The labels that have been issued, after any requests at all (src/catalog_order.s
 - They go from a parsed request to its answer. They don't cover reading the datagram, passing on its
   station and id, writing the reply or saving to disk. They take the store library's word for its
   tables.
+- Of a start, they only show the order of its steps: the folder is checked before it's opened, and no
+  request is read after a list has failed, or before the check for one that was cut short.
 - They start from an empty data folder, and show that every change keeps its rows consistent.
   Nothing checks that of a folder as it's opened, so they don't cover one that something else wrote.
 - They're about requests that get an answer, and don't rule out a panic, which would save nothing.
@@ -120,7 +164,8 @@ The labels that have been issued, after any requests at all (src/catalog_order.s
 
 ### Checked on every change
 A label that's already in use can't be issued, and nothing is saved if one would be. The proof that
-labels are new rests on that check.
+labels are new rests on that check. Each listed label is spelled afresh from what was read, and its
+line is bad unless the two match.
 
 ### Only tested
 - Parsing, the text of replies, `neighbors` and `position`. Requests and lookups are compared with a
@@ -128,6 +173,11 @@ labels are new rests on that check.
 - That simultaneous requests take effect one at a time, and that labels which were sent survive
   crashes, power failures and full disks. The faults are simulated for each request that issues
   labels, and test/run.py also kills the real server.
+- Telling whether a folder holds data, which goes by the sizes of the store's two journals.
+- Finding the label in each line of a list, which lines are bad, and that a label brings in all that it
+  should. Restores are compared with the model, and test/relist.py lists 500,000 labels.
+- That all of a list is saved before any request is answered, even if the start that was saving it
+  met a crash, a power failure or a full disk.
 - That this build gives an earlier build's answers from its data folder, and fits new labels among
   its old ones. test/upgrade.py opens each folder in test/earlier-builds, where record.py says how
   to add one. It's this test and the examples, and not the proofs, that keep the spelling fixed.
