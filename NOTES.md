@@ -15,13 +15,19 @@ None.
 8. A label that I listed is never issued again, and later labels sort in reading order among the
    listed ones.
 9. No request is answered until my whole list is safely saved.
+10. A label that I withdrew is never issued again, and keeps its place in the reading order.
+11. My `withdraw` or `reinstate` takes effect whole or not at all, and only once, even after a crash.
+    Nothing else changes whether an issued label stands.
+12. An album's pages are numbered from 1 in reading order with no gaps, and `position`, `page` and
+    `list` agree on them.
 
-After a restore, rule 2 covers the labels in the backup or the list, and rule 3 the requests in the
-backup.
+After a restore, rules 2 and 10 cover the labels in the backup or the list, and rules 3 and 11 the
+requests in the backup.
 
 ## Other rules
-- There's no sign-in, so anyone who can reach the port may ask for labels. Refusals are remembered
-  too, so one sender can fill the server's memory, and then no station gets new labels.
+- There's no sign-in, so anyone who can reach the port may ask for labels, or withdraw or reinstate
+  anyone's. Refusals are remembered too, so one sender can fill the server's memory, and then no
+  station gets new labels.
 - A station never starts its ids over. If one does, and asks for the same thing, it gets the old
   labels for a new page, since that looks like a retransmission.
 - Sorting is byte by byte. No album's name is refused for how a locale would sort it.
@@ -32,14 +38,22 @@ backup.
 - An item's contents follow its back, and never go between its two sides.
 - Each batch goes right beside the item that it names. So the later of two batches `after` one item
   is read first, and the later of two batches `before` or `inside` one item is read last.
-- Each side that has a label is a page, including those of inserted items. A retake is the same page
-  as its original.
+- A side is a page while at least one of its takes stands, including the sides of inserted items. A
+  retake is the same page as its original.
 - A datagram gets no reply if it's over 512 bytes, isn't UTF-8, lacks a valid station, id and
   command word, or is itself a reply.
 - A request is known by its station and id, and not by the address that it came from.
 - `unknown_label`, `has_back` and `no_room` are remembered like labels, so trying a refused request
   afresh takes a new id. A malformed request or a lookup doesn't use up its id.
-- Nothing can be deleted or moved. A label that was issued by mistake still counts as a page.
+- Nothing can be deleted or moved. A label that was issued by mistake stands until it's withdrawn.
+- A `withdraw` or `reinstate` that's sent again has to name the same labels in the same order, or it
+  gets `id_in_use`.
+- Any word can be given as a LABEL or an AFTER. One that isn't spelled like a label is unknown, and
+  not malformed.
+- A page's NUMBER is digits alone, so `-1` is malformed. However large it is, one that's past the last
+  page gives `no_page`.
+- Each `list` shows the album as it is then. A walk of several misses a label that's inserted behind
+  it, and its page numbers shift if the pages change meanwhile.
 - A batch is whole when it's issued. A later request may still name one of its items, and insert there.
 - Takes from the tenth on are spelled like other numbers, as in `smith_p1aq10`.
 - A folder holds data from its first start on, even if no label has been issued. Other files in it,
