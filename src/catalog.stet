@@ -6,7 +6,8 @@ import ./spelling {
   Album, is_before, is_part_of, Number, Position, Side, spelled_label, spelled_name, Take,
 }
 
-part catalog_recording, catalog_rules, catalog_order, catalog_promises, catalog_lemmas
+part catalog_recording, catalog_withdrawing
+part catalog_rules, catalog_order, catalog_promises, catalog_lemmas
 
 // This keeps a reply within one datagram.
 pub const max_batch_size = 100
@@ -30,15 +31,30 @@ ItemIndexes is store.Indexes<Text, Item> {
   fn add_keys(edit self, _name: Text, item: Item) { @container.add(item.container) }
 }
 
-// What a label stands for.
-data Image { item: Text, side: Side, take_number: Take = 1 }
+// A side's original is counted as its page, whichever of its takes stand.
+type Status =
+  | stands
+  | withdrawn
+  | replaced  // It's an original that's withdrawn, but one of its retakes stands.
 
-// Only originals count as pages.
-data ImageIndexes { pages_of_album: store.Index<Text> }
+// What a label was issued for, which never changes, and whether it has been withdrawn.
+data Image { item: Text, side: Side, take_number: Take = 1, status: Status = :stands }
+
+fn Image.label(self) -> Text { spelling.label(@item, @side, @take_number) }
+
+fn Image.stands(self) -> Bool { @status is :stands }
+
+fn Image.counts_as_page(self) -> Bool { @take_number == 1 and @status is not :withdrawn }
+
+// With these, no lookup has to step over what's withdrawn.
+data ImageIndexes { pages_of_album: store.Index<Text>, standing_retakes: store.Index<Text> }
 
 ImageIndexes is store.Indexes<Text, Image> {
   fn add_keys(edit self, label: Text, image: Image) {
-    if image.take_number == 1 { @pages_of_album.add(spelling.album_of(label)) }
+    if image.counts_as_page() { @pages_of_album.add(spelling.album_of(label)) }
+    if image.take_number > 1 and image.stands() {
+      @standing_retakes.add(spelling.page_name(image.item, image.side))
+    }
   }
 }
 
@@ -58,17 +74,23 @@ pub fn Catalog.new() -> Catalog { Catalog {} }
 
 pub fn Catalog.keeps_all_of(self, earlier: Catalog) -> Bool {
   @items.all_old_rows(earlier.items, _ => false)
-    and @images.all_old_rows(earlier.images, _ => false)
+    and @images.all_changes(earlier.images, (_, was, now) => is_kept(was, now))
+}
+
+// Only an image's status may change.
+fn is_kept(was: Image?, now: Image?) -> Bool {
+  before = was else return true
+  after = now else return false
+  after.item == before.item
+    and after.side == before.side
+    and after.take_number == before.take_number
 }
 
 // The same, in a form that proofs can carry from one edit to the next.
 pub spec fn Catalog.extends(self, earlier: Catalog) -> Bool {
   (every name: Text {
     earlier.items.row(name) is none or @items.row(name) == earlier.items.row(name)
-  })
-    and every label: Text {
-      earlier.images.row(label) is none or @images.row(label) == earlier.images.row(label)
-    }
+  }) and every label: Text { is_kept(earlier.images.row(label), @images.row(label)) }
 }
 
 fn Catalog.image(self, label: Str) -> Image fails Refusal {
@@ -197,7 +219,7 @@ fn Catalog.issue(edit self, image: Image) -> Text {
   claim @images.differs_only_at(old @images, result) and identical(@items, old @items)
   claim if (old self).is_valid() and (old self).can_issue(image) { @is_valid() }
 
-  label = spelling.label(image.item, image.side, image.take_number)
+  label = image.label()
   @images.insert(label, image)
   prove every other: Image {
     if (old self).is_valid() and (old self).can_issue(image) { @has_take_if_counted(other) }
@@ -211,6 +233,7 @@ fn Catalog.issue(edit self, image: Image) -> Text {
     }
   }
 
+  if image.take_number > 1 { @update_page(image) }
   label
 }
 
@@ -276,12 +299,13 @@ fn first_position(take walk: ItemWalk) -> Position? {
 pub data PagePosition { page: Size, total: Size }
 
 pub fn Catalog.position(self, label: Str) -> PagePosition fails Refusal {
-  if not @images.has(label) { fail :unknown_label }
-  album = spelling.album_of(label)
-  PagePosition {
-    page: @images.all_with_key(it => it.pages_of_album, album).through(label).count(),
-    total: @images.count_by(it => it.pages_of_album, album),
-  }
+  if not @original_of(@image(label)).counts_as_page() { fail :withdrawn }
+  PagePosition { page: @page_number(label), total: @pages_in(spelling.album_of(label)).count() }
+}
+
+// Counts the pages of a label's album, up to its own.
+fn Catalog.page_number(self, label: Str) -> Size {
+  @pages_in(spelling.album_of(label)).through(label).count()
 }
 
 // Each neighbor is given by its first label, and is none at that end of the album.

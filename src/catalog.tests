@@ -56,11 +56,14 @@ test "a catalog that has changed or lost a row doesn't keep all of the earlier o
   _ = earlier.fronts(:end_of("a"))
   var later = copy earlier
   _ = later.fronts(:end_of("a"))
+  _ = later.set_standing(["a_p1a1"], stands: false)
   expect later.keeps_all_of(earlier)
 
-  match each(0..3) {
+  match each(0..5) {
     0 => later.images.remove("a_p1a1")
     1 => later.images.put("a_p1a1", Image { item: "a_p2", side: :front })
+    2 => later.images.put("a_p1a1", Image { item: "a_p1", side: :back })
+    3 => later.images.put("a_p1a1", Image { item: "a_p1", side: :front, take_number: 2 })
     else => later.items.remove("a_p1")
   }
 

@@ -36,7 +36,7 @@ pub fn Catalog.put_on_record(edit self, label: Label) {
   claim if (old self).is_valid() { @is_valid() and @has_label(label.text) }
   claim @adds_only(old self, image => label.brings_in(image))
 
-  Image { item, side, take_number: last_take } = label.image
+  Image { item, side, take_number: last_take, .. } = label.image
   @put_item_on_record(item)
   for take_number in @count_takes(item, side) + 1..=last_take {
     invariant if (old self).is_valid() { @is_valid() }

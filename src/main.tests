@@ -184,6 +184,63 @@ test "a query doesn't show labels that aren't saved yet" {
   })
 }
 
+// ## Withdrawing
+
+test "labels of several albums are withdrawn and reinstated together, or not at all" {
+  with_server(() => {
+    for id, album in ["a", "b"] { _ = ask("setup", id, "append {album} 2 1") }
+    expect ask("cam1", 1, "withdraw a_p1a1 b_p1a1 b_p3a1") == "error unknown_label"
+    expect ask("cam1", 2, "withdraw a_p1a1 b_p1a1 a_p1a1") == "ok 2"
+    expect ask("cam1", 3, "reinstate a_p1a1 Thumbs.db") == "error unknown_label"
+    expect ask("cam1", 0, "position a_p1a1") == "error withdrawn"
+    expect ask("cam1", 0, "position b_p2a1") == "ok 1 1"
+    expect ask("cam1", 4, "reinstate b_p2a1 b_p1a1 a_p1a1 b_p1a1") == "ok 2"
+    expect ask("cam1", 0, "position a_p1a1") == "ok 1 2"
+    expect ask("cam1", 0, "position b_p2a1") == "ok 2 2"
+  })
+}
+
+test "a withdrawal names at least one label, and as many as fit in a request" {
+  with_server(() => {
+    labels = ask("setup", 1, "append a 100 1").words().list()[1..=63].join(" ")
+    for id, verb in ["withdraw", "reinstate"] {
+      expect ask("cam1", id, verb) == "error bad_arguments"
+      expect ask("cam1", id, "{verb} {labels}") == "ok 63"
+    }
+  })
+}
+
+test "a late copy of a request withdraws or reinstates nothing" {
+  exchanges: List<(Text, Text)> = [
+    ("withdraw a_p1a1", "error unknown_label"),
+    ("append a 2 1", "ok a_p1a1 a_p2a1"),
+    ("withdraw a_p1a1 a_p2a1", "ok 2"),
+    ("reinstate a_p1a1 a_p2a1", "ok 2"),
+    ("withdraw a_p2a1", "ok 1"),
+  ]
+
+  with_server(() => {
+    for id, (request, reply) in exchanges { expect ask("cam1", id, request) == reply }
+    power_loss()
+    start([])
+    for id, (request, reply) in exchanges {
+      expect ask("cam1", id, request) == reply
+      expect ask("cam1", id, "withdraw a_p2a1 a_p1a1") == "error id_in_use"
+      expect ask("cam1", id, "position a_p1a1") == "ok 1 1"
+    }
+  })
+}
+
+test "stations that withdraw at once count each label once, and a retake among them stands" {
+  with_server(() => {
+    _ = ask("setup", 1, "append a 2 1")
+    requests = ["withdraw a_p1a1 a_p2a1", "withdraw a_p2a1 a_p1a1", "retake a_p1a1"]
+    replies = simulate(only: [], () => tasks.map_index(3, i => ask("cam{i}", 1, requests[i])))
+    expect replies.sorted() == ["ok 0", "ok 2", "ok a_p1a2"]
+    expect ask("cam1", 0, "position a_p1a1") == "ok 1 1"
+  })
+}
+
 // ## Requests that are sent again
 
 test "a late copy of a refused request is refused again" {

@@ -19,8 +19,13 @@ pub data Message { header: Header, words: List<Text> }
 
 pub type Request = command(Command) | query(Query)
 
-// A command issues labels. It's saved in its receipt.
-pub type Command = insert(Place, Batch) | add_back(Text) | retake(Text)
+// A command issues labels, or changes which of them stand. It's saved in its receipt.
+pub type Command =
+  | insert(Place, Batch)
+  | add_back(Text)
+  | retake(Text)
+  | withdraw(List<Text>)
+  | reinstate(List<Text>)
 
 pub type Query = neighbors(Text) | position(Text)
 
@@ -54,7 +59,10 @@ fn parse_command(words: [Text]) -> Command fails Refusal {
     ["inside", label, size, sides] => :insert(:inside(label), parse_batch(size, sides))
     ["back", label] => :add_back(label)
     ["retake", label] => :retake(label)
-    ["append" | "after" | "before" | "inside" | "back" | "retake", ..] => fail :bad_arguments
+    ["withdraw", _, ..] => :withdraw(copy words[1..])
+    ["reinstate", _, ..] => :reinstate(copy words[1..])
+    ["append" | "after" | "before" | "inside" | "back" | "retake" | "withdraw" | "reinstate", ..] =>
+      fail :bad_arguments
     else => fail :unknown_command
   }
 }

@@ -8,5 +8,6 @@ pub type Refusal =
   | no_room        // The gap has no more labels that fit in a file name.
   | full           // The server has no disk or memory left, so ask again later with the same id.
   | unavailable    // The request may or may not have been saved, so ask again with the same id.
+  | withdrawn      // Every take of that side is withdrawn, so it isn't a page.
 
 pub type Answer = ok(List<Text>) | refused(Refusal)

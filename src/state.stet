@@ -119,6 +119,11 @@ spec fn is_right_answer(before: Catalog, after: Catalog, command: Command, answe
       :ok(labels) => labels.size == 1 and after.is_last_take_of(labels[0], named)
       :refused(refusal) => refusal is :no_room and before.may_lack_takes()
     }
+    :withdraw(named) | :reinstate(named) => if named.all(label => before.has_label(label)) {
+      answer is :ok(_)
+    } else {
+      answer is :refused(:unknown_label)
+    }
   }
 }
 
@@ -127,6 +132,8 @@ fn State.run(edit self, command: Command) -> List<Text> fails Refusal {
     :insert(place, batch) => @catalog.insert(place, batch)
     :add_back(label) => [@catalog.add_back(label)]
     :retake(label) => [@catalog.retake(label)]
+    :withdraw(labels) => ["{@catalog.set_standing(labels, stands: false)}"]
+    :reinstate(labels) => ["{@catalog.set_standing(labels, stands: true)}"]
   }
 }
 

@@ -6,9 +6,18 @@ import random
 data Leaf { depth: Int, fronts: List<Text>, backs: List<Text> }
 
 // Leaves are in reading order.
-data Model { album: Text, leaves: List<Leaf> = [] }
+data Model { album: Text, leaves: List<Leaf> = [], withdrawn: Set<Text> = Set() }
 
 fn Model.labels(self) -> List<Text> { @leaves.flat_map(leaf => leaf.fronts + leaf.backs) }
+
+fn Model.standing(self, labels: [Text]) -> List<Text> {
+  labels.filter(label => not @withdrawn.has(label))
+}
+
+// Returns all the takes of each side that's a page.
+fn Model.pages(self) -> List<List<Text>> {
+  @leaves.flat_map(leaf => [leaf.fronts, leaf.backs].filter(takes => @standing(takes).size > 0))
+}
 
 // Returns the index just past a leaf and everything that's inside it.
 fn Model.end_of(self, at: Int) -> Int {
@@ -17,7 +26,7 @@ fn Model.end_of(self, at: Int) -> Int {
   end
 }
 
-type Verb = append | after | before | inside | back | retake | repeat
+type Verb = append | after | before | inside | back | retake | repeat | withdraw | reinstate
 type BatchCount = Int where 1 <= it <= 12
 
 data Step { verb: Verb, in_first_album: Bool, pick: u16, count: BatchCount, has_backs: Bool }
@@ -56,6 +65,26 @@ fn Station.insert(edit self, edit model: Model, place: Str, step: Step, at: Int,
   }
 }
 
+// Names a run of labels from `start`, or every other one. In a small album it comes around again.
+fn Station.set_standing(edit self, edit model: Model, step: Step, start: Int) {
+  labels = model.labels()
+  stride = if step.has_backs { 1 } else { 2 }
+  named = List.filled_by(step.count, i => labels[(start + i * stride) % labels.size])
+  request = "{step.verb.name} {named.join(" ")}"
+  expect @ask("{request} z_p1a1") == :refused(:unknown_label)
+
+  count_before = model.withdrawn.size
+  for label in named {
+    if step.verb is :withdraw {
+      model.withdrawn.add(label)
+    } else {
+      model.withdrawn.swap_remove(label)
+    }
+  }
+
+  expect @ask(request) == :ok(["{(model.withdrawn.size - count_before).abs()}"])
+}
+
 fn Station.take_step(edit self, edit model: Model, step: Step) {
   if step.verb is :append or model.leaves.is_empty() {
     return @insert(edit model, "append {model.album}", step, model.leaves.size, 0)
@@ -85,15 +114,22 @@ fn Station.take_step(edit self, edit model: Model, step: Step) {
       earlier = copy @history[id]
       expect @send(id, earlier.request) == earlier.answer
     }
+    :withdraw | :reinstate => @set_standing(edit model, step, Int(step.pick))
   }
 }
 
 fn Station.expect_lookups(edit self, model: Model) {
-  pages =
-    model.leaves.flat_map(leaf => [leaf.fronts, leaf.backs].filter(takes => not takes.is_empty()))
+  pages = model.pages()
+  var numbers = Map<Text, Int>()
   for at, takes in pages {
-    for label in takes {
-      expect @send(0, "position {label}") == :ok(["{at + 1}", "{pages.size}"])
+    for label in takes { numbers[label] = at + 1 }
+  }
+
+  for label in model.labels() {
+    if numbers.get(label) is some(number) {
+      expect @send(0, "position {label}") == :ok(["{number}", "{pages.size}"])
+    } else {
+      expect @send(0, "position {label}") fails :withdrawn
     }
   }
 
@@ -180,7 +216,7 @@ fn Model.keeping(self, known: Set<Text>) -> Model {
     })
   }
 
-  Model { album: @album, leaves }
+  Model { ..self, leaves }
 }
 
 fn all_labels(models: [Model]) -> List<Text> { models.flat_map(model => model.labels()) }
@@ -190,6 +226,7 @@ fn expect_recovery(backed_up: [Step], lost: [Step], later: [Step], edit rng: ran
   var restored = Station {}, models = empty_models()
   restored.take_steps(edit models, backed_up)
   var known = Set.of(all_labels(models)), original = copy restored
+  saved = copy models
   original.take_steps(edit models, lost)
 
   one_in = 1 + rng.below(8)
@@ -200,6 +237,7 @@ fn expect_recovery(backed_up: [Step], lost: [Step], later: [Step], edit rng: ran
 
   known.extend(listed)
   models = models.map(model => model.keeping(known))
+  for at, model in saved { models[at].withdrawn = model.withdrawn }
   expect restored.state.catalog.label_count() == all_labels(models).size
   restored.expect_order(models)
   for id, earlier in copy restored.history {
