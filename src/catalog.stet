@@ -308,19 +308,26 @@ fn Catalog.page_number(self, label: Str) -> Size {
   @pages_in(spelling.album_of(label)).through(label).count()
 }
 
-// Each neighbor is given by its first label, and is none at that end of the album.
+// Each neighbor is given by its first standing label, and is none at that end of the album.
 pub data Neighbors { previous: Text?, next: Text? }
 
-// Goes in reading order, so into and out of the items that hold others.
+// Goes in reading order, so into and out of the items that hold others. An item that has no page of
+// its own is skipped.
 pub fn Catalog.neighbors(self, label: Str) -> Neighbors fails Refusal {
   name = @image(label).item
-  container = spelling.album_container(spelling.album_of(name))
+  album = spelling.album_of(name)
+  page_before = first_image(@pages_in(album).before(name).reversed())
   Neighbors {
-    previous: first_label(@items.all().with_prefix(container).before(name).reversed()),
-    next: first_label(@items.all().with_prefix(container).after(name)),
+    previous: if page_before is some(page) { @first_standing_from(album, page.item) } else { none },
+    next: @first_standing_from(album, spelling.item_container(name)),
   }
 }
 
-fn first_label(take walk: store.Iter<Text, Item>) -> Text? {
-  spelling.label((try walk.next()).key(), :front, 1)
+// `start` is where an item's own labels, or its contents, begin.
+fn Catalog.first_standing_from(self, album: Str, start: Str) -> Text? {
+  original = try first_image(@pages_in(album).from(start))
+  if original.stands() { return original.label() }
+  (first_image(@standing_retakes(original)) else panic("a page has a take that stands")).label()
 }
+
+fn first_image(take walk: ImageWalk) -> Image? { (try walk.next()).value() }

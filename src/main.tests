@@ -210,6 +210,19 @@ test "a withdrawal names at least one label, and as many as fit in a request" {
   })
 }
 
+test "neighbors skip an item that has no page, but not its contents, and are named by what stands" {
+  with_server(() => {
+    setup = ["append a 4 2", "inside a_p2a1 1 1", "retake a_p1a1", "retake a_p1a1", "append b 1 1"]
+    for id, request in setup { expect ask("setup", id, request).starts_with("ok ") }
+    expect ask("cam1", 1, "withdraw a_p1a1 a_p2a1 a_p2b1 a_p3a1 a_p4a1 a_p4b1") == "ok 6"
+    expect ask("cam1", 0, "neighbors a_p1a1") == "ok - a_p2cp1a1"
+    expect ask("cam1", 0, "neighbors a_p2b1") == "ok a_p1a2 a_p2cp1a1"
+    expect ask("cam1", 0, "neighbors a_p2cp1a1") == "ok a_p1a2 a_p3b1"
+    expect ask("cam1", 0, "neighbors a_p3a1") == "ok a_p2cp1a1 -"
+    expect ask("cam1", 0, "neighbors a_p4a1") == "ok a_p3b1 -"
+  })
+}
+
 test "a late copy of a request withdraws or reinstates nothing" {
   exchanges: List<(Text, Text)> = [
     ("withdraw a_p1a1", "error unknown_label"),

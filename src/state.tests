@@ -133,10 +133,12 @@ fn Station.expect_lookups(edit self, model: Model) {
     }
   }
 
-  firsts: List<Text> = ["-"] + model.leaves.map(leaf => leaf.fronts[0]) + ["-"]
+  standing = model.leaves.map(leaf => model.standing(leaf.fronts + leaf.backs))
   for at, leaf in model.leaves {
+    previous = standing[..at].last_where(labels => labels.size > 0)?.first() else "-"
+    next = standing[at + 1..].first_where(labels => labels.size > 0)?.first() else "-"
     for label in leaf.fronts + leaf.backs {
-      expect @send(0, "neighbors {label}") == :ok([firsts[at], firsts[at + 2]])
+      expect @send(0, "neighbors {label}") == :ok([previous, next])
     }
   }
 }
