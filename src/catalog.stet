@@ -330,4 +330,43 @@ fn Catalog.first_standing_from(self, album: Str, start: Str) -> Text? {
   (first_image(@standing_retakes(original)) else panic("a page has a take that stands")).label()
 }
 
+// Returns the latest standing take of the page with that number.
+pub fn Catalog.page(self, album: Album, number: Size) -> Text fails Refusal {
+  if not @has_album(album) { fail :unknown_album }
+  if not 1 <= number <= @pages_in(album).count() { fail :no_page }
+  original = @image(@find_page(album, number))
+  (first_image(@standing_retakes(original).reversed()) else original).label()
+}
+
+fn Catalog.has_album(self, album: Str) -> Bool {
+  @images.count_prefix(spelling.album_container(album)) > 0
+}
+
+// Returns a page's original. The store can count the rows before a key quickly, but can't skip to
+// the nth row, so this halves the range of labels that the page may have.
+fn Catalog.find_page(self, album: Str, number: Size) -> Text {
+  var low = first_page(@pages_in(album)), high = first_page(@pages_in(album).reversed())
+  while low != high {
+    middle = halfway(low, high)
+    if @pages_in(album).before(middle).count() < number {
+      low = first_page(@pages_in(album).from(middle))
+    } else {
+      high = first_page(@pages_in(album).before(middle).reversed())
+    }
+  }
+
+  low
+}
+
+// Returns a text that sorts after `low`, and no later than `high`. No label begins with another, so
+// there's a byte at which they differ.
+fn halfway(low: Str, high: Str) -> Text {
+  shared = low.common_prefix(high)
+  "{shared}{Char((low[shared.size] + high[shared.size] + 1) / 2)}"
+}
+
+fn first_page(take walk: ImageWalk) -> Text {
+  (walk.next() else panic("the range has a page")).key()
+}
+
 fn first_image(take walk: ImageWalk) -> Image? { (try walk.next()).value() }

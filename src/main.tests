@@ -173,6 +173,21 @@ test "an item's neighbors are the ones read before and after it, in its own albu
   })
 }
 
+test "a page's number is any run of digits, and a malformed request is refused ahead of the rest" {
+  with_server(() => {
+    expect ask("cam1", 1, "append a-2 2 1") == "ok a-2_p1a1 a-2_p2a1"
+    expect ask("cam1", 0, "page a-2 {"0".repeat(30)}2") == "ok a-2_p2a1"
+    for number in ["0", "3", "9".repeat(30)] {
+      expect ask("cam1", 0, "page a-2 {number}") == "error no_page"
+      expect ask("cam1", 0, "page a {number}") == "error unknown_album"
+    }
+
+    for arguments in ["", "a", "a 1 1", "A 1", "a-2_p1a1 1", "a -1", "a +1", "a 1.0", "a two"] {
+      expect ask("cam1", 0, "page {arguments}") == "error bad_arguments"
+    }
+  })
+}
+
 test "a query doesn't show labels that aren't saved yet" {
   with_server(() => {
     expect ask("cam1", 1, "append a 1 1") == "ok a_p1a1"

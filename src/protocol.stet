@@ -27,7 +27,7 @@ pub type Command =
   | withdraw(List<Text>)
   | reinstate(List<Text>)
 
-pub type Query = neighbors(Text) | position(Text)
+pub type Query = neighbors(Text) | position(Text) | page(Album, Size)
 
 // Returns none for a datagram that mustn't be answered. That includes a reply, since two servers
 // that answered each other's errors would never stop.
@@ -44,16 +44,18 @@ pub fn parse(words: [Text]) -> Request fails Refusal {
   match words {
     ["neighbors", label] => :query(:neighbors(label))
     ["position", label] => :query(:position(label))
-    ["neighbors" | "position", ..] => fail :bad_arguments
+    ["page", album, number] => {
+      // A number that's too large to hold is past any album's last page.
+      :query(:page(parse_album(album), number.parse_size_clamped() else fail :bad_arguments))
+    }
+    ["neighbors" | "position" | "page", ..] => fail :bad_arguments
     else => :command(parse_command(words))
   }
 }
 
 fn parse_command(words: [Text]) -> Command fails Refusal {
   match words {
-    ["append", album, size, sides] => {
-      :insert(:end_of(Album.of(album) else fail :bad_arguments), parse_batch(size, sides))
-    }
+    ["append", album, size, sides] => :insert(:end_of(parse_album(album)), parse_batch(size, sides))
     ["after", label, size, sides] => :insert(:after(label), parse_batch(size, sides))
     ["before", label, size, sides] => :insert(:before(label), parse_batch(size, sides))
     ["inside", label, size, sides] => :insert(:inside(label), parse_batch(size, sides))
@@ -66,6 +68,8 @@ fn parse_command(words: [Text]) -> Command fails Refusal {
     else => fail :unknown_command
   }
 }
+
+fn parse_album(word: Str) -> Album fails Refusal { Album.of(word) else fail :bad_arguments }
 
 fn parse_batch(size: Str, sides: Str) -> Batch fails Refusal {
   count = size.parse_digits(10) else fail :bad_arguments

@@ -9,5 +9,7 @@ pub type Refusal =
   | full           // The server has no disk or memory left, so ask again later with the same id.
   | unavailable    // The request may or may not have been saved, so ask again with the same id.
   | withdrawn      // Every take of that side is withdrawn, so it isn't a page.
+  | unknown_album  // The album has never had a label.
+  | no_page        // The album has no page with that number.
 
 pub type Answer = ok(List<Text>) | refused(Refusal)

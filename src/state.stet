@@ -173,5 +173,6 @@ pub fn State.look_up(self, query: Query) -> List<Text> fails Refusal {
       position = @catalog.position(label)
       ["{position.page}", "{position.total}"]
     }
+    :page(album, number) => [@catalog.page(album, number)]
   }
 }

@@ -123,6 +123,15 @@ fn Station.expect_lookups(edit self, model: Model) {
   var numbers = Map<Text, Int>()
   for at, takes in pages {
     for label in takes { numbers[label] = at + 1 }
+    expect @send(0, "page {model.album} {at + 1}") == :ok(copy model.standing(takes).last_items(1))
+  }
+
+  for number in [0, pages.size + 1] {
+    if model.leaves.is_empty() {
+      expect @send(0, "page {model.album} {number}") fails :unknown_album
+    } else {
+      expect @send(0, "page {model.album} {number}") fails :no_page
+    }
   }
 
   for label in model.labels() {
