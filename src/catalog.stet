@@ -365,6 +365,32 @@ fn halfway(low: Str, high: Str) -> Text {
   "{shared}{Char((low[shared.size] + high[shared.size] + 1) / 2)}"
 }
 
+// This keeps a reply within one datagram.
+pub type ListSize = Int where 1 <= it <= 100
+
+// A label that's withdrawn has no page, even if another take of its side stands.
+pub data Entry { label: Text, page: Size? }
+
+pub data Excerpt { entries: List<Entry>, has_more: Bool }
+
+// Returns the labels that follow `after`, or else the album's first ones.
+pub fn Catalog.list(self, album: Album, after: Text?, count: ListSize) -> Excerpt fails Refusal {
+  if not @has_album(album) { fail :unknown_album }
+  container = spelling.album_container(album)
+  if after is some(label) and not (@images.has(label) and label.starts_with(container)) {
+    fail :unknown_label
+  }
+
+  labels = @images.all().with_prefix(container).after(after).limit(count + 1).keys()
+  entries = labels.first_items(count).map(label => @entry(label))
+  Excerpt { entries, has_more: labels.size > count }
+}
+
+fn Catalog.entry(self, label: Str) -> Entry {
+  image = @images.get(label) else panic("the label came from the table")
+  Entry { label, page: if image.stands() { @page_number(label) } else { none } }
+}
+
 fn first_page(take walk: ImageWalk) -> Text {
   (walk.next() else panic("the range has a page")).key()
 }

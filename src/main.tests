@@ -188,6 +188,24 @@ test "a page's number is any run of digits, and a malformed request is refused a
   })
 }
 
+test "a list stays in its album, and a malformed request is refused ahead of the rest" {
+  with_server(() => {
+    for id, album in ["a", "a-2", "ab"] { _ = ask("setup", id, "append {album} 1 2") }
+    expect ask("cam1", 0, "list a - 100") == "ok end a_p1a1:1 a_p1b1:2"
+    expect send("cam1", "cam1 0 list a a_p1b1 1") == "cam1 0 ok end\n"
+    for after in ["a_p2a1", "a_p1", "a_", "a-2_p1a1", "ab_p1a1", "a_p1a1:1", "--"] {
+      expect ask("cam1", 0, "list a {after} 1") == "error unknown_label"
+      expect ask("cam1", 0, "list b {after} 1") == "error unknown_album"
+    }
+
+    for arguments in ["", "b", "b -", "b - 1 1", "B - 1", "b - 0", "b x 101", "b - -1", "b - x"] {
+      expect ask("cam1", 0, "list {arguments}") == "error bad_arguments"
+    }
+
+    expect ask("cam1", 0, "append a 1 1") == "ok a_p2a1"
+  })
+}
+
 test "a query doesn't show labels that aren't saved yet" {
   with_server(() => {
     expect ask("cam1", 1, "append a 1 1") == "ok a_p1a1"

@@ -1,5 +1,5 @@
 // Requests and replies, which are one datagram of words each. README.md describes them.
-import ./catalog { Batch, BatchSize, Place }
+import ./catalog { Batch, BatchSize, ListSize, Place }
 import ./refusal { Answer, Refusal }
 import ./spelling { Album }
 
@@ -27,7 +27,7 @@ pub type Command =
   | withdraw(List<Text>)
   | reinstate(List<Text>)
 
-pub type Query = neighbors(Text) | position(Text) | page(Album, Size)
+pub type Query = neighbors(Text) | position(Text) | page(Album, Size) | list(Album, Text?, ListSize)
 
 // Returns none for a datagram that mustn't be answered. That includes a reply, since two servers
 // that answered each other's errors would never stop.
@@ -48,7 +48,10 @@ pub fn parse(words: [Text]) -> Request fails Refusal {
       // A number that's too large to hold is past any album's last page.
       :query(:page(parse_album(album), number.parse_size_clamped() else fail :bad_arguments))
     }
-    ["neighbors" | "position" | "page", ..] => fail :bad_arguments
+    ["list", album, "-", count] => :query(:list(parse_album(album), none, parse_list_size(count)))
+    ["list", album, after, count] =>
+      :query(:list(parse_album(album), after, parse_list_size(count)))
+    ["neighbors" | "position" | "page" | "list", ..] => fail :bad_arguments
     else => :command(parse_command(words))
   }
 }
@@ -70,6 +73,10 @@ fn parse_command(words: [Text]) -> Command fails Refusal {
 }
 
 fn parse_album(word: Str) -> Album fails Refusal { Album.of(word) else fail :bad_arguments }
+
+fn parse_list_size(word: Str) -> ListSize fails Refusal {
+  ListSize.of(word.parse_digits(10) else fail :bad_arguments) else fail :bad_arguments
+}
 
 fn parse_batch(size: Str, sides: Str) -> Batch fails Refusal {
   count = size.parse_digits(10) else fail :bad_arguments

@@ -1,7 +1,7 @@
 // Words that requests are made of, and some that are just outside what's allowed.
 const vocabulary: List<Text> = [
   "append", "after", "before", "inside", "back", "retake", "neighbors", "position", "ok", "error",
-  "withdraw", "reinstate", "page",
+  "withdraw", "reinstate", "page", "list", "-",
   "a", "a_p1a1", "0", "1", "2", "100", "101", "-1", "99999999999999999999", "é", "\0",
 ]
 

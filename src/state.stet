@@ -1,7 +1,7 @@
 // The saved data, and the rules that every change to it has to follow.
 import server/saved_state
 import server/store
-import ./catalog { Catalog, Label }
+import ./catalog { Catalog, Entry, Label }
 import ./protocol { Command, Header, Query }
 import ./refusal { Answer, Refusal }
 
@@ -174,5 +174,13 @@ pub fn State.look_up(self, query: Query) -> List<Text> fails Refusal {
       ["{position.page}", "{position.total}"]
     }
     :page(album, number) => [@catalog.page(album, number)]
+    :list(album, after, count) => {
+      excerpt = @catalog.list(album, after, count)
+      [if excerpt.has_more { "more" } else { "end" }] + excerpt.entries.map(entry_word)
+    }
   }
+}
+
+fn entry_word(entry: Entry) -> Text {
+  if entry.page is some(page) { "{entry.label}:{page}" } else { "{entry.label}:-" }
 }

@@ -142,6 +142,8 @@ fn Station.expect_lookups(edit self, model: Model) {
     }
   }
 
+  @expect_lists(model, numbers)
+
   standing = model.leaves.map(leaf => model.standing(leaf.fronts + leaf.backs))
   for at, leaf in model.leaves {
     previous = standing[..at].last_where(labels => labels.size > 0)?.first() else "-"
@@ -149,6 +151,27 @@ fn Station.expect_lookups(edit self, model: Model) {
     for label in leaf.fronts + leaf.backs {
       expect @send(0, "neighbors {label}") == :ok([previous, next])
     }
+  }
+}
+
+// Lists from the start and from every label. `numbers` has the page of each take of a page.
+fn Station.expect_lists(edit self, model: Model, numbers: Map<Text, Int>) {
+  labels = model.labels()
+  if labels.is_empty() {
+    expect @send(0, "list {model.album} - 1") fails :unknown_album
+    return
+  }
+
+  entries = labels.map(label => {
+    if model.withdrawn.has(label) { "{label}:-" } else { "{label}:{numbers[label]}" }
+  })
+
+  for at in 0..=labels.size {
+    after = if at == 0 { "-" } else { labels[at - 1] }
+    count = if at % 50 == 0 { 100 } else { 1 + at % 3 }
+    first_word: List<Text> = [if at + count < labels.size { "more" } else { "end" }]
+    expect @send(0, "list {model.album} {after} {count}")
+      == :ok(first_word + entries[at..].first_items(count))
   }
 }
 
