@@ -458,6 +458,35 @@ test "whatever fails, each request for a retake gets one take, and no take is sk
   ]))
 }
 
+test "whatever fails, just one of the stations that withdraw the same labels changes them" {
+  with_two_leaves(() => expect_survives_faults("withdraw a_p1a1 a_p2a1", [
+    "ok 2", "ok 0", "ok 0", "ok 0",
+  ]))
+}
+
+test "whatever fails, a withdrawal or a reinstatement takes effect whole, and only once" {
+  (verb, opposite) = each(("withdraw", "reinstate"), ("reinstate", "withdraw"))
+  labels = "a_p1a1 a_p2a2 a_p2a1"
+  with_two_leaves(() => {
+    expect ask("setup", 2, "retake a_p2a1") == "ok a_p2a2"
+    expect ask("setup", 3, "{opposite} {labels}").starts_with("ok ")
+    standing = "ok end a_p1a1:1 a_p2a1:2 a_p2a2:2"
+    withdrawn = "ok end a_p1a1:- a_p2a1:- a_p2a2:-"
+    (undone, done) = if verb == "withdraw" { (standing, withdrawn) } else { (withdrawn, standing) }
+
+    heard = simulate(() => ask("cam1", 1, "{verb} {labels}"))
+    power_loss()
+    start([])
+    was_saved = ask("cam2", 0, "list a - 9") == done
+    expect (was_saved and heard == "ok 3") or heard is "" | "error full" | "error unavailable"
+
+    // Another station undoes it, so the request would show if it took effect a second time.
+    expect ask("cam2", 1, "{opposite} {labels}") == if was_saved { "ok 3" } else { "ok 0" }
+    expect ask_from("retry", "cam1", 1, "{verb} {labels}") == "ok 3"
+    expect ask("cam2", 0, "list a - 9") == if was_saved { undone } else { done }
+  })
+}
+
 test "a request that met a full disk is carried out once, though its refusal arrived twice" {
   with_two_leaves(
     () => expect_survives_faults(
@@ -674,6 +703,22 @@ test "the labels that a backup lacks are put on record for good from their file 
   })
 }
 
+test "a restore forgets what was withdrawn or reinstated since the backup, whatever is listed" {
+  with_two_leaves(() => {
+    expect ask("cam1", 1, "withdraw a_p1a1") == "ok 1"
+    backup = back_up()
+    start([])
+    expect ask("cam1", 2, "append a 1 1") == "ok a_p3a1"
+    expect ask("cam1", 3, "reinstate a_p1a1") == "ok 1"
+    expect ask("cam1", 4, "withdraw a_p2a1 a_p3a1") == "ok 2"
+
+    // The entries of a list can be given as they are.
+    restore(backup)
+    expect start_with_list(["a_p1a1:1", "a_p2a1:-", "a_p3a1:-"]) == "added 1 label"
+    expect ask("cam1", 0, "list a - 9") == "ok end a_p1a1:- a_p2a1:1 a_p3a1:2"
+  })
+}
+
 test "with no backup at all, --new starts from the list" {
   with_empty_disk(() => {
     expect start_with_list(["jones_p2cp1b3.tif"], ["--new"]) == "added 5 labels"
@@ -868,5 +913,93 @@ test "whatever a restore forgets, no label that has a file is issued again" (
     // The same work is the likeliest to be given the same labels.
     for label in do_work("after", lost, older) { expect not scanned.has(label) }
     for label in scanned { expect ask("cam1", 0, "position {label}").starts_with("ok ") }
+  })
+}
+
+// ## An album from start to finish
+
+// Each line is a request and its reply. The station has to be a new one.
+fn expect_replies(station: Str, lines: [Text]) {
+  for id, line in lines {
+    (request, reply) = line.cut_text(" => ")
+    expect ask(station, id, request) == reply
+  }
+}
+
+test "an album's pages follow its withdrawals and retakes, through a kill and a list" {
+  with_server(() => {
+    appended = "ok smith_p1a1 smith_p1b1 smith_p2a1 smith_p2b1"
+      + " smith_p3a1 smith_p3b1 smith_p4a1 smith_p4b1"
+    withdrawal = "withdraw smith_p4a1 smith_p4b1 smith_p1b1 smith_p4a1"
+    expect ask("cam1", 1, "append smith 4 2") == appended
+    expect ask("cam1", 2, withdrawal) == "ok 3"
+    expect_replies("unused-labels", [
+      "position smith_p3b1 => ok 5 5",
+      "position smith_p1b1 => error withdrawn",
+      "neighbors smith_p3a1 => ok smith_p2a1 -",
+      "append smith 1 1 => ok smith_p5a1",
+    ])
+
+    expect_replies("blurred-take", [
+      "retake smith_p2a1 => ok smith_p2a2",
+      "page smith 2 => ok smith_p2a2",
+      "withdraw smith_p2a2 smith_p1b1 => ok 1",
+      "page smith 2 => ok smith_p2a1",
+      "position smith_p2a2 => ok 2 6",
+      "retake smith_p2a1 => ok smith_p2a3",
+      "page smith 7 => error no_page",
+      "page smith 0 => error no_page",
+    ])
+
+    expect_replies("withdrawn-back", [
+      "back smith_p1a1 => error has_back",
+      "retake smith_p1b1 => ok smith_p1b2",
+      "position smith_p1b1 => ok 2 7",
+    ])
+
+    expect_replies("contents", [
+      "inside smith_p4a1 1 1 => ok smith_p4cp1a1",
+      "withdraw smith_p3a1 => ok 1",
+      "neighbors smith_p4a1 => ok smith_p3b1 smith_p4cp1a1",
+      "neighbors smith_p4cp1a1 => ok smith_p3b1 smith_p5a1",
+    ])
+
+    expect_replies("lists", [
+      "list smith - 6 => ok more smith_p1a1:1 smith_p1b1:- smith_p1b2:2 smith_p2a1:3"
+        + " smith_p2a2:- smith_p2a3:3",
+      "list smith smith_p2a3 7 => ok end smith_p2b1:4 smith_p3a1:- smith_p3b1:5 smith_p4a1:-"
+        + " smith_p4b1:- smith_p4cp1a1:6 smith_p5a1:7",
+      "list smith smith_p5a1 1 => ok end",
+      "list lee - 1 => error unknown_album",
+      "append lee 1 1 => ok lee_p1a1",
+      "withdraw lee_p1a1 => ok 1",
+      "list lee - 1 => ok end lee_p1a1:-",
+      "page lee 1 => error no_page",
+      "list smith lee_p1a1 1 => error unknown_label",
+      "list smith - 101 => error bad_arguments",
+      "page smith two => error bad_arguments",
+      "withdraw => error bad_arguments",
+    ])
+
+    expect_replies("before-the-kill", [
+      "withdraw smith_p1a1 smith_p9a1 => error unknown_label",
+      "page smith 1 => ok smith_p1a1",
+      "reinstate smith_p4b1 smith_p1a1 => ok 1",
+    ])
+
+    kill()
+    start([])
+    expect ask("cam1", 1, "append smith 4 2") == appended
+    expect ask("cam1", 2, withdrawal) == "ok 3"
+    expect ask("cam1", 2, "reinstate smith_p4a1") == "error id_in_use"
+    expect_replies("after-the-kill", [
+      "position smith_p4b1 => ok 6 8",
+      "position smith_p4a1 => error withdrawn",
+    ])
+
+    send_sigterm()
+    expect start_with_list(["smith_p3a1.tif", "smith_p4a2.tif"]) == "added 1 label"
+    expect ask("cam1", 3, "list smith smith_p2b1 5")
+      == "ok more smith_p3a1:- smith_p3b1:5 smith_p4a1:- smith_p4a2:6 smith_p4b1:7"
   })
 }
