@@ -9,8 +9,9 @@ import time
 ADDRESS = ("127.0.0.1", int(os.environ["PORT"]))
 
 
-def launch(data, *options, port=ADDRESS[1], **settings):
-    command = [os.environ["PROGRAM"], "--listen", f"127.0.0.1:{port}", "--data", data, *options]
+def launch(data, *options, port=ADDRESS[1], program=None, **settings):
+    program = program or os.environ["PROGRAM"]
+    command = [program, "--listen", f"127.0.0.1:{port}", "--data", data, *options]
     server = subprocess.Popen(command, stdout=subprocess.PIPE, env=os.environ | settings)
     atexit.register(server.kill)
     return server
@@ -54,3 +55,14 @@ def walk(station, label):
         fronts.append(label)
         label = station.ask(f"neighbors {label}")[1]
     return fronts
+
+
+# Walks `list` from an album's first label to its last.
+def entries_of(station, album):
+    entries, state = [], "more"
+    while state == "more":
+        after = entries[-1].split(":")[0] if entries else "-"
+        state, *words = station.ask(f"list {album} {after} 100")
+        entries += words
+    assert state == "end"
+    return entries

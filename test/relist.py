@@ -54,6 +54,8 @@ def stop(server):
 original = start("original", "--new")
 labels = issue_labels(500_000)
 lookups = [f"{verb} {it}" for it in rng.sample(labels, 2000) for verb in ["position", "neighbors"]]
+lookups += [f"list {it.split('_')[0]} {it} 5" for it in rng.sample(labels, 500)]
+lookups += [f"page {rng.choice(albums)} {rng.randrange(100_000)}" for _ in range(500)]
 requests = lookups + [random_request(labels) for _ in range(1000)] + lookups
 expected = replies_to(requests)
 stop(original)

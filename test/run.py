@@ -71,6 +71,11 @@ def the_largest_reply_arrives():
     status, *labels = station.send("j" * 64, f"inside {outer} 100 2")
     assert status == "ok" and len(labels) == 200 and len(labels[-1]) == 200
 
+    album = "a" * 40
+    status, _, *entries = station.send("k" * 64, f"list {album} {labels[99]} 100")
+    assert status == "ok" and entries == [f"{it}:{153 + at}" for at, it in enumerate(labels[100:])]
+    assert station.ask(f"page {album} 252") == [labels[-1]]
+
 
 def a_second_server_cannot_issue_the_same_labels():
     assert launch("data", port=ADDRESS[1] + 1).wait(30) == 3
