@@ -42,6 +42,8 @@ data Image { item: Text, side: Side, take_number: Take = 1, status: Status = :st
 
 fn Image.label(self) -> Text { spelling.label(@item, @side, @take_number) }
 
+fn Image.original_label(self) -> Text { spelling.label(@item, @side, 1) }
+
 fn Image.stands(self) -> Bool { @status is :stands }
 
 fn Image.counts_as_page(self) -> Bool { @take_number == 1 and @status is not :withdrawn }
@@ -97,6 +99,9 @@ fn Catalog.image(self, label: Str) -> Image fails Refusal {
   @images.get(label) else fail :unknown_label
 }
 
+// This is for a label that's known to be on record, and not one that a station gave.
+fn Catalog.issued(self, label: Str) -> Image { @images.get(label) else panic("it's on record") }
+
 fn Catalog.item(self, name: Str) -> Item { @items.get(name) else panic("every image has an item") }
 
 // ## Issuing labels
@@ -104,7 +109,7 @@ fn Catalog.item(self, name: Str) -> Item { @items.get(name) else panic("every im
 // Adds a batch, and returns its labels in reading order. If it's refused, nothing is added.
 pub fn Catalog.insert(edit self, place: Place, batch: Batch) -> List<Text> fails Refusal {
   claim if fails { identical(self, old self) }
-  claim @extends(old self)
+  claim @extends(old self) and @withdraws_as(old self)
   claim if (old self).is_valid() { @is_valid() }
 
   claim if succeeds {
@@ -143,7 +148,7 @@ pub fn Catalog.insert(edit self, place: Place, batch: Batch) -> List<Text> fails
     invariant labels.size == if batch.has_backs { 2 * at } else { at }
     invariant if (old self).is_valid() { @is_valid() and @has_container(container) }
     invariant @extends(old self) and @are_new_items(old self, labels, batch)
-    invariant @adds_just(old self, labels)
+    invariant @adds_just(old self, labels) and @withdraws_as(old self)
     invariant if (old self).is_valid() { @has_batch_at(old self, labels, place) }
     invariant if (old self).is_valid() {
       every label in labels { at == names.size or label < names[at] }
@@ -161,6 +166,7 @@ pub fn Catalog.insert(edit self, place: Place, batch: Batch) -> List<Text> fails
 pub fn Catalog.add_back(edit self, label: Str) -> Text fails Refusal {
   claim if (old self).is_valid() { @is_valid() }
   claim if succeeds { @adds_just(old self, [result]) }
+  claim @withdraws_as(old self)
   claim if succeeds { @is_back_of(result, label) }
 
   // It's refused just if the label is unknown, or the item has a back.
@@ -177,6 +183,7 @@ pub fn Catalog.add_back(edit self, label: Str) -> Text fails Refusal {
 pub fn Catalog.retake(edit self, label: Str) -> Text fails Refusal {
   claim if (old self).is_valid() { @is_valid() }
   claim if succeeds { @adds_just(old self, [result]) }
+  claim @withdraws_as(old self)
   claim if succeeds and (old self).is_valid() { @is_last_take_of(result, label) }
 
   // It's only refused if the label is unknown, or the takes' numbers have run out.
@@ -212,12 +219,26 @@ fn Catalog.add_item(edit self, name: Str, item: Item) {
   @items.insert(name, item)
 }
 
-// Every label is issued here. `insert` panics on one that's in use, and then nothing is saved.
+// Every label is issued here. A retake makes its side a page again.
 fn Catalog.issue(edit self, image: Image) -> Text {
+  claim result.bytes == spelling.spelled_label(image.item, image.side, image.take_number)
+  claim @adds_just(old self, [result]) and is_kept(image, @images.row(result))
+  claim @extends(old self) and identical(@items, old @items)
+  claim if image.stands() { @withdraws_as(old self) }
+  claim @count_of_side(image) == (old self).count_of_side(image) + 1
+  claim if (old self).is_valid() and (old self).can_issue(image) { @is_valid() }
+
+  label = @add_image(image)
+  if image.take_number > 1 { @update_page(image) }
+  label
+}
+
+// `insert` panics on a label that's in use, and then nothing is saved.
+fn Catalog.add_image(edit self, image: Image) -> Text {
   claim result.bytes == spelling.spelled_label(image.item, image.side, image.take_number)
   claim (old @images).row(result) is none and @images.row(result) == image
   claim @images.differs_only_at(old @images, result) and identical(@items, old @items)
-  claim if (old self).is_valid() and (old self).can_issue(image) { @is_valid() }
+  claim if (old self).is_valid() and (old self).can_issue(image) { @has_valid_labels() }
 
   label = image.label()
   @images.insert(label, image)
@@ -233,7 +254,6 @@ fn Catalog.issue(edit self, image: Image) -> Text {
     }
   }
 
-  if image.take_number > 1 { @update_page(image) }
   label
 }
 
@@ -299,7 +319,7 @@ fn first_position(take walk: ItemWalk) -> Position? {
 pub data PagePosition { page: Size, total: Size }
 
 pub fn Catalog.position(self, label: Str) -> PagePosition fails Refusal {
-  if not @original_of(@image(label)).counts_as_page() { fail :withdrawn }
+  if not @issued(@image(label).original_label()).counts_as_page() { fail :withdrawn }
   PagePosition { page: @page_number(label), total: @pages_in(spelling.album_of(label)).count() }
 }
 
@@ -334,7 +354,7 @@ fn Catalog.first_standing_from(self, album: Str, start: Str) -> Text? {
 pub fn Catalog.page(self, album: Album, number: Size) -> Text fails Refusal {
   if not @has_album(album) { fail :unknown_album }
   if not 1 <= number <= @pages_in(album).count() { fail :no_page }
-  original = @image(@find_page(album, number))
+  original = @issued(@find_page(album, number))
   (first_image(@standing_retakes(original).reversed()) else original).label()
 }
 
@@ -387,8 +407,7 @@ pub fn Catalog.list(self, album: Album, after: Text?, count: ListSize) -> Excerp
 }
 
 fn Catalog.entry(self, label: Str) -> Entry {
-  image = @images.get(label) else panic("the label came from the table")
-  Entry { label, page: if image.stands() { @page_number(label) } else { none } }
+  Entry { label, page: if @issued(label).stands() { @page_number(label) } else { none } }
 }
 
 fn first_page(take walk: ImageWalk) -> Text {

@@ -142,6 +142,41 @@ spec fn Catalog.are_one_page(self, first: Text, second: Text) -> Bool {
 // Only a catalog with this many labels can have a side that has used every take's number.
 pub spec fn Catalog.may_lack_takes(self) -> Bool { @images.count_in(:all) >= spelling.max_number }
 
+// ## Withdrawing
+
+spec fn Catalog.stands(self, label: Text) -> Bool { @images.row(label)?.status is some(:stands) }
+
+spec fn Catalog.is_withdrawn(self, label: Text) -> Bool { @has_label(label) and not @stands(label) }
+
+// Whether any take of the side that has the label `named` stands.
+spec fn Catalog.is_page(self, named: Text) -> Bool {
+  any label: Text { @are_one_page(label, named) and @stands(label) }
+}
+
+// Whether no label has been withdrawn or reinstated since `earlier`, and all the new ones stand.
+pub spec fn Catalog.withdraws_as(self, earlier: Catalog) -> Bool {
+  every label: Text { @is_withdrawn(label) == earlier.is_withdrawn(label) }
+}
+
+// Whether each of `named` stands or not as was asked, and every other label is as it was.
+pub spec fn Catalog.sets_just(self, earlier: Catalog, named: [Text], stands: Bool) -> Bool {
+  every label: Text {
+    @has_label(label) == earlier.has_label(label)
+      and if named.has(label) {
+        @has_label(label) and @stands(label) == stands
+      } else {
+        @stands(label) == earlier.stands(label)
+      }
+  }
+}
+
+// How many of `named` aren't yet as was asked. One that's repeated counts only the first time.
+pub spec fn Catalog.count_to_change(self, named: [Text], stands: Bool) -> Int {
+  last = named.last() else return 0
+  others = named[..named.size - 1]
+  @count_to_change(others, stands) + if @stands(last) == stands or others.has(last) { 0 } else { 1 }
+}
+
 // ## Listed labels
 
 // Whether each label that `earlier` didn't have is brought in by one of `labels`.

@@ -32,7 +32,7 @@ pub fn Catalog.label_count(self) -> Size { @images.size() }
 
 // Adds a label, unless it's there already, and those that must have been issued before it.
 pub fn Catalog.put_on_record(edit self, label: Label) {
-  claim @extends(old self)
+  claim @extends(old self) and @withdraws_as(old self)
   claim if (old self).is_valid() { @is_valid() and @has_label(label.text) }
   claim @adds_only(old self, image => label.brings_in(image))
 
@@ -40,7 +40,7 @@ pub fn Catalog.put_on_record(edit self, label: Label) {
   @put_item_on_record(item)
   for take_number in @count_takes(item, side) + 1..=last_take {
     invariant if (old self).is_valid() { @is_valid() }
-    invariant @images.count_in(:prefix(spelling.page_name(item, side))) == take_number - 1
+    invariant @count_of_side(label.image) == take_number - 1
 
     _ = @issue(Image { item, side, take_number })
   }
@@ -50,7 +50,7 @@ pub fn Catalog.put_on_record(edit self, label: Label) {
 fn Catalog.put_item_on_record(edit self, name: Str) {
   decreases name.size
   claim terminates
-  claim @extends(old self) and @items.row(name) is not none
+  claim @extends(old self) and @withdraws_as(old self) and @items.row(name) is not none
   claim if (old self).is_valid() { @is_valid() }
   claim @adds_only(old self, image => is_first_front_around(image, name))
 

@@ -3,6 +3,11 @@
 part of catalog
 
 pub spec fn Catalog.is_valid(self) -> Bool {
+  @has_valid_labels() and @marks_pages_except(_ => false)
+}
+
+// None of this depends on what's withdrawn.
+spec fn Catalog.has_valid_labels(self) -> Bool {
   @has_valid_items() and @has_valid_images() and @counts_every_take() and @skips_no_take()
 }
 
@@ -65,6 +70,23 @@ spec fn Catalog.has_take_if_counted(self, image: Image) -> Bool {
   }
 }
 
+// An original is counted as a page just while one of its side's takes stands.
+spec fn Catalog.marks_pages_except(self, is_stale: fn(Image) -> Bool) -> Bool {
+  every label: Text {
+    if @images.row(label) is some(image) and image.take_number == 1 and not is_stale(image) {
+      (image.status is not :withdrawn) == @is_page(label)
+    }
+  }
+}
+
+spec fn Image.shares_side(self, other: Image) -> Bool {
+  @item == other.item and @side == other.side
+}
+
+spec fn Catalog.count_of_side(self, image: Image) -> Int {
+  @images.count_in(:prefix(spelling.page_name(image.item, image.side)))
+}
+
 spec fn Catalog.can_add(self, name: [u8], item: Item) -> Bool {
   name == spelled_name(item.container, item.position)
     and item.position.size > 0
@@ -72,7 +94,7 @@ spec fn Catalog.can_add(self, name: [u8], item: Item) -> Bool {
 }
 
 spec fn Catalog.can_issue(self, image: Image) -> Bool {
-  @items.row(image.item) is not none and every page: Text {
+  image.stands() and @items.row(image.item) is not none and every page: Text {
     if page.bytes == spelling.spelled_page(image.item, image.side) {
       image.take_number <= @images.count_in(:prefix(page)) + 1
     }

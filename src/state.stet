@@ -54,8 +54,12 @@ spec fn State.gives_each_label_once(self) -> Bool {
 }
 
 spec fn State.labels_given_to(self, key: (Text, Text)) -> [Text] {
-  if @receipts.row(key) is some(receipt) and receipt.answer is :ok(labels) { labels } else { [] }
+  receipt = @receipts.row(key) else return []
+  if asks_for_labels(receipt.command) and receipt.answer is :ok(labels) { labels } else { [] }
 }
+
+// The others are answered with a count.
+spec fn asks_for_labels(command: Command) -> Bool { command is not :withdraw(_) | :reinstate(_) }
 
 pub proof fn new_state_is_valid() { claim State {}.is_valid() }
 
@@ -81,14 +85,19 @@ pub fn State.answer(edit self, header: Header, command: Command) -> Answer {
   claim @receipts.differs_only_at(old @receipts, (header.station, header.id))
 
   // A new request's labels are new and different from each other, and no others are issued.
-  claim if earlier is none and result is :ok(labels) { @catalog.adds_just(old @catalog, labels) }
+  claim if earlier is none and result is :ok(words) {
+    @catalog.adds_just(old @catalog, if asks_for_labels(command) { words } else { [] })
+  }
+
+  // They stand, and asking for them withdraws or reinstates no other.
+  claim if asks_for_labels(command) { @catalog.withdraws_as(old @catalog) }
 
   // They're the labels that it asked for, and it's only refused for a good reason.
   claim if earlier is none and (old self).is_valid() {
     is_right_answer(old @catalog, @catalog, command, result)
   }
 
-  // A request that's refused issues nothing.
+  // A request that's refused issues, withdraws and reinstates nothing.
   claim if result is :refused(_) { identical(@catalog, old @catalog) }
 
   key: (Text, Text) = (header.station, header.id)
@@ -119,10 +128,13 @@ spec fn is_right_answer(before: Catalog, after: Catalog, command: Command, answe
       :ok(labels) => labels.size == 1 and after.is_last_take_of(labels[0], named)
       :refused(refusal) => refusal is :no_room and before.may_lack_takes()
     }
-    :withdraw(named) | :reinstate(named) => if named.all(label => before.has_label(label)) {
-      answer is :ok(_)
-    } else {
-      answer is :refused(:unknown_label)
+    :withdraw(named) | :reinstate(named) => match answer {
+      :ok(words) => after.sets_just(before, named, command is :reinstate(_))
+        and words.size == 1
+        and words[0].bytes
+          == signed_decimal(before.count_to_change(named, command is :reinstate(_)))
+      :refused(refusal) => refusal is :unknown_label
+        and any label in named { not before.has_label(label) }
     }
   }
 }
@@ -152,6 +164,9 @@ pub fn State.put_some_on_record(edit self, labels: [Label]) -> Size {
 
   // What was on record stays as it is, and so do the remembered answers.
   claim @catalog.extends(old @catalog) and identical(@receipts, old @receipts)
+
+  // Nothing is withdrawn or reinstated, and what's added stands.
+  claim @catalog.withdraws_as(old @catalog)
 
   count_before = @catalog.label_count()
   for at, label in labels {
