@@ -6,7 +6,7 @@ import ./spelling {
   Album, is_before, is_part_of, Number, Position, Side, spelled_label, spelled_name, Take,
 }
 
-part catalog_recording, catalog_withdrawing
+part catalog_recording, catalog_withdrawing, catalog_lookups
 part catalog_rules, catalog_order, catalog_promises, catalog_lemmas
 
 // This keeps a reply within one datagram.
@@ -39,8 +39,6 @@ type Status =
 
 // What a label was issued for, which never changes, and whether it has been withdrawn.
 data Image { item: Text, side: Side, take_number: Take = 1, status: Status = :stands }
-
-fn Image.label(self) -> Text { spelling.label(@item, @side, @take_number) }
 
 fn Image.original_label(self) -> Text { spelling.label(@item, @side, 1) }
 
@@ -240,7 +238,7 @@ fn Catalog.add_image(edit self, image: Image) -> Text {
   claim @images.differs_only_at(old @images, result) and identical(@items, old @items)
   claim if (old self).is_valid() and (old self).can_issue(image) { @has_valid_labels() }
 
-  label = image.label()
+  label = spelling.label(image.item, image.side, image.take_number)
   @images.insert(label, image)
   prove every other: Image {
     if (old self).is_valid() and (old self).can_issue(image) { @has_take_if_counted(other) }
@@ -312,106 +310,3 @@ fn first_position(take walk: ItemWalk) -> Position? {
 
   (try walk.next()).value().position
 }
-
-// ## Looking things up
-
-// Pages count from 1.
-pub data PagePosition { page: Size, total: Size }
-
-pub fn Catalog.position(self, label: Str) -> PagePosition fails Refusal {
-  if not @issued(@image(label).original_label()).counts_as_page() { fail :withdrawn }
-  PagePosition { page: @page_number(label), total: @pages_in(spelling.album_of(label)).count() }
-}
-
-// Counts the pages of a label's album, up to its own.
-fn Catalog.page_number(self, label: Str) -> Size {
-  @pages_in(spelling.album_of(label)).through(label).count()
-}
-
-// Each neighbor is given by its first standing label, and is none at that end of the album.
-pub data Neighbors { previous: Text?, next: Text? }
-
-// Goes in reading order, so into and out of the items that hold others. An item that has no page of
-// its own is skipped.
-pub fn Catalog.neighbors(self, label: Str) -> Neighbors fails Refusal {
-  name = @image(label).item
-  album = spelling.album_of(name)
-  page_before = first_image(@pages_in(album).before(name).reversed())
-  Neighbors {
-    previous: if page_before is some(page) { @first_standing_from(album, page.item) } else { none },
-    next: @first_standing_from(album, spelling.item_container(name)),
-  }
-}
-
-// `start` is where an item's own labels, or its contents, begin.
-fn Catalog.first_standing_from(self, album: Str, start: Str) -> Text? {
-  original = try first_image(@pages_in(album).from(start))
-  if original.stands() { return original.label() }
-  (first_image(@standing_retakes(original)) else panic("a page has a take that stands")).label()
-}
-
-// Returns the latest standing take of the page with that number.
-pub fn Catalog.page(self, album: Album, number: Size) -> Text fails Refusal {
-  if not @has_album(album) { fail :unknown_album }
-  if not 1 <= number <= @pages_in(album).count() { fail :no_page }
-  original = @issued(@find_page(album, number))
-  (first_image(@standing_retakes(original).reversed()) else original).label()
-}
-
-fn Catalog.has_album(self, album: Str) -> Bool {
-  @images.count_prefix(spelling.album_container(album)) > 0
-}
-
-// Returns a page's original. The store can count the rows before a key quickly, but can't skip to
-// the nth row, so this halves the range of labels that the page may have.
-fn Catalog.find_page(self, album: Str, number: Size) -> Text {
-  var low = first_page(@pages_in(album)), high = first_page(@pages_in(album).reversed())
-  while low != high {
-    middle = halfway(low, high)
-    if @pages_in(album).before(middle).count() < number {
-      low = first_page(@pages_in(album).from(middle))
-    } else {
-      high = first_page(@pages_in(album).before(middle).reversed())
-    }
-  }
-
-  low
-}
-
-// Returns a text that sorts after `low`, and no later than `high`. No label begins with another, so
-// there's a byte at which they differ.
-fn halfway(low: Str, high: Str) -> Text {
-  shared = low.common_prefix(high)
-  "{shared}{Char((low[shared.size] + high[shared.size] + 1) / 2)}"
-}
-
-// This keeps a reply within one datagram.
-pub type ListSize = Int where 1 <= it <= 100
-
-// A label that's withdrawn has no page, even if another take of its side stands.
-pub data Entry { label: Text, page: Size? }
-
-pub data Excerpt { entries: List<Entry>, has_more: Bool }
-
-// Returns the labels that follow `after`, or else the album's first ones.
-pub fn Catalog.list(self, album: Album, after: Text?, count: ListSize) -> Excerpt fails Refusal {
-  if not @has_album(album) { fail :unknown_album }
-  container = spelling.album_container(album)
-  if after is some(label) and not (@images.has(label) and label.starts_with(container)) {
-    fail :unknown_label
-  }
-
-  labels = @images.all().with_prefix(container).after(after).limit(count + 1).keys()
-  entries = labels.first_items(count).map(label => @entry(label))
-  Excerpt { entries, has_more: labels.size > count }
-}
-
-fn Catalog.entry(self, label: Str) -> Entry {
-  Entry { label, page: if @issued(label).stands() { @page_number(label) } else { none } }
-}
-
-fn first_page(take walk: ImageWalk) -> Text {
-  (walk.next() else panic("the range has a page")).key()
-}
-
-fn first_image(take walk: ImageWalk) -> Image? { (try walk.next()).value() }

@@ -56,7 +56,7 @@ fn Catalog.has_standing_retake(self, image: Image) -> Bool {
     result == any label: Text { @is_standing_retake(label, image) }
   }
 
-  first_image(@standing_retakes(image)) is not none
+  first_label(@standing_retakes(image)) is not none
 }
 
 spec fn Catalog.is_standing_retake(self, label: Text, image: Image) -> Bool {
@@ -72,16 +72,4 @@ fn Catalog.set_status(edit self, label: Str, status: Status) {
   claim if (old self).has_valid_labels() { @has_valid_labels() }
 
   @images.put(label, Image { ..@issued(label), status })
-}
-
-type ImageWalk = store.Iter<Text, Image, store.InMemory, store.ByIndex<Text>>
-
-// The retakes of `image`'s side that stand, from the earliest.
-fn Catalog.standing_retakes(self, image: Image) -> ImageWalk {
-  @images.all_with_key(it => it.standing_retakes, spelling.page_name(image.item, image.side))
-}
-
-// The original of each of an album's pages, in reading order.
-fn Catalog.pages_in(self, album: Str) -> ImageWalk {
-  @images.all_with_key(it => it.pages_of_album, album)
 }
