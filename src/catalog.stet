@@ -7,7 +7,7 @@ import ./spelling {
 }
 
 part catalog_recording, catalog_withdrawing, catalog_lookups
-part catalog_rules, catalog_order, catalog_promises, catalog_lemmas
+part catalog_rules, catalog_order, catalog_pages, catalog_promises, catalog_lemmas
 
 // This keeps a reply within one datagram.
 pub const max_batch_size = 100

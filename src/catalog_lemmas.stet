@@ -56,7 +56,9 @@ spec fn Catalog.walks_just(
 }
 
 // Whether a walk has yet to give all of its rows, and gives them in order.
-spec fn is_whole(walk: ItemWalk) -> Bool {
+spec fn is_whole<V: Copy + Owned>(
+  walk: store.Iter<Text, V, store.InMemory, store.ByIndex<Text>>,
+) -> Bool {
   not walk.has_started
     and walk.plan.is_exact
     and not walk.plan.is_limited

@@ -7,46 +7,130 @@ part of catalog
 pub data PagePosition { page: Size, total: Size }
 
 pub fn Catalog.position(self, label: Str) -> PagePosition fails Refusal {
+  claim (fails :unknown_label) == not @has_label(label)
+  claim if @is_valid() and @has_label(label) {
+    if @is_page(label) { succeeds } else { fails :withdrawn }
+  }
+
+  claim if succeeds and @has_valid_counts() {
+    result.page == @number_of(label)
+      and result.total == @count_pages(spelling.album_of(label), _ => true)
+  }
+
   if not @issued(@image(label).original_label()).counts_as_page() { fail :withdrawn }
   PagePosition { page: @page_number(label), total: @page_count(spelling.album_of(label)) }
 }
 
-// Counts the pages of a label's album, up to its own.
+// `label` has to be a take of a page.
 fn Catalog.page_number(self, label: Str) -> Size {
-  @pages_in(spelling.album_of(label)).through(label).count()
+  claim if @has_valid_counts() and @is_page(label) { result == @number_of(label) }
+
+  original = @issued(label).original_label()
+  proof if @is_valid() and @is_page(label) {
+    side_has_original(self, label, original)
+    takes_share_a_number(self, original, label)
+    page_counts_itself(self, original, spelling.album_of(label))
+  }
+
+  @pages_before(spelling.album_of(label), original) + 1
 }
 
-fn Catalog.page_count(self, album: Str) -> Size { @pages_in(album).count() }
+fn Catalog.pages_before(self, album: Str, text: Str) -> Size {
+  claim if @has_valid_counts() {
+    result == @count_pages(album, original => original.less(text))
+  }
+
+  pages = @pages_in(album).before(text)
+  proof if @is_valid() {
+    walk_counts_pages(self, pages.plan.rows, album, original => original.less(text))
+  }
+
+  pages.count()
+}
+
+fn Catalog.page_count(self, album: Str) -> Size {
+  claim if @has_valid_counts() { result == @count_pages(album, _ => true) }
+
+  pages = @pages_in(album)
+  proof if @is_valid() { walk_counts_pages(self, pages.plan.rows, album, _ => true) }
+  pages.count()
+}
 
 // Returns the latest standing take of the page with that number.
 pub fn Catalog.page(self, album: Album, number: Size) -> Text fails Refusal {
+  claim (fails :unknown_album) == not any label: Text { @has_label_in(label, album) }
+  claim if @has_valid_counts() and not (fails :unknown_album) {
+    if 1 <= number <= @count_pages(album, _ => true) { succeeds } else { fails :no_page }
+  }
+
+  claim if succeeds and @has_valid_counts() {
+    spelling.album_of(result) == album
+      and @number_of(result) == number
+      and @is_latest_standing(result)
+  }
+
   if not @has_album(album) { fail :unknown_album }
   if not 1 <= number <= @page_count(album) { fail :no_page }
   original = @find_page(album, number)
-  first_label(@standing_retakes(@issued(original)).reversed()) else original
+  latest = @latest_standing(original)
+  proof if @has_valid_counts() { takes_share_a_number(self, original, latest) }
+  latest
+}
+
+fn Catalog.latest_standing(self, original: Text) -> Text {
+  claim if @is_valid() and @begins_page(original, spelling.album_of(original)) {
+    @are_one_page(original, result) and @is_latest_standing(result)
+  }
+
+  image = @issued(original)
+  latest = first_label(@standing_retakes(image).reversed()) else original
+  proof if @is_valid() and @begins_page(original, spelling.album_of(original)) {
+    an_item_sorts_in_reading_order(self, original, latest)
+    prove every other: Text {
+      if @are_one_page(other, original) and @stands(other) {
+        other == original or @is_standing_retake(other, image)
+      }
+    }
+
+    prove @are_one_page(original, latest)
+    prove @stands(latest)
+  }
+
+  latest
 }
 
 fn Catalog.has_album(self, album: Str) -> Bool {
+  claim result == any label: Text { @has_label_in(label, album) }
+
   @images.count_prefix(spelling.album_container(album)) > 0
 }
 
 // Returns a page's original. The store can count the rows before a key quickly, but can't skip to
 // the nth row, so this halves the range of labels that the page may have.
 fn Catalog.find_page(self, album: Str, number: Size) -> Text {
-  var low = first_page(@pages_in(album)), high = first_page(@pages_in(album).reversed())
+  claim if @has_valid_counts() and 1 <= number <= @count_pages(album, _ => true) {
+    @begins_page(result, album) and @number_of(result) == number
+  }
+
+  var low = @first_page_from(album, "") else panic("the album has that page")
+  var high = @last_page_before(album, none) else panic("the album has that page")
   while low != high {
+    invariant if @has_valid_counts() and 1 <= number <= @count_pages(album, _ => true) {
+      @begins_page(low, album)
+        and @begins_page(high, album)
+        and @number_of(low) <= number <= @number_of(high)
+    }
+
     middle = halfway(low, high)
-    if @pages_in(album).before(middle).count() < number {
-      low = first_page(@pages_in(album).from(middle))
+    if @pages_before(album, middle) < number {
+      low = @first_page_from(album, middle) else panic("`high` is one")
     } else {
-      high = first_page(@pages_in(album).before(middle).reversed())
+      high = @last_page_before(album, middle) else panic("`low` is one")
     }
   }
 
   low
 }
-
-fn first_page(take walk: ImageWalk) -> Text { first_label(walk) else panic("the range has a page") }
 
 // Returns a text that sorts after `low`, and no later than `high`. No label begins with another, so
 // there's a byte at which they differ.
@@ -67,6 +151,22 @@ pub data Excerpt { entries: List<Entry>, has_more: Bool }
 
 // Returns the labels that follow `after`, or else the album's first ones.
 pub fn Catalog.list(self, album: Album, after: Text?, count: ListSize) -> Excerpt fails Refusal {
+  claim if succeeds and @has_valid_counts() {
+    every entry in result.entries { @is_right_entry(entry) }
+  }
+
+  claim if succeeds {
+    @are_next_labels(result, album, after)
+      and if result.has_more { result.entries.size == count } else { result.entries.size <= count }
+  }
+
+  // It's refused just if the album is unknown, or else if `after` isn't one of its labels.
+  claim (fails :unknown_album) == not any label: Text { @has_label_in(label, album) }
+  claim succeeds or fails :unknown_album or fails :unknown_label
+  claim if not (fails :unknown_album) {
+    (fails :unknown_label) == (after is some(label) and not @has_label_in(label, album))
+  }
+
   if not @has_album(album) { fail :unknown_album }
   container = spelling.album_container(album)
   if after is some(label) and not (@images.has(label) and label.starts_with(container)) {
@@ -74,11 +174,22 @@ pub fn Catalog.list(self, album: Album, after: Text?, count: ListSize) -> Excerp
   }
 
   labels = @images.all().with_prefix(container).after(after).limit(count + 1).keys()
+  prove are_rising(labels)
+  prove every label in labels { @is_listed_after(label, album, after) }
+  prove every label: Text {
+    if @is_listed_after(label, album, after) {
+      labels.has(label) or (labels.size > count and labels[count] < label)
+    }
+  }
+
   entries = labels.first_items(count).map(label => @entry(label))
   Excerpt { entries, has_more: labels.size > count }
 }
 
 fn Catalog.entry(self, label: Str) -> Entry {
+  claim result.label == label
+  claim if @has_valid_counts() { @is_right_entry(result) }
+
   Entry { label, page: if @issued(label).stands() { @page_number(label) } else { none } }
 }
 
@@ -92,7 +203,7 @@ pub data Neighbors { previous: Text?, next: Text? }
 pub fn Catalog.neighbors(self, label: Str) -> Neighbors fails Refusal {
   name = @image(label).item
   album = spelling.album_of(name)
-  page_before = first_label(@pages_in(album).before(name).reversed())
+  page_before = @last_page_before(album, name)
   Neighbors {
     previous: if page_before is some(page) {
       @first_standing_from(album, @issued(page).item)
@@ -105,7 +216,7 @@ pub fn Catalog.neighbors(self, label: Str) -> Neighbors fails Refusal {
 
 // `start` is where an item's own labels, or its contents, begin.
 fn Catalog.first_standing_from(self, album: Str, start: Str) -> Text? {
-  original = try first_label(@pages_in(album).from(start))
+  original = try @first_page_from(album, start)
   image = @issued(original)
   if image.stands() { return original }
   first_label(@standing_retakes(image)) else panic("a page has a take that stands")
@@ -113,16 +224,99 @@ fn Catalog.first_standing_from(self, album: Str, start: Str) -> Text? {
 
 // ## Walks
 
+fn Catalog.first_page_from(self, album: Str, start: Str) -> Text? {
+  claim if @is_valid() and result is some(first) {
+    @begins_page(first, album)
+      and @number_of(first) == @count_pages(album, original => original.less(start)) + 1
+      and (start.size > 0 or @number_of(first) == 1)
+  }
+
+  all = @pages_in(album)
+  spec all_rows = all.plan.rows
+  pages = all.from(start)
+  prove every other: Text {
+    (pages.plan.rows.get(other) is not none)
+      == (all_rows.get(other) is not none and not other.less(start))
+  }
+
+  prove if @is_valid() {
+    every other: Text {
+      (pages.plan.rows.get(other) is not none)
+        == (@begins_page(other, album) and not other.less(start))
+    }
+  }
+
+  first = try first_label(pages)
+  proof if @is_valid() {
+    first_page_is_next(self, album, start, first)
+    if start.size == 0 {
+      walk_counts_pages(self, SpecMap<Text, Image>(), album, original => original.less(start))
+    }
+  }
+
+  first
+}
+
+// With no `end`, it's the album's last page.
+fn Catalog.last_page_before(self, album: Str, end: Str?) -> Text? {
+  claim if @is_valid() and result is some(last) {
+    @begins_page(last, album)
+      and @number_of(last)
+        == if end is some(text) {
+          @count_pages(album, original => original.less(text))
+        } else {
+          @count_pages(album, _ => true)
+        }
+  }
+
+  all = @pages_in(album)
+  spec all_rows = all.plan.rows
+  pages = all.before(end).reversed()
+  prove every other: Text {
+    (pages.plan.rows.get(other) is not none)
+      == (all_rows.get(other) is not none
+        and if end is some(text) { other.less(text) } else { true })
+  }
+
+  last = try first_label(pages)
+  proof if @is_valid() {
+    if end is some(text) {
+      last_page_counts_all(self, album, original => original.less(text), last)
+    } else {
+      last_page_counts_all(self, album, _ => true, last)
+    }
+  }
+
+  last
+}
+
 type ImageWalk = store.Iter<Text, Image, store.InMemory, store.ByIndex<Text>>
 
 // The original of each of an album's pages, in reading order.
 fn Catalog.pages_in(self, album: Str) -> ImageWalk {
+  claim is_whole(result) and not result.plan.is_reversed
+  claim if @is_valid() {
+    every label: Text { result.plan.rows.has(label) == @begins_page(label, album) }
+  }
+
   @images.all_with_key(it => it.pages_of_album, album)
 }
 
 // The retakes of `image`'s side that stand, from the earliest.
 fn Catalog.standing_retakes(self, image: Image) -> ImageWalk {
+  claim is_whole(result) and not result.plan.is_reversed
+  claim if @has_valid_labels() {
+    every label: Text {
+      result.plan.rows.has(label) == @is_standing_retake(label, image)
+    }
+  }
+
   @images.all_with_key(it => it.standing_retakes, spelling.page_name(image.item, image.side))
 }
 
-fn first_label(take walk: ImageWalk) -> Text? { (try walk.next()).key() }
+fn first_label(take walk: ImageWalk) -> Text? {
+  proved require is_whole(walk)
+  claim is_first_label((old walk).plan, result)
+
+  (try walk.next()).key()
+}
