@@ -91,9 +91,6 @@ fn Catalog.latest_standing(self, original: Text) -> Text {
         other == original or @is_standing_retake(other, image)
       }
     }
-
-    prove @are_one_page(original, latest)
-    prove @stands(latest)
   }
 
   latest

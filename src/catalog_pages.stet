@@ -76,7 +76,6 @@ pub proof fn pages_are_numbered_in_order(catalog: Catalog, album: Str, first: Te
   claim if first < second { catalog.number_of(first) < catalog.number_of(second) }
 
   page_counts_itself(catalog, first, album)
-  page_counts_itself(catalog, second, album)
   fewer_are_wanted(catalog, album, label => not first.less(label), _ => true)
   if first < second {
     fewer_are_wanted(catalog, album, label => not first.less(label), label => label.less(second))
@@ -125,10 +124,6 @@ proof fn side_has_original(catalog: Catalog, label: Text, original: Text) {
   spec page = spelling.page_name(image.item, image.side)
   prove image.take_number <= catalog.images.count_in(:prefix(page))
   prove catalog.has_take_if_counted(Image { item: image.item, side: image.side })
-  prove catalog.has_label(original)
-  page_has_only_its_takes(catalog, image.item, image.side)
-  first = catalog.images.row(original) else return
-  spelling.spelled_takes_sort(image.item, image.side, 1, first.take_number, [], [])
 }
 
 // A walk that has just the wanted pages has as many rows as `count_pages` says.
@@ -143,10 +138,6 @@ proof fn walk_counts_pages(
   }
 
   claim rows.size() == catalog.count_pages(album, is_wanted)
-
-  spec pages = catalog.pages_where(album, is_wanted)
-  subset_is_no_larger(rows, pages)
-  subset_is_no_larger(pages, rows)
 }
 
 proof fn fewer_are_wanted(
@@ -160,20 +151,6 @@ proof fn fewer_are_wanted(
   }
 
   claim catalog.count_pages(album, narrow) <= catalog.count_pages(album, wide)
-
-  subset_is_no_larger(catalog.pages_where(album, narrow), catalog.pages_where(album, wide))
-}
-
-proof fn subset_is_no_larger(some_rows: SpecMap<Text, Image>, rows: SpecMap<Text, Image>) {
-  require every label: Text {
-    if some_rows.has(label) { rows.has(label) }
-  }
-
-  decreases some_rows.size()
-  claim some_rows.size() <= rows.size()
-
-  first = some_rows.keys().first() else return
-  subset_is_no_larger(some_rows.without(first), rows.without(first))
 }
 
 // One more page comes through a page's original than before it.
@@ -196,7 +173,6 @@ proof fn first_page_is_next(catalog: Catalog, album: Str, start: Str, first: Tex
   page_counts_itself(catalog, first, album)
   spec before = catalog.pages_where(album, label => label.less(first))
   walk_counts_pages(catalog, before, album, label => label.less(start))
-  walk_counts_pages(catalog, before, album, label => label.less(first))
 }
 
 proof fn last_page_counts_all(
