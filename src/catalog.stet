@@ -90,7 +90,17 @@ fn is_kept(was: Image?, now: Image?) -> Bool {
 pub spec fn Catalog.extends(self, earlier: Catalog) -> Bool {
   (every name: Text {
     earlier.items.row(name) is none or @items.row(name) == earlier.items.row(name)
-  }) and every label: Text { is_kept(earlier.images.row(label), @images.row(label)) }
+  })
+    and every label: Text {
+      not earlier.has_label(label)
+        or (@has_label(label) and @purpose_of(label) == earlier.purpose_of(label))
+    }
+}
+
+// What a label was issued for.
+spec fn Catalog.purpose_of(self, label: Text) -> (Text, Side, Take)? {
+  image = try @images.row(label)
+  (image.item, image.side, image.take_number)
 }
 
 fn Catalog.image(self, label: Str) -> Image fails Refusal {
@@ -150,6 +160,10 @@ pub fn Catalog.insert(edit self, place: Place, batch: Batch) -> List<Text> fails
     invariant if (old self).is_valid() { @has_batch_at(old self, labels, place) }
     invariant if (old self).is_valid() {
       every label in labels { at == names.size or label < names[at] }
+    }
+
+    prove if (old self).is_valid() and at + 1 < names.size {
+      name < names[at + 1] and spelled_label(name, :back, 1).less(names[at + 1])
     }
 
     @add_item(name, Item { container, position: positions[at] })
@@ -220,13 +234,15 @@ fn Catalog.add_item(edit self, name: Str, item: Item) {
 // Every label is issued here. A retake makes its side a page again.
 fn Catalog.issue(edit self, image: Image) -> Text {
   claim result.bytes == spelling.spelled_label(image.item, image.side, image.take_number)
-  claim @adds_just(old self, [result]) and is_kept(image, @images.row(result))
+  claim @adds_just(old self, [result])
+  claim @purpose_of(result) == (image.item, image.side, image.take_number)
   claim @extends(old self) and identical(@items, old @items)
   claim if image.stands() { @withdraws_as(old self) }
   claim @count_of_side(image) == (old self).count_of_side(image) + 1
   claim if (old self).is_valid() and (old self).can_issue(image) { @is_valid() }
 
   label = @add_image(image)
+  prove @count_of_side(image) == (old self).count_of_side(image) + 1
   if image.take_number > 1 { @update_page(image) }
   label
 }

@@ -92,7 +92,8 @@ pub fn State.answer(edit self, header: Header, command: Command) -> Answer {
   // They stand, and asking for them withdraws or reinstates no other.
   claim if asks_for_labels(command) { @catalog.withdraws_as(old @catalog) }
 
-  // They're the labels that it asked for, and it's only refused for a good reason.
+  // It gets the labels or the withdrawals that it asked for, and it's only refused for a good
+  // reason.
   claim if earlier is none and (old self).is_valid() {
     is_right_answer(old @catalog, @catalog, command, result)
   }
@@ -107,7 +108,18 @@ pub fn State.answer(edit self, header: Header, command: Command) -> Answer {
 
   answer = Answer.ok(@run(command)) catch refusal { Answer.refused(refusal) }
   @receipts.insert(key, Receipt { command, answer })
+  proof if (old self).is_valid() { new_labels_are_given_once(old self, self, key) }
   answer
+}
+
+proof fn new_labels_are_given_once(before: State, after: State, key: (Text, Text)) {
+  require before.gives_each_label_once(), after.catalog.extends(before.catalog)
+  require after.receipts.differs_only_at(before.receipts, key)
+  require every label in after.labels_given_to(key) {
+    after.catalog.has_label(label) and not before.catalog.has_label(label)
+  }
+
+  claim after.gives_each_label_once()
 }
 
 spec fn is_right_answer(before: Catalog, after: Catalog, command: Command, answer: Answer) -> Bool {
