@@ -6,13 +6,33 @@ import os
 import tarfile
 from pathlib import Path
 
-from harness import Station, launch, start, walk
+from harness import Station, entries_of, launch, start, walk
 
 
 def every_request_gets_its_old_reply(exchanges):
     station = Station("old")
     for exchange in exchanges:
         assert station.send(exchange["id"], exchange["request"]) == exchange["reply"], exchange
+
+
+def without(exchanges, *verbs):
+    return [it for it in exchanges if it["request"].split()[0] not in verbs]
+
+
+# Nothing was withdrawn from this album, so each original begins a page.
+def every_label_stands(album, issued):
+    expected, page = [], 0
+    for label in sorted(label for label in issued if label.startswith(f"{album}_")):
+        page += label.endswith(("a1", "b1"))
+        expected.append(f"{label}:{page}")
+    assert entries_of(Station("lister"), album) == expected
+
+
+def old_labels_can_be_withdrawn(album, issued):
+    station = Station(f"withdrawer-{album}")
+    for label in issued:
+        if label.startswith(f"{album}_"):
+            assert station.ask(f"withdraw {label}") == ["1"]
 
 
 # A later build may choose other labels than the earlier one would have, if they sort as they should.
@@ -51,8 +71,9 @@ for path in archives:
         archive.extractall(path.name)
     data = os.path.join(path.name, "data")
     exchanges = json.loads(Path(path.name, "exchanges.json").read_text())
-    commands = [it for it in exchanges if not it["request"].startswith(("position", "neighbors"))]
-    issued = [label for it in commands if it["reply"][0] == "ok" for label in it["reply"][1:]]
+    commands = without(exchanges, "position", "neighbors", "page", "list")
+    replies = [it["reply"] for it in without(commands, "withdraw", "reinstate")]
+    issued = [label for reply in replies if reply[0] == "ok" for label in reply[1:]]
 
     assert launch(data, "--new").wait(30) == 2
 
@@ -60,13 +81,17 @@ for path in archives:
     server = start(data)
     every_request_gets_its_old_reply(commands + exchanges)
     for album in ["smith", "smith-2"]:
+        every_label_stands(album, issued)
         new_labels_fit_among_the_old(album, issued)
+    old_labels_can_be_withdrawn("smith", issued)
 
     # The folder now has both builds' writes.
     server.kill()
     server.wait()
     server = start(data, DATA_THERE="1")
     every_request_gets_its_old_reply(commands)
+    withdrawn = [it for it in entries_of(Station("lister"), "smith") if it.endswith(":-")]
+    assert withdrawn == [f"{it}:-" for it in sorted(issued) if it.startswith("smith_")]
     server.terminate()
     assert server.wait(30) == 0
 

@@ -1,7 +1,7 @@
 # Records a data folder as today's build writes it, for test/upgrade.py to open with later builds.
 # Add one before each release that changes what's saved, and never replace or remove one.
 #
-#     cd test/earlier-builds && PROGRAM=../../tmp/main PORT=7400 python3 record.py 0002.tar.xz
+#     cd test/earlier-builds && PROGRAM=../../tmp/main PORT=7400 python3 record.py 0003.tar.xz
 #
 # The archive has the folder `data`, and `exchanges.json`, which lists each request and its reply.
 import json
@@ -24,7 +24,7 @@ def ask(request):
     return reply[1:]
 
 
-# Uses every command, and every kind of position and take, and looks each label up.
+# Uses every request for labels, and every kind of position and take, and looks each label up.
 def label_an_album(album):
     assert ask(f"retake {album}_p1a1") == ["unknown_label"]
     first, second = labels = ask(f"append {album} 2 1")
@@ -42,6 +42,22 @@ def label_an_album(album):
     for label in labels:
         ask(f"position {label}")
         ask(f"neighbors {label}")
+
+
+# Leaves originals and retakes that stand, that are withdrawn, and that were reinstated.
+def withdraw_from_an_album(album):
+    labels = ask(f"append {album} 4 2")
+    first, back, second, *_ = labels
+    assert ask(f"withdraw {album}_p9a1") == ["unknown_label"]
+    labels += ask(f"retake {first}") + ask(f"retake {first}")
+    assert ask(f"withdraw {' '.join(labels[:6] + labels[-1:])}") == ["7"]
+    assert ask(f"reinstate {back}") == ["1"]
+    labels += ask(f"retake {second}")
+    for number, label in enumerate(labels):
+        ask(f"position {label}")
+        ask(f"neighbors {label}")
+        ask(f"page {album} {number}")
+        ask(f"list {album} {label} 3")
 
 
 # The store rewrites its journal as a snapshot once that's a few MB. Long labels get it there in
@@ -72,10 +88,12 @@ with tempfile.TemporaryDirectory() as temporary, tarfile.open(sys.argv[1], "x:xz
     folder = Path(temporary)
     server = start(folder / "data", "--new")
 
-    # One album ends up in the snapshot, and the other in the journal that follows it.
+    # Two albums end up in the snapshot, and the others in the journal that follows it.
     label_an_album("smith")
+    withdraw_from_an_album("jones")
     outgrow_the_journal(folder / "data")
     label_an_album("smith-2")
+    withdraw_from_an_album("jones-2")
     server.terminate()
     assert server.wait(30) == 0
 
