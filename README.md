@@ -14,6 +14,8 @@ sorting the names as plain text gives the reading order, whatever is found and i
   later start, but unset it for `--new`.
 - Stop the server before you copy or move the folder. Follow the steps below to start on a backup, or
   on any other old copy.
+- A folder from before `withdraw` was added opens with every label standing. Back it up first, since
+  the older build may refuse a folder that this one has written to.
 - There's no sign-in, so listen only on the stations' own network.
 - A million labels took about 150 MB of memory and as much disk, and under two seconds to load.
 
@@ -29,6 +31,34 @@ Try it from bash:
     ask cam1 2 retake smith_p1a1       # cam1 2 ok smith_p1a2
     ask cam1 3 position smith_p2a1     # cam1 3 ok 6 7
     ask cam1 4 neighbors smith_p2a1    # cam1 4 ok smith_p1p1a1 -
+    ask cam1 5 withdraw smith_p1b1     # cam1 5 ok 1
+    ask cam1 6 page smith 1            # cam1 6 ok smith_p1a2
+    ask cam1 7 list smith - 3          # cam1 7 ok more smith_p1a1:1 smith_p1a2:1 smith_p1b1:-
+
+## Checking a folder of scans
+With `ask` from above, this saves all of an album's entries, and compares them with the folder `scans`:
+
+    entries() {
+      local after=- status more words
+      while read -r _ _ status more words < <(ask check 0 list "$1" "$after" 100); do
+        [ "$status" = ok ] || break
+        printf '%s\n' $words
+        [ "$more" = end ] && return
+        after=${words##* }; after=${after%:*}
+      done
+      echo "the list is incomplete: ${more:-no reply}" >&2; return 1
+    }
+
+    export LC_ALL=C
+    entries smith > entries.txt
+    find scans -type f -printf '%f\n' | grep -o '^smith_[[:alnum:]]*' | sort -u > scanned.txt
+
+    grep -v ':-$' entries.txt | cut -d: -f1 | comm -23 - scanned.txt   # stands, but has no file
+    grep ':-$' entries.txt | cut -d: -f1 | comm -12 - scanned.txt      # withdrawn, but has a file
+    cut -d: -f1 entries.txt | comm -13 - scanned.txt                   # has a file, but wasn't issued
+
+Scan or withdraw each label of the first kind. Check while no station is working on the album, since
+each request sees it as it is at that moment.
 
 ## Restoring a backup
 A backup knows nothing of the labels that were issued after it was made. The server can't tell, and
@@ -59,8 +89,13 @@ Give it the same list again. Leave out `--new` if it says that the folder alread
 
 A restore has limits:
 - **A label that has no file yet may be issued again.** So have the stations throw away any labels
-  that they haven't used.
-- **Requests made since the backup are forgotten.** One that's sent again gets new labels.
+  that they haven't used. That goes for a withdrawn label too, if the backup lacks it and its file
+  was deleted. The lines of a saved `entries.txt` can be added to the list as they are.
+- **Requests made since the backup are forgotten.** One that's sent again is carried out afresh, so
+  it gets new labels.
+- **What was withdrawn or reinstated since the backup is forgotten.** A list neither withdraws nor
+  reinstates, and the labels that it adds stand. So check each album's scans as above, and withdraw
+  or reinstate those labels again.
 
 Use the list too if the log says, after a crash, that bytes were removed from the journal. That's
 usually an unanswered request, but a damaged disk can lose answered ones that way.
@@ -98,26 +133,47 @@ A request is one datagram of up to 512 bytes, `STATION ID COMMAND ARGUMENTS`. Th
 | `inside LABEL COUNT SIDES` | The same, inside that item, after what's already there |
 | `back LABEL` | A label for the back of an item that had only a front |
 | `retake LABEL` | A label for another take of that side |
-| `neighbors LABEL` | The first labels of the items read before and after it, or `-` at an album's end |
+| `withdraw LABEL ...` | How many of those labels stood, and are now withdrawn |
+| `reinstate LABEL ...` | How many of those labels were withdrawn, and now stand |
+| `neighbors LABEL` | The first standing labels of the items read before and after it, or `-` at an album's end |
 | `position LABEL` | That side's current page number, from 1, and the album's count of pages |
+| `page ALBUM NUMBER` | That page's latest standing take, which is the file to publish |
+| `list ALBUM AFTER COUNT` | `more` or `end`, and then the next labels after the label AFTER, or from the start if it's `-` |
 
-COUNT is 1 to 100 items, and SIDES is 1 for fronts only or 2 for fronts and backs. A batch's labels
+COUNT is 1 to 100, and SIDES is 1 for fronts only or 2 for fronts and backs. A batch's labels
 come in reading order. STATION and ID have up to 64 letters (A to Z and a to z), digits and hyphens.
 They're compared exactly, so `Cam1` and `cam1` are two stations. An ALBUM has up to 40 lower-case
 letters, digits and hyphens, and can't begin with a hyphen.
 
 **Give every request a new ID, and send it again unchanged until it's answered.** The server
-remembers the answer to each request for labels forever, so a station mustn't start its ids over when
-it restarts. A UUID will do. Ignore replies that have another ID.
+remembers its answer forever, so a station mustn't start its ids over when it restarts. A UUID will
+do. Ignore replies that have another ID. The last four commands are lookups, which aren't remembered.
 
 | Reason | Meaning |
 |-|-|
 | `unknown_command`, `bad_arguments` | The request is malformed |
-| `id_in_use` | The station has used this ID to ask for other labels |
-| `unknown_label` | That label hasn't been issued |
+| `id_in_use` | The station has used this ID for a different request |
+| `unknown_label` | A label hasn't been issued, or AFTER is another album's |
+| `unknown_album` | The album has never had a label |
+| `withdrawn` | None of that side's takes stands, so it has no position |
+| `no_page` | NUMBER is 0, or past the album's last page |
 | `has_back` | The item's back already has a label. Use `retake` for another |
 | `no_room` | The labels would be too long, or their numbers have run out. A smaller batch may still fit |
 | `full`, `unavailable` | The server is out of space, or couldn't confirm the save. Send it again later, with the same ID |
+
+### Withdrawing
+A label *stands* unless it's withdrawn, and a side is a *page* while at least one of its takes stands.
+
+- `withdraw` and `reinstate` take as many labels as fit in a request, from any albums. They affect
+  just those labels, and not other takes, the other side or an item's contents. If any label was never
+  issued, nothing changes.
+- Withdrawing never changes which labels are issued. A withdrawn label keeps its place, and still
+  names its item in any request. A withdrawn back still gives `has_back`, so use `retake`, which makes
+  the side a page again.
+- `position` answers for any take of a page, even a withdrawn one.
+- `neighbors` skips items that have no page of their own, but not their contents.
+- `list` has every take in reading order, as `LABEL:PAGE`, or as `LABEL:-` if it's withdrawn. It says
+  `more` if labels remain beyond these.
 
 ## What's proved, and what's tested
 ### Proved
@@ -134,14 +190,28 @@ A new request's answer (`State.answer` in src/state.stet):
 - A batch doesn't get `no_room` while every item in its album has a name of at most 190 characters,
   and numbers that aren't within 100 of running out. Nor does a retake, while the server has under
   99,999,999 labels.
+- `withdraw` and `reinstate` leave every named label as was asked and every other as it was, issue
+  nothing, and count each changed label once. They're refused just if a label hasn't been issued, and
+  then no label changes.
+- No other request withdraws or reinstates a label, and new labels stand. All that's said here of
+  labels covers withdrawn ones too, so none is issued again or loses its place.
 - The answer is remembered. A repeat gets that answer, and changes nothing.
+
+The lookups (src/catalog_lookups.stet and src/catalog_pages.stet), with up to 2^50 labels:
+- An album's pages are the sides that have a standing take. They're numbered from 1 in reading order
+  with no gaps, and `position`, `page` and `list` all give those numbers.
+- `position` gives the album's count of pages, and `withdrawn` just for a side that isn't a page.
+- `page` gives the latest standing take, and `no_page` just if the album has no such page.
+- `list` gives the album's next labels in order, skips none, and stops short of COUNT only at the
+  end. It says truly which are withdrawn, and whether more remain.
 
 A listed label (`State.put_some_on_record`, and src/catalog_recording.stet):
 - Once a change has taken it, it's on record. All that's proved here then holds for it as for any
   issued label, so no later request gets it, and later labels sort where they should beside it.
 - Nothing is added with it but its side's earlier takes, and the first fronts of its item and of the
   items that it's inside.
-- The labels that were on record, and the remembered answers, stay as they are.
+- The labels that were on record, and the remembered answers, stay as they are. None is withdrawn or
+  reinstated, and those that are added stand.
 
 The labels that are on record, after any requests and lists at all (src/catalog_order.stet):
 - An item's front sorts before its back, a side's takes in order, and all of those before its contents.
@@ -149,17 +219,20 @@ The labels that are on record, after any requests and lists at all (src/catalog_
   but that item's takes.
 - One album's labels never sort among another's.
 - File names sort as their labels do, whatever their endings.
-- No request changes or removes a label or a remembered answer.
+- No request removes a label or a remembered answer, or changes either, apart from whether a label
+  stands.
 
 ### Where the proofs stop
 - They go from a parsed request to its answer. They don't cover reading the datagram, passing on its
   station and id, writing the reply or saving to disk. They take the store library's word for its
-  tables.
+  tables and indexes.
+- Those about lookups end at the catalog's result, and don't cover turning it into the reply's words.
 - Of a start, they only show the order of its steps: the folder is checked before it's opened, and no
   request is read after a list has failed, or before the check for one that was cut short.
 - They start from an empty data folder, and show that every change keeps its rows consistent.
   Nothing checks that of a folder as it's opened, so they don't cover one that something else wrote.
-- They're about requests that get an answer, and don't rule out a panic, which would save nothing.
+- They're about requests that get an answer, and don't rule out a panic, which would save nothing,
+  or a search for a page that never ends.
 - "Sorts" means byte by byte.
 
 ### Checked on every change
@@ -168,11 +241,12 @@ labels are new rests on that check. Each listed label is spelled afresh from wha
 line is bad unless the two match.
 
 ### Only tested
-- Parsing, the text of replies, `neighbors` and `position`. Requests and lookups are compared with a
-  model that keeps each album as a plain list.
-- That simultaneous requests take effect one at a time, and that labels which were sent survive
-  crashes, power failures and full disks. The faults are simulated for each request that issues
-  labels, and test/run.py also kills the real server.
+- Parsing, the text of replies, and `neighbors`. Requests and lookups are compared with a model that
+  keeps each album as a plain list.
+- That simultaneous requests take effect one at a time, and that labels and withdrawals are saved
+  whole, and survive crashes, power failures and full disks once they're answered. The faults are
+  simulated for each request that's saved, and test/run.py also kills the real server.
+- That lookups stay quick. test/large_album.py withdraws all but four of an album's 500,000 labels.
 - Telling whether a folder holds data, which goes by the sizes of the store's two journals.
 - Finding the label in each line of a list, which lines are bad, and that a label brings in all that it
   should. Restores are compared with the model, and test/relist.py lists 500,000 labels.
