@@ -18,6 +18,7 @@ pub fn Catalog.set_standing(edit self, labels: [Text], stands: Bool) -> Size fai
 
   var changed: Size = 0
   for at, label in labels {
+    // Each pass leaves the catalog as a request for just the labels so far would.
     invariant @extends(old self) and @sets_just(old self, labels[..at], stands)
     invariant if (old self).is_valid() { @is_valid() }
     invariant changed == (old self).count_to_change(labels[..at], stands)
