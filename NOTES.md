@@ -1,7 +1,9 @@
 # Notes
 
 ## Open questions about the spec
-None.
+- Is it right to refuse some names that have an underscore? The ticket on accession numbers allows them
+  all, but with labels spelled as they are, two kinds would break rules 6 and 8. Those are refused, as
+  "Other rules" says. A name whose underscores are all followed by digits is never one of them.
 
 ## Rules that must always hold
 1. Sorting my file names as plain text puts them in reading order, whatever is inserted later.
@@ -20,6 +22,9 @@ None.
     Nothing else changes whether an issued label stands.
 12. An album's pages are numbered from 1 in reading order with no gaps, and `position`, `page` and
     `list` agree on them.
+13. A label begins with its album's name, exactly as I typed it.
+14. A data folder from an earlier version still opens, and its albums, labels and remembered answers
+    stay as they are.
 
 After a restore, rules 2 and 10 cover the labels in the backup or the list, and rules 3 and 11 the
 requests in the backup.
@@ -31,6 +36,11 @@ requests in the backup.
 - A station never starts its ids over. If one does, and asks for the same thing, it gets the old
   labels for a new page, since that looks like a retransmission.
 - Sorting is byte by byte. No album's name is refused for how a locale would sort it.
+- Two albums clash if one's labels could sort among the other's, as `smith_p2_p1a1` would among
+  `smith`'s. Whichever has a label first keeps its name for good, even if all its labels are withdrawn.
+  The other gets `album_clash` from `append`, is a bad line in a list, and is unknown to lookups.
+- A name that a list would read as a label, such as `smith_p1a1` or `smith_p1a1.old`, is malformed
+  even if there's no album `smith`. So `smith_p1a1_p2a1.tif` is always a file of `smith_p1a1`.
 - A gap may fill for good. Splitting the newest gap about 80 to 190 times, or nesting about 50 to 65
   deep, ends in `no_room`, so that labels fit in file names.
 - A batch has 100 items at most. Another station's batch can come between two `append`s, so a longer
@@ -43,8 +53,8 @@ requests in the backup.
 - A datagram gets no reply if it's over 512 bytes, isn't UTF-8, lacks a valid station, id and
   command word, or is itself a reply.
 - A request is known by its station and id, and not by the address that it came from.
-- `unknown_label`, `has_back` and `no_room` are remembered like labels, so trying a refused request
-  afresh takes a new id. A malformed request or a lookup doesn't use up its id.
+- `unknown_label`, `has_back`, `no_room` and `album_clash` are remembered like labels, so trying a
+  refused request afresh takes a new id. A malformed request or a lookup doesn't use up its id.
 - Nothing can be deleted or moved. A label that was issued by mistake stands until it's withdrawn.
 - A `withdraw` or `reinstate` that's sent again has to name the same labels in the same order, or it
   gets `id_in_use`.
