@@ -5,6 +5,7 @@ fn texts_in(listing: [u8], on_record: Catalog = Catalog.new()) -> List<Text> {
 expect texts_in("").is_empty()
 expect texts_in("\u{feff}a_p1a1.tif\r\n") == ["a_p1a1"]
 expect texts_in("\nb-2_p1b1\r\n\r\n \t\na_p1a1.tif\nb-2_p1b1") == ["b-2_p1b1", "a_p1a1", "b-2_p1b1"]
+expect texts_in("1987.12.3_p3b1.tif") == ["1987.12.3_p3b1"]
 
 test "an ending begins with anything but a letter or a digit" {
   for ending in ["", ".tif", "_raw.dng", "-2.tif", " copy é.jpg", "_p2a1", "–x", "\0"] {

@@ -44,6 +44,15 @@ test "each album's leaves are numbered in the order that they're appended" {
   })
 }
 
+test "an album's name may have dots, and is compared exactly" {
+  with_server(() => {
+    for id, album in ["1987.12.3", "1987-12-3", "1987.12", "1987.12."] {
+      expect ask("cam1", id, "append {album} 1 1") == "ok {album}_p1a1"
+      expect ask("cam1", id, "list {album} - 9") == "ok end {album}_p1a1:1"
+    }
+  })
+}
+
 test "a malformed request is refused" {
   with_server(() => {
     expect ask("cam1", 1, "shred smith") == "error unknown_command"

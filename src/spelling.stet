@@ -39,7 +39,9 @@ const contents_letter = "c"
 pub type Album = Text where is_album(it)
 
 fn is_album(text: Str) -> Bool {
-  1 <= text.size <= 40 and text[0] != '-' and text.bytes.all(c => c is 'a'..='z' | '0'..='9' | '-')
+  1 <= text.size <= 40
+    and text[0] is 'a'..='z' | '0'..='9'
+    and text.bytes.all(c => c is 'a'..='z' | '0'..='9' | '-' | '.')
 }
 
 // Each number begins with a letter that gives its sign and its count of digits, so that 9 (p9)

@@ -11,8 +11,8 @@ test "numbers sort as text where their length changes" {
 }
 
 test "an album's name is safe in a file name, whatever the file system" {
-  expect is_album(each("a", "1987-12", "x".repeat(40)))
-  expect not is_album(each("", "Smith", "a_b", "a.b", "a/b", "-rf", "é", "x".repeat(41)))
+  expect is_album(each("a", "1987-12", "1987.12.3", "a.", "x".repeat(40)))
+  expect not is_album(each("", "Smith", "a_b", ".a", "..", "a/b", "-rf", "é", "x".repeat(41)))
 }
 
 test "a label reads back" (first: Number, rest: Position, side: Side, take_number: Take) {
