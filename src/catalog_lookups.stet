@@ -99,7 +99,7 @@ fn Catalog.latest_standing(self, original: Text) -> Text {
 fn Catalog.has_album(self, album: Str) -> Bool {
   claim result == any label: Text { @has_label_in(label, album) }
 
-  @images.count_prefix(spelling.album_container(album)) > 0
+  @first_in_span(album) is some(label) and spelling.album_of(label) == album
 }
 
 // Returns a page's original. The store can count the rows before a key quickly, but can't skip to
@@ -165,12 +165,11 @@ pub fn Catalog.list(self, album: Album, after: Text?, count: ListSize) -> Excerp
   }
 
   if not @has_album(album) { fail :unknown_album }
-  container = spelling.album_container(album)
-  if after is some(label) and not (@images.has(label) and label.starts_with(container)) {
+  if after is some(label) and not (@images.has(label) and spelling.album_of(label) == album) {
     fail :unknown_label
   }
 
-  labels = @images.all().with_prefix(container).after(after).limit(count + 1).keys()
+  labels = @span(album).after(after).limit(count + 1).keys()
   prove are_rising(labels)
   prove every label in labels { @is_listed_after(label, album, after) }
   prove every label: Text {
@@ -220,6 +219,13 @@ fn Catalog.first_standing_from(self, album: Str, start: Str) -> Text? {
 }
 
 // ## Walks
+
+// The labels that sort in an album's span.
+fn Catalog.span(self, album: Str) -> store.Iter<Text, Image> {
+  @images.all().from(spelling.span_start(album)).before(spelling.span_end(album))
+}
+
+fn Catalog.first_in_span(self, album: Str) -> Text? { @span(album).limit(1).keys().first() }
 
 fn Catalog.first_page_from(self, album: Str, start: Str) -> Text? {
   claim if @is_valid() and result is some(first) {

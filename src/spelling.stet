@@ -79,7 +79,13 @@ fn spell_number(number: Number) -> Text {
 pub fn album_container(album: Str) -> Text { "{album}_" }
 
 // Returns the album of a label or of an item's name.
-pub fn album_of(name: Str) -> Str { name.cut('_').0 }
+pub fn album_of(name: Str) -> Str { name.cut_last('_').0 }
+
+// An album's span is where its labels can sort. It starts at the lowest number, and ends past the
+// highest and any letter that can follow it.
+pub fn span_start(album: Str) -> Text { "{album}_d00000000" }
+
+pub fn span_end(album: Str) -> Text { "{album}_w99999999x" }
 
 pub fn item_container(item: Str) -> Text { "{item}{contents_letter}" }
 

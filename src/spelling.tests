@@ -15,6 +15,12 @@ test "an album's name is safe in a file name, whatever the file system" {
   expect not is_album(each("", "Smith", "a_b", ".a", "..", "a/b", "-rf", "é", "x".repeat(41)))
 }
 
+test "a label is in its album's span" (first: Number, rest: Position, side: Side) {
+  position: Position = [each(first, min_number, max_number)] + each(rest, [max_number])
+  text = label(item_name("abc-1_", position), side, 1)
+  expect album_of(text) == "abc-1" and span_start("abc-1") <= text < span_end("abc-1")
+}
+
 test "a label reads back" (first: Number, rest: Position, side: Side, take_number: Take) {
   container = each("abc-1_", "abc-1_p1c")
   position: Position = [first] + rest
