@@ -112,6 +112,12 @@ fn Catalog.issued(self, label: Str) -> Image { @images.get(label) else panic("it
 
 fn Catalog.item(self, name: Str) -> Item { @items.get(name) else panic("every image has an item") }
 
+// Whether this album's labels could sort among those of another that's on record, or the reverse.
+pub fn Catalog.clashes_with(self, album: Album) -> Bool {
+  if @first_in_span(album) is some(label) { return spelling.album_of(label) != album }
+  spelling.albums_around(album).any(outer => @has_album(outer))
+}
+
 // ## Issuing labels
 
 // Adds a batch, and returns its labels in reading order. If it's refused, nothing is added.
@@ -136,6 +142,7 @@ pub fn Catalog.insert(edit self, place: Place, batch: Batch) -> List<Text> fails
   claim succeeds or fails :unknown_label or fails :no_room
   claim if (old self).is_valid() and (old self).has_room_at(place) { never fails :no_room }
 
+  if place is :end_of(album) and @clashes_with(album) { fail :album_clash }
   Gap { container, lower, upper } = @gap_at(place)
   positions = gap.between(lower, upper, batch.size) else fail :no_room
   proof if @is_valid() {

@@ -70,6 +70,52 @@ test "a catalog that has changed or lost a row doesn't keep all of the earlier o
   expect not later.keeps_all_of(earlier)
 }
 
+// ## Albums whose names begin alike
+
+const name_characters = "abcdefghijklmnopqrstuvwxyz0123456789-._"
+
+test "whichever album comes second is refused just if its labels could mix with the first's" {
+  outer = each("a", "a_1")
+  lowest = "{outer}_d00000000a1"
+  highest = "{outer}_{"w99999999".repeat(21)}bw99999999"
+  var endings: List<Text> = ["", "d0000000", "d00000000", "w9999999", "w99999999", "w99999999x"]
+  for first in name_characters.chars {
+    endings.push("{first}")
+    for second in name_characters.chars { endings.push("{first}{second}") }
+  }
+
+  for ending in endings {
+    inner = "{outer}_{ending}"
+    for (first, second) in [(outer, inner[..]), (inner[..], outer)] {
+      var catalog = Catalog.new()
+      _ = catalog.fronts(:end_of(first))
+      if lowest < "{inner}_p1a1" < highest {
+        expect catalog.fronts(:end_of(second)) fails :album_clash
+      } else {
+        expect catalog.fronts(:end_of(second)) == ["{second}_p1a1"]
+      }
+
+      expect catalog.fronts(:end_of(first)) == ["{first}_p2a1"]
+    }
+  }
+}
+
+const name_pieces: List<Text> = ["_", "_1", "_c", "_k", "_l", "_p1", "_p1a", "_w", "_x", ".", "p2"]
+
+test "whatever albums are asked for, each one's labels sort together" (names: List<List<u8>>) {
+  var catalog = Catalog.new(), labels_of = Map<Text, List<Text>>()
+  for picks in names {
+    album = "a" + picks.first_items(3).map(it => name_pieces[Int(it) % name_pieces.size]).join("")
+    appended = catalog.fronts(:end_of(album), 12) catch :album_clash { continue }
+    edit labels = labels_of.get_or_insert(album, [])
+    labels.extend(appended)
+    labels = catalog.fronts(:before(labels[0]), 12) + labels
+  }
+
+  in_order = labels_of.values().sorted_by(labels => labels[0][..]).flat_map(labels => copy labels)
+  expect in_order.is_sorted() and in_order == catalog.images.all().keys()
+}
+
 // ## Putting labels on record
 
 fn catalog_of(texts: [Text]) -> Catalog {

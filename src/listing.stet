@@ -1,6 +1,7 @@
 // Reads the owner's list of file names, each of which begins with a label that was issued.
 import unicode
 import ./catalog { Catalog, Label }
+import ./spelling
 
 // A take brings in all the earlier ones, so a mistyped one could add millions.
 const max_new_take = 9_999
@@ -41,9 +42,19 @@ fn bad_line(number: Int, line: [u8], fault: Fault) -> BadLine {
 
 const letters_and_digits = ascii_set_where(c => c.is_letter() or c.is_digit())
 
+// Both an album and an ending may have underscores, so this takes the first one that leads to a
+// label. That's never within the album, since no album's name may read as a label.
+pub fn label_of(file_name: [u8]) -> Label? {
+  for at, byte in file_name.first_items(spelling.max_album_size + 1) {
+    if byte == '_' and label_with_album(file_name, at) is some(label) { return label }
+  }
+
+  none
+}
+
 // A file name's ending needn't be UTF-8. The CR of a Windows line ending is just part of it.
-fn label_of(file_name: [u8]) -> Label? {
-  end = file_name.skip(1 + try file_name.find('_'), letters_and_digits)
+fn label_with_album(file_name: [u8], album_size: Size) -> Label? {
+  end = file_name.skip(album_size + 1, letters_and_digits)
   if file_name.decode_char(end) is some((next, _)) {
     if unicode.is_letter(next) or unicode.is_digit(next) { return none }
   }

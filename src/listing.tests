@@ -9,7 +9,16 @@ expect texts_in("1987.12.3_p3b1.tif") == ["1987.12.3_p3b1"]
 
 test "an ending begins with anything but a letter or a digit" {
   for ending in ["", ".tif", "_raw.dng", "-2.tif", " copy é.jpg", "_p2a1", "–x", "\0"] {
-    expect texts_in("a_p1aq10{ending}") == ["a_p1aq10"]
+    for album in [
+      "a",
+      "ph_2004_17",
+      "a_p1",
+      "a_p1a1x",
+      "a_raw.",
+      "_".repeat(39).pad_start(40, 'a'),
+    ] {
+      expect texts_in("{album}_p1aq10{ending}") == ["{album}_p1aq10"]
+    }
   }
 
   expect texts_in("a_p1a1_caf".bytes + [0xe9]) == ["a_p1a1"]
@@ -27,6 +36,10 @@ test "a line is bad unless it begins with a label" {
     " smith_p9a1.tif",
     "._smith_p9a1.tif",
     "smith_",
+    "ph_2004_17.tif",
+    "ph_2004_17_p1a1x.tif",
+    "_ph_p1a1.tif",
+    "a{"_".repeat(40)}_p1a1.tif",
   )
   expect texts_in("smith_p9a1.tif\r\n\r\n{text}\r\nalso bad") fails e
     and e == BadLine { number: 3, text, fault: :no_label }

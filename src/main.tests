@@ -53,6 +53,56 @@ test "an album's name may have dots, and is compared exactly" {
   })
 }
 
+test "an album's lookups leave out the albums whose names begin with its own" {
+  with_server(() => {
+    for id, album in ["ph_2004_17", "ph_2004", "ph_album", "ph_wedding"] {
+      expect ask("setup", id, "append {album} 1 1") == "ok {album}_p1a1"
+    }
+
+    expect_replies("cam1", [
+      "page ph 1 => error unknown_album",
+      "list ph - 9 => error unknown_album",
+      "append ph 2 1 => ok ph_p1a1 ph_p2a1",
+      "list ph - 2 => ok end ph_p1a1:1 ph_p2a1:2",
+      "list ph ph_2004_p1a1 9 => error unknown_label",
+      "list ph_2004 - 9 => ok end ph_2004_p1a1:1",
+      "page ph 3 => error no_page",
+      "position ph_p1a1 => ok 1 2",
+      "neighbors ph_p2a1 => ok ph_p1a1 -",
+    ])
+  })
+}
+
+test "of two albums that clash, the one that came first keeps its name for good" {
+  (first, second) = each(("smith", "smith_p2"), ("smith_p2", "smith"), ("smith_letters", "smith"))
+  with_server(() => {
+    expect ask("cam1", 1, "append {first} 1 1") == "ok {first}_p1a1"
+    expect ask("cam1", 2, "append {second} 1 1") == "error album_clash"
+    expect ask("cam1", 3, "withdraw {first}_p1a1") == "ok 1"
+    power_loss()
+    start([])
+    expect ask("cam1", 2, "append {first} 1 1") == "error id_in_use"
+    expect_replies("cam2", [
+      "append {second} 1 1 => error album_clash",
+      "page {second} 1 => error unknown_album",
+      "list {second} - 9 => error unknown_album",
+      "append {first} 1 1 => ok {first}_p2a1",
+    ])
+  })
+}
+
+test "just one of the stations that begin clashing albums at once gets labels" {
+  with_server(() => {
+    albums = ["a", "a_p2", "a_p2_notes"]
+    replies = simulate(only: [], () => {
+      tasks.map_index(3, i => ask("cam{i}", 1, "append {albums[i]} 1 1"))
+    })
+
+    expect replies.count(reply => reply == "error album_clash") == 2
+    expect any i in 0..3 { replies[i] == "ok {albums[i]}_p1a1" }
+  })
+}
+
 test "a malformed request is refused" {
   with_server(() => {
     expect ask("cam1", 1, "shred smith") == "error unknown_command"

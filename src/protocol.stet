@@ -1,5 +1,6 @@
 // Requests and replies, which are one datagram of words each. README.md describes them.
 import ./catalog { Batch, BatchSize, ListSize, Place }
+import ./listing
 import ./refusal { Answer, Refusal }
 import ./spelling { Album }
 
@@ -72,7 +73,11 @@ fn parse_command(words: [Text]) -> Command fails Refusal {
   }
 }
 
-fn parse_album(word: Str) -> Album fails Refusal { Album.of(word) else fail :bad_arguments }
+fn parse_album(word: Str) -> Album fails Refusal {
+  // In a list, the files of an album named smith_p1a1 would be taken for scans of that label.
+  if listing.label_of(word) is not none { fail :bad_arguments }
+  Album.of(word) else fail :bad_arguments
+}
 
 fn parse_list_size(word: Str) -> ListSize fails Refusal {
   ListSize.of(word.parse_digits(10) else fail :bad_arguments) else fail :bad_arguments

@@ -45,3 +45,19 @@ test "a station and an id may have any letter, digit or hyphen, and the reply re
     expect message is none
   }
 }
+
+test "a name that reads as a label is malformed" {
+  album = each("a_p1a1", "a_p1a1_2", "a_p1a1.old", "a_p1a1-2", "ph_2004_17_k9cp1bq10_x")
+  request = each("append {album} 1 1", "page {album} 1", "list {album} - 1")
+  expect parse(request.words().map(word => copy word)) fails :bad_arguments
+}
+
+const name_pieces: List<Text> = ["_", "_p1", "_p1a1", "p1", "a1", "b", "c", "0", ".", "-", "x"]
+
+test "a list finds the label of any album that's allowed, whatever the ending" (picks: List<u8>) {
+  name = "a" + picks.first_items(7).map(it => name_pieces[Int(it) % name_pieces.size]).join("")
+  album = parse_album(name) catch _ { return }
+  for ending in ["", ".tif", "_raw.dng", "_p2a1.tif"] {
+    expect listing.label_of("{album}_p1b2{ending}")?.text == "{album}_p1b2"
+  }
+}

@@ -11,5 +11,6 @@ pub type Refusal =
   | withdrawn      // Every take of that side is withdrawn, so it isn't a page.
   | unknown_album  // The album has never had a label.
   | no_page        // The album has no page with that number.
+  | album_clash    // The new album's labels and another's could sort among each other.
 
 pub type Answer = ok(List<Text>) | refused(Refusal)

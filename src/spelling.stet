@@ -35,13 +35,15 @@ pub table Side | letter: Str {
 // What's inside an item follows its back, and so never parts the two sides.
 const contents_letter = "c"
 
-// An album has no underscore, so its labels never sort among another album's.
+pub const max_album_size = 40
+
+// A name can't begin with punctuation, which would hide its files or make them look like options.
 pub type Album = Text where is_album(it)
 
 fn is_album(text: Str) -> Bool {
-  1 <= text.size <= 40
+  1 <= text.size <= max_album_size
     and text[0] is 'a'..='z' | '0'..='9'
-    and text.bytes.all(c => c is 'a'..='z' | '0'..='9' | '-' | '.')
+    and text.bytes.all(c => c is 'a'..='z' | '0'..='9' | '-' | '.' | '_')
 }
 
 // Each number begins with a letter that gives its sign and its count of digits, so that 9 (p9)
@@ -81,11 +83,24 @@ pub fn album_container(album: Str) -> Text { "{album}_" }
 // Returns the album of a label or of an item's name.
 pub fn album_of(name: Str) -> Str { name.cut_last('_').0 }
 
-// An album's span is where its labels can sort. It starts at the lowest number, and ends past the
-// highest and any letter that can follow it.
-pub fn span_start(album: Str) -> Text { "{album}_d00000000" }
+// An album's span is where its labels can sort. It starts at the lowest number's front, and ends
+// past the highest number and any letter that can follow it.
+pub fn span_start(album: Str) -> Text { "{album}_d00000000a" }
 
 pub fn span_end(album: Str) -> Text { "{album}_w99999999x" }
+
+// Returns the albums in whose spans this one's labels would sort, such as smith for smith_p2.
+pub fn albums_around(album: Album) -> List<Text> {
+  container = album_container(album)
+  var albums = List<Text>()
+  for at, byte in album.bytes {
+    if byte != '_' { continue }
+    outer = album[..at]
+    if span_start(outer) <= container < span_end(outer) { albums.push(outer) }
+  }
+
+  albums
+}
 
 pub fn item_container(item: Str) -> Text { "{item}{contents_letter}" }
 

@@ -11,8 +11,8 @@ test "numbers sort as text where their length changes" {
 }
 
 test "an album's name is safe in a file name, whatever the file system" {
-  expect is_album(each("a", "1987-12", "1987.12.3", "a.", "x".repeat(40)))
-  expect not is_album(each("", "Smith", "a_b", ".a", "..", "a/b", "-rf", "é", "x".repeat(41)))
+  expect is_album(each("a", "1987-12", "1987.12.3", "a.", "ph_2004_17", "a__", "x".repeat(40)))
+  expect not is_album(each("", "Smith", "_a", ".a", "..", "a/b", "-rf", "é", "x".repeat(41)))
 }
 
 test "a label is in its album's span" (first: Number, rest: Position, side: Side) {
@@ -22,7 +22,7 @@ test "a label is in its album's span" (first: Number, rest: Position, side: Side
 }
 
 test "a label reads back" (first: Number, rest: Position, side: Side, take_number: Take) {
-  container = each("abc-1_", "abc-1_p1c")
+  container = each("abc-1_", "abc-1_p1c", "a.b_c_", "a_p1c__p1c")
   position: Position = [first] + rest
   name = item_name(container, position)
   expect read_item_name(name) == (container, position)
@@ -46,4 +46,4 @@ test "a position that's spelled another way isn't read" {
   expect read_item_name("z_{position}") is none
 }
 
-expect read_item_name(each("p1", "_p1", "Z_p1", "-z_p1", "y_z_p1")) is none
+expect read_item_name(each("p1", "_p1", "Z_p1", "-z_p1", "_z_p1")) is none

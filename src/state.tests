@@ -175,7 +175,12 @@ fn Station.expect_lists(edit self, model: Model, numbers: Map<Text, Int>) {
   }
 }
 
-fn empty_models() -> List<Model> { [Model { album: "a-2" }, Model { album: "a" }] }
+// The first album sorts ahead of the second. In the last two pairs, one's labels begin as the
+// other's.
+fn empty_models() -> List<Model> {
+  (first, second) = each(("a-2", "a"), ("a_1.c", "a"), ("b_p1", "b_p1_x_"))
+  [Model { album: first }, Model { album: second }]
+}
 
 fn Station.take_steps(edit self, edit models: List<Model>, steps: [Step]) {
   for step in steps {
