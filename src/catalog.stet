@@ -113,7 +113,7 @@ fn Catalog.issued(self, label: Str) -> Image { @images.get(label) else panic("it
 fn Catalog.item(self, name: Str) -> Item { @items.get(name) else panic("every image has an item") }
 
 // Whether this album's labels could sort among those of another that's on record, or the reverse.
-pub fn Catalog.clashes_with(self, album: Album) -> Bool {
+pub fn Catalog.clashes_with(self, album: Str) -> Bool {
   if @first_in_span(album) is some(label) { return spelling.album_of(label) != album }
   spelling.albums_around(album).any(outer => @has_album(outer))
 }

@@ -5,6 +5,8 @@ part of catalog
 pub type Label { pub readonly text: Text, image: Image }
   claim @text.bytes == spelled_label(@image.item, @image.side, @image.take_number)
 
+pub fn Label.album(self) -> Str { spelling.album_of(@text) }
+
 pub fn Label.take_number(self) -> Take { @image.take_number }
 
 // Returns none unless `text` is spelled just as the server spells labels, and within its limits.

@@ -12,6 +12,7 @@ const byte_order_mark = "\u{feff}"
 pub table Fault | explanation: LogLine {
   no_label      | "doesn't begin with a label"
   take_too_high | "has a take above 9,999 that isn't on record"
+  album_clash   | "has an album that clashes with one on record, or on an earlier line"
 }
 
 // Lines count from 1, and blank ones count too.
@@ -21,7 +22,7 @@ pub fn BadLine.message(self) -> LogLine { "line {@number} {@fault.explanation}: 
 
 // Returns the label of each line that isn't blank, or fails at the first bad line.
 pub fn read_labels(listing: [u8], on_record: Catalog) -> List<Label> fails BadLine {
-  var labels = List<Label>(), number = 0
+  var labels = List<Label>(), albums = ListedAlbums {}, number = 0
   for line in (listing.strip_prefix(byte_order_mark) else listing).split('\n') {
     number += 1
     if line.trim().is_empty() { continue }
@@ -30,10 +31,26 @@ pub fn read_labels(listing: [u8], on_record: Catalog) -> List<Label> fails BadLi
       fail bad_line(number, line, :take_too_high)
     }
 
+    if not albums.add(label.album(), on_record) { fail bad_line(number, line, :album_clash) }
     labels.push(label)
   }
 
   labels
+}
+
+// The albums of the lines so far, and those in whose spans their labels would sort.
+data ListedAlbums { names: Set<Text> = Set(), around: Set<Text> = Set() }
+
+// Returns false if the album clashes with one of these, or with one that's on record.
+fn ListedAlbums.add(edit self, album: Str, on_record: Catalog) -> Bool {
+  if @names.has(album) { return true }
+  around = spelling.albums_around(album)
+  if @around.has(album) or around.any(outer => @names.has(outer)) { return false }
+  if on_record.clashes_with(album) { return false }
+
+  @names.add(album)
+  @around.extend(around)
+  true
 }
 
 fn bad_line(number: Int, line: [u8], fault: Fault) -> BadLine {

@@ -57,6 +57,20 @@ test "a take above 9,999 has to be on record" {
     and e == BadLine { number: 2, text, fault: :take_too_high }
 }
 
+test "an album can't clash with one on an earlier line, or on record" {
+  (first, second) = each(("a", "a_p2"), ("a_p2", "a"), ("a_1", "a_1_k_2"), ("a_p_q", "a_p"))
+  text = "{second}_p1a1.tif"
+  expect texts_in("{first}_p1a1\nb_p1a1\n{first}_p2a1\n{text}\nThumbs.db") fails e
+    and e == BadLine { number: 4, text, fault: :album_clash }
+
+  var on_record = Catalog.new()
+  on_record.put_on_record(label_of("{first}_p1a1") else panic("it's a label"))
+  expect texts_in("{text}\n{first}_p1a1", on_record) fails e
+    and e == BadLine { number: 1, text, fault: :album_clash }
+}
+
+expect texts_in("a_p1_p1a1\na_p2_p1a1\na_1_p1a1\na_p1_1_p1a1\na_x_p1a1").size == 5
+
 // Pieces of labels, and some that are just outside what's allowed.
 const pieces: List<Text> = [
   "z_", "z_p1", "p1", "k9", "q10", "j00", "w99999999", "c", "a1", "b2", "a", "0", "9", "_", ".",

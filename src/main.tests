@@ -831,6 +831,21 @@ test "a take above 9,999 may be listed once it's on record" {
   })
 }
 
+test "a list can't bring in an album that clashes, and a listed album keeps its name" {
+  with_empty_disk(() => {
+    write_file("list", "smith_p2_p1a1.tif\nsmith_p1a1.tif")
+    expect refused_untouched("--data data --new --issued list").contains("line 2 ")
+    expect start_with_list(["smith_p2_p1a1.tif"], ["--new"]) == "added 1 label"
+    expect ask("cam1", 1, "append smith 1 1") == "error album_clash"
+
+    send_sigterm()
+    write_file("list", "jones_p1a1.tif\nsmith_p1a1.tif")
+    expect refused_start("--data data --issued list").contains("line 2 has an album that clashes")
+    start_with([])
+    expect ask("cam1", 0, "page jones 1") == "error unknown_album"
+  })
+}
+
 test "a second list is refused, so that the first isn't ignored" {
   with_server(() => {
     send_sigterm()

@@ -9,7 +9,8 @@ import ./listing
 import ./state { database }
 
 // Returns the list's contents, if one was given. It's called before the store is opened, so that a
-// bad list leaves the folder alone. Only a high take in an old folder has to wait for the store.
+// bad list leaves the folder alone. In an old folder, a high take or a clash has to wait for the
+// store.
 pub fn read_list(files: [cli.File], is_new: Bool) -> List<u8>? {
   if files.size > 1 {
     fail refusal("it takes one list, so join these into one file")

@@ -90,7 +90,7 @@ pub fn span_start(album: Str) -> Text { "{album}_d00000000a" }
 pub fn span_end(album: Str) -> Text { "{album}_w99999999x" }
 
 // Returns the albums in whose spans this one's labels would sort, such as smith for smith_p2.
-pub fn albums_around(album: Album) -> List<Text> {
+pub fn albums_around(album: Str) -> List<Text> {
   container = album_container(album)
   var albums = List<Text>()
   for at, byte in album.bytes {

@@ -182,6 +182,11 @@ pub fn State.put_some_on_record(edit self, labels: [Label]) -> Size {
 
   count_before = @catalog.label_count()
   for at, label in labels {
+    begins_album = at == 0 or label.album() != labels[at - 1].album()
+    if begins_album and @catalog.clashes_with(label.album()) {
+      panic("a list is refused if its albums clash")
+    }
+
     @catalog.put_on_record(label)
     if @catalog.label_count() - count_before >= labels_per_change { return at + 1 }
   }
