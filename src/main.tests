@@ -1077,3 +1077,55 @@ test "an album's pages follow its withdrawals and retakes, through a kill and a 
       == "ok more smith_p3a1:- smith_p3b1:5 smith_p4a1:- smith_p4a2:6 smith_p4b1:7"
   })
 }
+
+test "albums go by their accession numbers in every request, through a kill and a list" {
+  with_server(() => {
+    appended = "ok 1987.12.3_p1a1 1987.12.3_p1b1 1987.12.3_p2a1 1987.12.3_p2b1"
+    expect ask("cam3", 1, "append 1987.12.3 2 2") == appended
+    expect_replies("labels", [
+      "append ph_2004_17 2 1 => ok ph_2004_17_p1a1 ph_2004_17_p2a1",
+      "after ph_2004_17_p1a1 1 1 => ok ph_2004_17_p1p1a1",
+      "inside ph_2004_17_p2a1 1 1 => ok ph_2004_17_p2cp1a1",
+      "back ph_2004_17_p1a1 => ok ph_2004_17_p1b1",
+      "retake ph_2004_17_p1a1 => ok ph_2004_17_p1a2",
+    ])
+
+    expect_replies("lookups", [
+      "withdraw ph_2004_17_p1p1a1 1987.12.3_p2b1 => ok 2",
+      "position ph_2004_17_p2a1 => ok 3 4",
+      "neighbors ph_2004_17_p2a1 => ok ph_2004_17_p1a1 ph_2004_17_p2cp1a1",
+      "page ph_2004_17 1 => ok ph_2004_17_p1a2",
+      "list 1987.12.3 - 9 => ok end 1987.12.3_p1a1:1 1987.12.3_p1b1:2 1987.12.3_p2a1:3"
+        + " 1987.12.3_p2b1:-",
+    ])
+
+    expect_replies("similar-names", [
+      "append 1987-12-3 1 1 => ok 1987-12-3_p1a1",
+      "append ph_2004_18 1 1 => ok ph_2004_18_p1a1",
+      "position ph_2004_18_p1a1 => ok 1 1",
+      "neighbors ph_2004_18_p1a1 => ok - -",
+      "page 1987.12.4 1 => error unknown_album",
+    ])
+
+    longest = "1987.12.3.1987.12.3.1987.12.3.1987.12.34"
+    expect_replies("limits", [
+      "append .1987 1 1 => error bad_arguments",
+      "append _1987 1 1 => error bad_arguments",
+      "append PH_2004_17 1 1 => error bad_arguments",
+      "append 1987/12 1 1 => error bad_arguments",
+      "append {longest}5 1 1 => error bad_arguments",
+      "append {longest} 1 1 => ok {longest}_p1a1",
+    ])
+
+    kill()
+    write_file("list", "ph_2004_17.tif")
+    expect refused_start("--data data --issued list").contains("line 1 ")
+    files: List<Text> = ["1987.12.3_p3b1.tif", "ph_2004_17_p3a1_raw.dng", "ph_2004_17_p1a2.tif"]
+    expect start_with_list(files) == "added 3 labels"
+    expect ask("cam3", 1, "append 1987.12.3 2 2") == appended
+    expect_replies("after-the-list", [
+      "append 1987.12.3 1 1 => ok 1987.12.3_p4a1",
+      "append ph_2004_17 1 1 => ok ph_2004_17_p4a1",
+    ])
+  })
+}

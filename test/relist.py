@@ -8,7 +8,7 @@ from pathlib import Path
 from harness import Station, launch, start
 
 rng = random.Random(1)
-albums = ["smith", "smith-2", "abc", "0", "x" * 40]
+albums = ["smith", "smith-2", "abc", "0", "x" * 40, "1987.12.3", "smith_2004_17", "x" + "_" * 39]
 
 
 def random_request(labels):
@@ -54,7 +54,7 @@ def stop(server):
 original = start("original", "--new")
 labels = issue_labels(500_000)
 lookups = [f"{verb} {it}" for it in rng.sample(labels, 2000) for verb in ["position", "neighbors"]]
-lookups += [f"list {it.split('_')[0]} {it} 5" for it in rng.sample(labels, 500)]
+lookups += [f"list {it.rsplit('_', 1)[0]} {it} 5" for it in rng.sample(labels, 500)]
 lookups += [f"page {rng.choice(albums)} {rng.randrange(100_000)}" for _ in range(500)]
 requests = lookups + [random_request(labels) for _ in range(1000)] + lookups
 expected = replies_to(requests)
