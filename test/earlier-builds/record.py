@@ -1,7 +1,7 @@
 # Records a data folder as today's build writes it, for test/upgrade.py to open with later builds.
 # Add one before each release that changes what's saved, and never replace or remove one.
 #
-#     cd test/earlier-builds && PROGRAM=../../tmp/main PORT=7400 python3 record.py 0003.tar.xz
+#     cd test/earlier-builds && PROGRAM=../../tmp/main PORT=7400 python3 record.py 0004.tar.xz
 #
 # The archive has the folder `data`, and `exchanges.json`, which lists each request and its reply.
 import json
@@ -94,6 +94,9 @@ with tempfile.TemporaryDirectory() as temporary, tarfile.open(sys.argv[1], "x:xz
     outgrow_the_journal(folder / "data")
     label_an_album("smith-2")
     withdraw_from_an_album("jones-2")
+    label_an_album("1987.12.3")
+    withdraw_from_an_album("jones_2004_17")
+    assert ask("append smith_p2 1 1") == ["album_clash"]
     server.terminate()
     assert server.wait(30) == 0
 
