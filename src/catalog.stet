@@ -3,7 +3,8 @@ import server/store
 import ./gap
 import ./refusal { Refusal }
 import ./spelling {
-  Album, is_before, is_part_of, Number, Position, Side, spelled_label, spelled_name, Take,
+  Album, album_part, is_before, is_part_of, Number, Position, Side, spelled_label, spelled_name,
+  Take,
 }
 
 part catalog_recording, catalog_withdrawing, catalog_lookups
@@ -114,6 +115,27 @@ fn Catalog.item(self, name: Str) -> Item { @items.get(name) else panic("every im
 
 // Whether this album's labels could sort among those of another that's on record, or the reverse.
 pub fn Catalog.clashes_with(self, album: Str) -> Bool {
+  claim if @is_valid() { result == not @admits(album) }
+
+  prove every label: Text {
+    if @is_valid() and @has_label(label) {
+      spelling.is_in_span(label, album)
+        == (album_part(label) == album.bytes or spelling.is_in_span(album_part(label) + "_", album))
+    }
+  } by {
+    label_is_in_span(self, label, album)
+  }
+
+  prove every label: Text {
+    if @has_label(label) and spelling.is_in_span(album.bytes + "_", album_part(label)) {
+      album_part(label).size < album.size
+        and album_part(label) == album.bytes[..album_part(label).size]
+    }
+  } by {
+    spelling.span_begins_with_album(album_part(label), album.bytes + "_")
+    spelling.album_never_clashes_with_itself(album)
+  }
+
   if @first_in_span(album) is some(label) { return spelling.album_of(label) != album }
   spelling.albums_around(album).any(outer => @has_album(outer))
 }
@@ -137,13 +159,16 @@ pub fn Catalog.insert(edit self, place: Place, batch: Batch) -> List<Text> fails
   claim if succeeds and (old self).is_valid() { @has_batch_at(old self, result, place) }
   claim if succeeds { @are_new_items(old self, result, batch) }
 
-  // It's only refused if the label is unknown, or the container is near its limits.
+  // It's only refused if the label is unknown, the album clashes, or the container is near its
+  // limits.
   claim (fails :unknown_label) == not (old self).has_place(place)
-  claim succeeds or fails :unknown_label or fails :no_room
+  claim if (old self).is_valid() { (fails :album_clash) == (old self).has_clash_at(place) }
+  claim succeeds or fails :unknown_label or fails :album_clash or fails :no_room
   claim if (old self).is_valid() and (old self).has_room_at(place) { never fails :no_room }
 
   if place is :end_of(album) and @clashes_with(album) { fail :album_clash }
   Gap { container, lower, upper } = @gap_at(place)
+  prove if @is_valid() { container.bytes == @container_at(place) }
   positions = gap.between(lower, upper, batch.size) else fail :no_room
   proof if @is_valid() {
     batch_fits(self, Gap { container, lower, upper }, place, positions)
@@ -162,6 +187,7 @@ pub fn Catalog.insert(edit self, place: Place, batch: Batch) -> List<Text> fails
   for at, name in names {
     invariant labels.size == if batch.has_backs { 2 * at } else { at }
     invariant if (old self).is_valid() { @is_valid() and @has_container(container) }
+    invariant if (old self).is_valid() { @admits(album_part(container)) }
     invariant @extends(old self) and @are_new_items(old self, labels, batch)
     invariant @adds_just(old self, labels) and @withdraws_as(old self)
     invariant if (old self).is_valid() { @has_batch_at(old self, labels, place) }
@@ -173,9 +199,26 @@ pub fn Catalog.insert(edit self, place: Place, batch: Batch) -> List<Text> fails
       name < names[at + 1] and spelled_label(name, :back, 1).less(names[at + 1])
     }
 
+    spec before = self
+    spec done = labels
+    proof if (old self).is_valid() { spelling.name_is_in_album(container, positions[at]) }
     @add_item(name, Item { container, position: positions[at] })
+    prove if (old self).is_valid() {
+      @is_valid() and @can_issue(Image { item: name, side: :front })
+    }
+
     labels.push(@issue(Image { item: name, side: :front }))
+    prove if (old self).is_valid() {
+      @is_valid() and @can_issue(Image { item: name, side: :back })
+    }
+
     if batch.has_backs { labels.push(@issue(Image { item: name, side: :back })) }
+    prove every label in labels[done.size..] {
+      label.bytes == spelled_label(name, :front, 1) or label.bytes == spelled_label(name, :back, 1)
+    }
+
+    prove every label in labels[done.size..] { @lies_in(label, container) }
+    proof if (old self).is_valid() { labels_stay_in(before, self, done, container) }
   }
 
   labels
@@ -216,7 +259,7 @@ pub fn Catalog.retake(edit self, label: Str) -> Text fails Refusal {
 }
 
 fn Catalog.count_takes(self, item: Str, side: Side) -> Int {
-  claim if @is_valid() and @items.row(item) is not none {
+  claim if @is_valid() and @items.row(item) is not none and @admits(album_part(item)) {
     (result > 0) == any label: Text {
       @images.row(label) is some(image) and image.item == item and image.side == side
     }
@@ -231,8 +274,8 @@ fn Catalog.add_item(edit self, name: Str, item: Item) {
   claim @items.differs_only_at(old @items, name) and identical(@images, old @images)
   claim if (old self).is_valid() and (old self).can_add(name, item) { @is_valid() }
 
-  proof if @has_container(item.container) {
-    spelling.item_name_is_name(item.container, item.position)
+  proof if @is_valid() and @can_add(name, item) {
+    container_holds_items(self, item.container, item.position)
   }
 
   @items.insert(name, item)
@@ -246,7 +289,9 @@ fn Catalog.issue(edit self, image: Image) -> Text {
   claim @extends(old self) and identical(@items, old @items)
   claim if image.stands() { @withdraws_as(old self) }
   claim @count_of_side(image) == (old self).count_of_side(image) + 1
-  claim if (old self).is_valid() and (old self).can_issue(image) { @is_valid() }
+  claim if (old self).is_valid() and (old self).can_issue(image) {
+    @is_valid() and @admits(album_part(image.item))
+  }
 
   label = @add_image(image)
   prove @count_of_side(image) == (old self).count_of_side(image) + 1
@@ -259,17 +304,32 @@ fn Catalog.add_image(edit self, image: Image) -> Text {
   claim result.bytes == spelling.spelled_label(image.item, image.side, image.take_number)
   claim (old @images).row(result) is none and @images.row(result) == image
   claim @images.differs_only_at(old @images, result) and identical(@items, old @items)
-  claim if (old self).is_valid() and (old self).can_issue(image) { @has_valid_labels() }
+  claim if (old self).is_valid() and (old self).can_issue(image) {
+    @has_valid_labels() and @admits(album_part(image.item))
+  }
 
   label = spelling.label(image.item, image.side, image.take_number)
   @images.insert(label, image)
+  proof if (old self).is_valid() and (old self).can_issue(image) {
+    spelling.label_is_in_album(image.item, image.side, image.take_number)
+    spelling.album_never_clashes_with_itself(album_part(label))
+  }
+
   prove every other: Image {
     if (old self).is_valid() and (old self).can_issue(image) { @has_take_if_counted(other) }
   } by {
+    prove if @admits(album_part(other.item)) { (old self).admits(album_part(other.item)) }
+    prove if (old self).is_valid()
+        and (old self).can_issue(image)
+        and @admits(album_part(other.item)) {
+      not spelling.do_clash(album_part(image.item), album_part(other.item))
+    }
+
     prove (old self).skips_no_take() == false or (old self).has_take_if_counted(image)
     prove (old self).skips_no_take() == false or (old self).has_take_if_counted(other)
-    if spelling.is_name(image.item)
-        and spelling.is_name(other.item)
+    if spelling.is_item(image.item)
+        and spelling.is_item(other.item)
+        and not spelling.do_clash(album_part(image.item), album_part(other.item))
         and label.starts_with(spelling.spelled_page(other.item, other.side)) {
       spelling.label_has_one_page(image.item, image.side, image.take_number, other.item, other.side)
     }
@@ -280,8 +340,13 @@ fn Catalog.add_image(edit self, image: Image) -> Text {
 
 fn Catalog.gap_at(self, place: Place) -> Gap fails Refusal {
   claim if succeeds { @has_place(place) } else { fails :unknown_label and not @has_place(place) }
-  claim if succeeds and @is_valid() { @is_gap_at(result, place) }
+  claim if succeeds and @is_valid() and not @has_clash_at(place) { @is_gap_at(result, place) }
   claim if succeeds { @is_between_items(result) }
+
+  proof if @is_valid() and @has_place(place) { place_is_in_album(self, place) }
+  prove if @is_valid() and @has_place(place) and not @has_clash_at(place) {
+    @admits(album_part(@container_at(place)))
+  }
 
   match place {
     :end_of(album) => @gap_at_end(spelling.album_container(album))

@@ -1,11 +1,78 @@
 // The lemmas that join the spelling of labels to the catalog's rows.
 part of catalog
 
+// ## Albums
+
+// If an album clashes with none on record, the labels in its span are just its own.
+proof fn span_has_just_its_album(catalog: Catalog, album: [u8]) {
+  require catalog.is_valid(), catalog.admits(album)
+  claim every label: Text {
+    if catalog.has_label(label) {
+      spelling.is_in_span(label, album) == (album_part(label) == album)
+    }
+  } by {
+    label_is_in_span(catalog, label, album)
+  }
+}
+
+// A label is in its own album's span, and in another's just if all of its album would be.
+proof fn label_is_in_span(catalog: Catalog, label: Text, album: [u8]) {
+  claim if catalog.is_valid() and catalog.has_label(label) {
+    spelling.is_in_span(label, album)
+      == (album_part(label) == album or spelling.is_in_span(album_part(label) + "_", album))
+  }
+
+  if not catalog.is_valid() { return }
+  image = catalog.images.row(label) else return
+  spelling.label_is_in_album(image.item, image.side, image.take_number)
+  if album_part(label) != album { spelling.span_takes_whole_albums(album, label) }
+}
+
+proof fn container_holds_items(catalog: Catalog, container: Text, position: [Number]) {
+  require catalog.has_valid_items(), catalog.has_container(container), position.size > 0
+  claim spelling.is_item(spelled_name(container, position))
+
+  spec outer = container.bytes[..container.size - 1]
+  if container.ends_with("_") {
+    spelling.album_holds_items(outer, position)
+  } else {
+    spelling.item_holds_items(outer, position)
+  }
+}
+
 // ## Batches
+
+proof fn place_is_in_album(catalog: Catalog, place: Place) {
+  require catalog.is_valid(), catalog.has_place(place)
+  claim album_part(catalog.container_at(place)) == match place {
+    :end_of(album) => album.bytes
+    :after(named) | :before(named) | :inside(named) => album_part(named)
+  }
+
+  match place {
+    :end_of(album) => spelling.album_is_named(album)
+    :after(named) | :before(named) | :inside(named) => {
+      image = catalog.images.row(named) else return
+      item = catalog.items.row(image.item) else return
+      spelling.name_is_in_album(item.container, item.position)
+      spelling.album_is_kept(image.item, "c")
+    }
+  }
+}
+
+proof fn labels_stay_in(earlier: Catalog, later: Catalog, labels: [Text], container: [u8]) {
+  require earlier.is_valid(), later.extends(earlier)
+  require every label in labels {
+    earlier.has_label(label) and earlier.lies_in(label, container)
+  }
+
+  claim every label in labels { later.lies_in(label, container) }
+}
 
 spec fn Catalog.is_gap_at(self, found: Gap, place: Place) -> Bool {
   found.container.bytes == @container_at(place)
     and @has_container(found.container)
+    and @admits(album_part(found.container))
     and @parts_items(found, name => @is_item_ahead_of(name, place))
 }
 
@@ -139,10 +206,19 @@ proof fn gap_is_at_place(
     spelling.names_sort_by_position(found.container, position, upper)
   }
 
+  container_holds_items(catalog, found.container, position)
+  spelling.name_is_in_album(found.container, position)
+  spelling.label_is_in_album(spelled_name(found.container, position), side, 1)
   prove every label: Text {
     if catalog.has_label(label) { catalog.sorts_against(new_label, label, place) }
   } by {
-    if label.starts_with(found.container) {
+    if album_part(label) != album_part(found.container) {
+      // Such a label is on the same side of all that's in the album's span.
+      span_has_just_its_album(catalog, album_part(found.container))
+      prove not spelling.is_in_span(label, album_part(found.container))
+      is_ahead_as_the_span(catalog, place, label)
+      spelling.sorts_as_the_span(album_part(found.container), new_label, label)
+    } else if label.starts_with(found.container) {
       label_has_holder(catalog, label, found.container)
       prove every holder: Text {
         if catalog.is_holder(holder, label, found.container) {
@@ -168,6 +244,23 @@ spec fn Catalog.sorts_against(self, text: [u8], label: [u8], place: Place) -> Bo
   if @is_ahead_of(label, place) { label.less(text) } else { text.less(label) }
 }
 
+// A label from outside the span of the batch's album is ahead of the place if it's ahead of the
+// span.
+proof fn is_ahead_as_the_span(catalog: Catalog, place: Place, label: [u8]) {
+  spec album = album_part(catalog.container_at(place))
+
+  require catalog.is_valid(), catalog.has_place(place), not spelling.is_in_span(label, album)
+
+  claim catalog.is_ahead_of(label, place) == label.less(spelling.spelled_start(album))
+
+  place_is_in_album(catalog, place)
+  if place is :after(named) | :before(named) | :inside(named)
+      and catalog.images.row(named) is some(image) {
+    spelling.part_is_in_span(image.item.bytes + "c", image.item)
+    if label.starts_with(image.item.bytes + "c") { spelling.part_is_in_span(label, image.item) }
+  }
+}
+
 // A label from outside the batch's container is ahead of the place if it's ahead of the container.
 proof fn is_ahead_as_the_container(catalog: Catalog, place: Place, label: [u8]) {
   spec container = catalog.container_at(place)
@@ -177,7 +270,8 @@ proof fn is_ahead_as_the_container(catalog: Catalog, place: Place, label: [u8]) 
   claim catalog.is_ahead_of(label, place) == label.less(container)
 
   match place {
-    :end_of(_) | :inside(_) => {}
+    :end_of(album) => spelling.sorts_as_its_prefix(container, spelling.spelled_end(album), label)
+    :inside(_) => {}
     :after(named) => spelling.sorts_as_its_prefix(container, catalog.item_of(named) + "c", label)
     :before(named) => spelling.sorts_as_its_prefix(container, catalog.item_of(named) + "a", label)
   }
@@ -197,6 +291,12 @@ proof fn is_ahead_as_its_holder(
   require catalog.is_holder(holder, label, container)
   claim catalog.is_ahead_of(label, place) == catalog.is_item_ahead_of(holder, place)
 
+  if place is :end_of(album) and catalog.items.row(holder) is some(item) {
+    spelling.album_is_named(album)
+    spelling.name_is_in_album(container, item.position)
+    spelling.part_is_in_span(label, holder)
+  }
+
   if place is :after(named) | :before(named)
       and catalog.images.row(named) is some(image)
       and catalog.items.row(image.item) is some(item)
@@ -215,10 +315,10 @@ spec fn Catalog.is_holder(self, holder: Text, label: [u8], container: Text) -> B
   @items.row(holder) is some(item) and item.container == container and is_part_of(label, holder)
 }
 
-// Each label that begins with a container belongs to one of that container's items.
+// Each label of a container's album that begins with it belongs to one of that container's items.
 proof fn label_has_holder(catalog: Catalog, label: Text, container: Text) {
   require catalog.is_valid(), catalog.has_label(label), catalog.has_container(container)
-  require label.starts_with(container)
+  require label.starts_with(container), album_part(label) == album_part(container)
   claim any holder: Text { catalog.is_holder(holder, label, container) }
 
   image = catalog.images.row(label) else return
@@ -228,19 +328,24 @@ proof fn label_has_holder(catalog: Catalog, label: Text, container: Text) {
 // Goes outward from the item `name` until it reaches one that lies in the container.
 proof fn item_has_holder(catalog: Catalog, name: Text, label: [u8], container: Text) {
   require catalog.is_valid(), catalog.items.row(name) is not none, catalog.has_container(container)
-  require is_part_of(label, name), name.starts_with(container)
+  require is_part_of(label, name),
+    name.starts_with(container),
+    album_part(name) == album_part(container)
   decreases name.size
   claim any holder: Text { catalog.is_holder(holder, label, container) }
 
   item = catalog.items.row(name) else return
   spelling.container_ends_before_position(container, item.container, item.position)
   if item.container == container { return }
+  spelling.name_is_in_album(item.container, item.position)
+  prove not item.container.ends_with("_")
 
   prove every outer: Text {
     if item.container.bytes == outer.bytes + "c" and catalog.items.row(outer) is not none {
       any holder: Text { catalog.is_holder(holder, label, container) }
     }
   } by {
+    spelling.album_is_kept(outer, "c")
     item_has_holder(catalog, outer, label, container)
   }
 }
@@ -251,6 +356,7 @@ proof fn page_has_only_its_takes(catalog: Catalog, item: Str, side: Side) {
   claim every label: Text {
     if catalog.is_valid()
         and catalog.items.row(item) is not none
+        and catalog.admits(album_part(item))
         and catalog.images.row(label) is some(image) {
       label.starts_with(spelling.spelled_page(item, side))
         == (image.item == item and image.side == side)

@@ -17,6 +17,10 @@ pub fn Catalog.position(self, label: Str) -> PagePosition fails Refusal {
       and result.total == @count_pages(spelling.album_of(label), _ => true)
   }
 
+  proof if @is_valid() and @images.row(label) is some(image) {
+    side_has_original(self, label, image.original_label())
+  }
+
   if not @issued(@image(label).original_label()).counts_as_page() { fail :withdrawn }
   PagePosition { page: @page_number(label), total: @page_count(spelling.album_of(label)) }
 }
@@ -58,7 +62,10 @@ fn Catalog.page_count(self, album: Str) -> Size {
 
 // Returns the latest standing take of the page with that number.
 pub fn Catalog.page(self, album: Album, number: Size) -> Text fails Refusal {
-  claim (fails :unknown_album) == not any label: Text { @has_label_in(label, album) }
+  claim if @is_valid() {
+    (fails :unknown_album) == not any label: Text { @has_label_in(label, album) }
+  }
+
   claim if @has_valid_counts() and not (fails :unknown_album) {
     if 1 <= number <= @count_pages(album, _ => true) { succeeds } else { fails :no_page }
   }
@@ -97,8 +104,11 @@ fn Catalog.latest_standing(self, original: Text) -> Text {
 }
 
 fn Catalog.has_album(self, album: Str) -> Bool {
-  claim result == any label: Text { @has_label_in(label, album) }
+  claim if @is_valid() {
+    result == any label: Text { @has_label_in(label, album) }
+  }
 
+  proof if @is_valid() and @admits(album) { span_has_just_its_album(self, album) }
   @first_in_span(album) is some(label) and spelling.album_of(label) == album
 }
 
@@ -152,13 +162,16 @@ pub fn Catalog.list(self, album: Album, after: Text?, count: ListSize) -> Excerp
     every entry in result.entries { @is_right_entry(entry) }
   }
 
-  claim if succeeds {
+  claim if succeeds and @is_valid() {
     @are_next_labels(result, album, after)
       and if result.has_more { result.entries.size == count } else { result.entries.size <= count }
   }
 
   // It's refused just if the album is unknown, or else if `after` isn't one of its labels.
-  claim (fails :unknown_album) == not any label: Text { @has_label_in(label, album) }
+  claim if @is_valid() {
+    (fails :unknown_album) == not any label: Text { @has_label_in(label, album) }
+  }
+
   claim succeeds or fails :unknown_album or fails :unknown_label
   claim if not (fails :unknown_album) {
     (fails :unknown_label) == (after is some(label) and not @has_label_in(label, album))
@@ -171,9 +184,15 @@ pub fn Catalog.list(self, album: Album, after: Text?, count: ListSize) -> Excerp
 
   labels = @span(album).after(after).limit(count + 1).keys()
   prove are_rising(labels)
-  prove every label in labels { @is_listed_after(label, album, after) }
+  prove every label in labels { @has_label(label) and spelling.is_in_span(label, album) }
+  prove if @is_valid() { @admits(album) }
+  proof if @is_valid() { span_has_just_its_album(self, album) }
+  prove if @is_valid() {
+    every label in labels { @is_listed_after(label, album, after) }
+  }
+
   prove every label: Text {
-    if @is_listed_after(label, album, after) {
+    if @is_valid() and @is_listed_after(label, album, after) {
       labels.has(label) or (labels.size > count and labels[count] < label)
     }
   }
@@ -222,10 +241,25 @@ fn Catalog.first_standing_from(self, album: Str, start: Str) -> Text? {
 
 // The labels that sort in an album's span.
 fn Catalog.span(self, album: Str) -> store.Iter<Text, Image> {
+  claim every label: Text {
+    (result.plan.rows.get(label) is not none)
+      == (@has_label(label) and spelling.is_in_span(label, album))
+  }
+
   @images.all().from(spelling.span_start(album)).before(spelling.span_end(album))
 }
 
-fn Catalog.first_in_span(self, album: Str) -> Text? { @span(album).limit(1).keys().first() }
+fn Catalog.first_in_span(self, album: Str) -> Text? {
+  claim if result is some(first) {
+    @has_label(first) and spelling.is_in_span(first, album)
+  } else {
+    every label: Text {
+      not (@has_label(label) and spelling.is_in_span(label, album))
+    }
+  }
+
+  @span(album).limit(1).keys().first()
+}
 
 fn Catalog.first_page_from(self, album: Str, start: Str) -> Text? {
   claim if @is_valid() and result is some(first) {

@@ -48,16 +48,15 @@ pub proof fn sides_and_takes_stay_together(
   spelling.label_has_one_page(between.item, between.side, between.take_number, a.item, side)
 }
 
-// All that sorts between two labels of one album is in that album too.
+// Every label that sorts between two of one album is in that album too.
 pub proof fn albums_stay_apart(catalog: Catalog, first: Text, middle: Text, last: Text) {
   require catalog.is_valid(), first < middle < last
   require catalog.images.row(first) is not none, catalog.images.row(last) is not none
+  require catalog.images.row(middle) is not none
   require spelling.album_of(first) == spelling.album_of(last)
   claim spelling.album_of(middle) == spelling.album_of(first)
 
-  prove first.bytes.has('_') and last.bytes.has('_')
-
-  spelling.prefix_is_shared(spelling.album_of(first).bytes + "_", first, middle, last)
+  span_has_just_its_album(catalog, album_part(first))
 }
 
 // File names sort as their labels do, whatever their endings `x` and `y`.
@@ -87,6 +86,7 @@ pub proof fn batch_is_whole_and_beside_its_label(
   place: Place,
 ) {
   require earlier.is_valid(), earlier.has_place(place), later.has_batch_at(earlier, labels, place)
+  require later.is_valid()
 
   claim every older: Text {
     if earlier.has_label(older) {
@@ -102,13 +102,27 @@ pub proof fn batch_is_whole_and_beside_its_label(
       :before(named) => label < named and spelling.album_of(label) == spelling.album_of(named)
     }
   } by {
-    match place {
-      :end_of(album) => spelling.album_is_named(album, label)
-      :after(named) | :inside(named) | :before(named) => {
-        prove earlier.has_label(named)
-        prove earlier.is_ahead_of(named, place) == (place is not :before(_))
-        spelling.album_is_shared(earlier.container_of(named), label, named)
-      }
+    place_is_in_album(earlier, place)
+    prove later.has_label(label)
+    place_is_in_album(later, :after(label))
+    if place is :after(named) | :inside(named) | :before(named) {
+      prove earlier.has_label(named)
+      prove earlier.is_ahead_of(named, place) == (place is not :before(_))
     }
   }
+}
+
+// An appended batch follows every label that its album had, whatever other albums are named.
+pub proof fn appended_batch_ends_its_album(
+  earlier: Catalog,
+  later: Catalog,
+  labels: [Text],
+  album: Album,
+  older: Text,
+) {
+  require earlier.is_valid(), later.has_batch_at(earlier, labels, :end_of(album))
+  require earlier.has_label_in(older, album)
+  claim every label in labels { older < label }
+
+  label_is_in_span(earlier, older, album)
 }

@@ -27,7 +27,7 @@ spec fn Catalog.begins_page(self, label: Text, album: Str) -> Bool {
 }
 
 spec fn Catalog.has_label_in(self, label: Text, album: Str) -> Bool {
-  @has_label(label) and label.starts_with(album.bytes + "_")
+  @has_label(label) and spelling.album_of(label) == album
 }
 
 // Whether `label` stands, and no later take of its side does.
@@ -89,9 +89,7 @@ pub proof fn takes_share_a_number(catalog: Catalog, original: Text, label: Text)
   claim spelling.album_of(label) == spelling.album_of(original)
   claim catalog.number_of(label) == catalog.number_of(original)
 
-  image = catalog.images.row(label) else return
   spec album = spelling.album_of(label)
-  spelling.album_is_shared(image.item, label, original)
   an_item_sorts_in_reading_order(catalog, label, original)
   prove every other: Text {
     if catalog.begins_page(other, album) { label.less(other) == original.less(other) }

@@ -15,6 +15,13 @@ pub spec fn Catalog.adds_just(self, earlier: Catalog, labels: [Text]) -> Bool {
     }
 }
 
+// Whether an album clashes with none of those that have labels.
+pub spec fn Catalog.admits(self, album: [u8]) -> Bool {
+  every label: Text {
+    if @has_label(label) { not spelling.do_clash(album, album_part(label)) }
+  }
+}
+
 // ## Batches
 
 // Whether `labels` rise, and lie together at `place` among the labels of `earlier`.
@@ -43,7 +50,7 @@ spec fn Catalog.sorts_at(self, text: [u8], place: Place) -> Bool {
 // of an item's front.
 spec fn Catalog.is_ahead_of(self, label: [u8], place: Place) -> Bool {
   match place {
-    :end_of(album) => is_before_or_in(label, album.bytes + "_")
+    :end_of(album) => label.less(spelling.spelled_end(album))
     :after(named) | :inside(named) => is_before_or_in(label, @item_of(named) + "c")
     :before(named) => label.less(@item_of(named) + "a")
   }
@@ -105,6 +112,10 @@ pub spec fn Catalog.has_place(self, place: Place) -> Bool {
     :end_of(_) => true
     :after(named) | :before(named) | :inside(named) => @has_label(named)
   }
+}
+
+pub spec fn Catalog.has_clash_at(self, place: Place) -> Bool {
+  place is :end_of(album) and not @admits(album)
 }
 
 // ## Backs and retakes

@@ -5,7 +5,7 @@ part of catalog
 pub type Label { pub readonly text: Text, image: Image }
   claim @text.bytes == spelled_label(@image.item, @image.side, @image.take_number)
 
-pub fn Label.album(self) -> Str { spelling.album_of(@text) }
+pub fn Label.album(self) -> Str { spelling.album_of(@image.item) }
 
 pub fn Label.take_number(self) -> Take { @image.take_number }
 
@@ -35,13 +35,19 @@ pub fn Catalog.label_count(self) -> Size { @images.size() }
 // Adds a label, unless it's there already, and those that must have been issued before it.
 pub fn Catalog.put_on_record(edit self, label: Label) {
   claim @extends(old self) and @withdraws_as(old self)
-  claim if (old self).is_valid() { @is_valid() and @has_label(label.text) }
+  claim if (old self).is_valid() and (old self).admits(label.album()) {
+    @is_valid() and @admits(label.album()) and @has_label(label.text)
+  }
+
   claim @adds_only(old self, image => label.brings_in(image))
 
   Image { item, side, take_number: last_take, .. } = label.image
   @put_item_on_record(item)
   for take_number in @count_takes(item, side) + 1..=last_take {
-    invariant if (old self).is_valid() { @is_valid() }
+    invariant if (old self).is_valid() and (old self).admits(label.album()) {
+      @is_valid() and @admits(label.album())
+    }
+
     invariant @count_of_side(label.image) == take_number - 1
 
     _ = @issue(Image { item, side, take_number })
@@ -53,14 +59,27 @@ fn Catalog.put_item_on_record(edit self, name: Str) {
   decreases name.size
   claim terminates
   claim @extends(old self) and @withdraws_as(old self) and @items.row(name) is not none
-  claim if (old self).is_valid() { @is_valid() }
+  claim if (old self).is_valid() { name.has('_') }
+  claim if (old self).is_valid() and (old self).admits(album_part(name)) {
+    @is_valid() and @admits(album_part(name))
+  }
+
   claim @adds_only(old self, image => is_first_front_around(image, name))
 
   if @items.has(name) { return }
   (container, position) = spelling.read_item_name(name) else panic("`read_label` has read it")
+  proof spelling.name_is_in_album(container, position)
+  proof if spelling.holder_of(container) is some(holder) { spelling.album_is_kept(holder, "c") }
 
   // allow(deep-input): each holder's name is shorter, and `read_label` has limited the first.
   if spelling.holder_of(container) is some(holder) { @put_item_on_record(holder) }
+  spec is_fit = (old self).is_valid() and (old self).admits(album_part(name))
+  prove if is_fit { @is_valid() and @admits(album_part(name)) }
+  prove if is_fit { @can_add(name, Item { container, position }) }
   @add_item(name, Item { container, position })
+  prove if is_fit {
+    @is_valid() and @can_issue(Image { item: name, side: :front })
+  }
+
   _ = @issue(Image { item: name, side: :front })
 }

@@ -8,7 +8,11 @@ pub spec fn Catalog.is_valid(self) -> Bool {
 
 // None of this depends on what's withdrawn.
 spec fn Catalog.has_valid_labels(self) -> Bool {
-  @has_valid_items() and @has_valid_images() and @counts_every_take() and @skips_no_take()
+  @has_valid_items()
+    and @has_valid_images()
+    and @keeps_albums_apart()
+    and @counts_every_take()
+    and @skips_no_take()
 }
 
 // An item's name spells its place, which is in an album or inside another item.
@@ -17,7 +21,7 @@ spec fn Catalog.has_valid_items(self) -> Bool {
     if @items.row(name) is some(item) {
       name.bytes == spelling.spelled_name(item.container, item.position)
         and item.position.size > 0
-        and spelling.is_name(name)
+        and spelling.is_item(name)
         and @has_container(item.container)
     }
   }
@@ -36,7 +40,15 @@ spec fn Catalog.has_valid_images(self) -> Bool {
     if @images.row(label) is some(image) {
       label.bytes == spelling.spelled_label(image.item, image.side, image.take_number)
         and @items.row(image.item) is not none
+        and album_part(label) == album_part(image.item)
     }
+  }
+}
+
+// No two albums that have labels clash.
+spec fn Catalog.keeps_albums_apart(self) -> Bool {
+  every label: Text {
+    if @has_label(label) { @admits(album_part(label)) }
   }
 }
 
@@ -60,7 +72,8 @@ spec fn Catalog.skips_no_take(self) -> Bool {
 spec fn Catalog.has_take_if_counted(self, image: Image) -> Bool {
   every label: Text {
     every page: Text {
-      if spelling.is_name(image.item)
+      if spelling.is_item(image.item)
+          and @admits(album_part(image.item))
           and label.bytes == spelling.spelled_label(image.item, image.side, image.take_number)
           and page.bytes == spelling.spelled_page(image.item, image.side)
           and image.take_number <= @images.count_in(:prefix(page)) {
@@ -94,9 +107,12 @@ spec fn Catalog.can_add(self, name: [u8], item: Item) -> Bool {
 }
 
 spec fn Catalog.can_issue(self, image: Image) -> Bool {
-  image.stands() and @items.row(image.item) is not none and every page: Text {
-    if page.bytes == spelling.spelled_page(image.item, image.side) {
-      image.take_number <= @images.count_in(:prefix(page)) + 1
+  image.stands()
+    and @items.row(image.item) is not none
+    and @admits(album_part(image.item))
+    and every page: Text {
+      if page.bytes == spelling.spelled_page(image.item, image.side) {
+        image.take_number <= @images.count_in(:prefix(page)) + 1
+      }
     }
-  }
 }

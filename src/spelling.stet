@@ -6,7 +6,7 @@
 //                a1    its front, first take
 //
 // Issued labels are permanent, so nothing here may ever change how one is spelled.
-part spelling_order, spelling_reading, spelling_shape
+part spelling_albums, spelling_order, spelling_reading, spelling_shape
 
 pub const max_number = 99_999_999
 pub const min_number = -100_000_000
@@ -81,7 +81,11 @@ fn spell_number(number: Number) -> Text {
 pub fn album_container(album: Str) -> Text { "{album}_" }
 
 // Returns the album of a label or of an item's name.
-pub fn album_of(name: Str) -> Str { name.cut_last('_').0 }
+pub fn album_of(name: Str) -> Str {
+  claim result.bytes == album_part(name)
+
+  name.cut_last('_').0
+}
 
 // An album's span is where its labels can sort. It starts at the lowest number's front, and ends
 // past the highest number and any letter that can follow it.
@@ -91,9 +95,24 @@ pub fn span_end(album: Str) -> Text { "{album}_w99999999x" }
 
 // Returns the albums in whose spans this one's labels would sort, such as smith for smith_p2.
 pub fn albums_around(album: Str) -> List<Text> {
+  claim every outer in result { is_in_span(album.bytes + "_", outer) }
+  claim every size in 0..album.size {
+    if is_in_span(album.bytes + "_", album.bytes[..size]) {
+      any outer in result { outer.bytes == album.bytes[..size] }
+    }
+  }
+
   container = album_container(album)
   var albums = List<Text>()
   for at, byte in album.bytes {
+    invariant every outer in albums { is_in_span(album.bytes + "_", outer) }
+    invariant every size in 0..at {
+      if is_in_span(album.bytes + "_", album.bytes[..size]) {
+        any outer in albums { outer.bytes == album.bytes[..size] }
+      }
+    }
+
+    proof span_begins_with_album(album.bytes[..at], container)
     if byte != '_' { continue }
     outer = album[..at]
     if span_start(outer) <= container < span_end(outer) { albums.push(outer) }

@@ -94,6 +94,7 @@ pub proof fn first_difference_decides(a: [u8], b: [u8], x: [u8], y: [u8]) {
 
 spec fn spelled_number(number: Number) -> [u8] {
   claim result.size >= 1 and result[0] > 'c'
+  claim result[0] <= 'w'
 
   band = band_of(number)
   band.letter.bytes + zero_padded(number + band.offset, band.digits)

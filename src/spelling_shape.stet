@@ -1,4 +1,4 @@
-// Proves that a label can be read in only one way. Its album ends at the first underscore, and its
+// Proves that a label can be read in only one way. Its album ends at the last underscore, and its
 // item's name at the first side's letter after that.
 part of spelling
 
@@ -19,20 +19,18 @@ spec fn spelled_take(take_number: Take) -> [u8] {
 
 // Whether this could be a container or an item's name.
 pub spec fn is_name(text: [u8]) -> Bool {
-  text.has('_') and every at in 0..text.size {
-    every later in at + 1..text.size {
-      if text[at] == '_' { text[later] is not 'a' | 'b' | '_' }
-    }
-  }
+  text.has('_') and every at in album_part(text).size..text.size { text[at] is not 'a' | 'b' }
 }
 
 // An item's name is well formed if its container is.
 pub proof fn item_name_is_name(container: [u8], position: [Number]) {
   require is_name(container)
   claim is_name(spelled_name(container, position))
+
+  name_is_in_album(container, position)
 }
 
-// A label begins with no side's name but its own.
+// A label begins with no side's name but its own, unless their albums clash.
 pub proof fn label_has_one_page(
   item: [u8],
   side: Side,
@@ -40,20 +38,15 @@ pub proof fn label_has_one_page(
   other: [u8],
   other_side: Side,
 ) {
-  require is_name(item), is_name(other)
+  require is_item(item), is_item(other), not do_clash(album_part(item), album_part(other))
   require spelled_label(item, side, take_number).starts_with(spelled_page(other, other_side))
   claim item == other and side == other_side
-}
 
-// An album has no underscore of its own.
-pub proof fn album_is_named(album: Album, text: Str) {
-  require text.starts_with(album.bytes + "_")
-  claim album_of(text) == album
-}
-
-pub proof fn album_is_shared(start: [u8], a: Str, b: Str) {
-  require start.has('_'), a.starts_with(start), b.starts_with(start)
-  claim album_of(a) == album_of(b)
+  spec text = spelled_label(item, side, take_number)
+  label_is_in_album(item, side, take_number)
+  part_is_in_span(text, other)
+  if album_part(item) != album_part(other) { span_takes_whole_albums(album_part(other), text) }
+  prove album_part(item) == album_part(other)
 }
 
 // Whether `text` is one of an item's own labels, or belongs to something that's inside it.

@@ -127,6 +127,7 @@ spec fn is_right_answer(before: Catalog, after: Catalog, command: Command, answe
     :insert(place, _) if not before.has_place(place) => answer is :refused(:unknown_label)
     :add_back(named) | :retake(named) if not before.has_label(named) =>
       answer is :refused(:unknown_label)
+    :insert(place, _) if before.has_clash_at(place) => answer is :refused(:album_clash)
     :insert(place, batch) => match answer {
       :ok(labels) => labels.size == batch.size * (if batch.has_backs { 2 } else { 1 })
         and after.are_new_items(before, labels, batch)
@@ -182,6 +183,8 @@ pub fn State.put_some_on_record(edit self, labels: [Label]) -> Size {
 
   count_before = @catalog.label_count()
   for at, label in labels {
+    invariant if (old self).is_valid() and at > 0 { @catalog.admits(labels[at - 1].album()) }
+
     begins_album = at == 0 or label.album() != labels[at - 1].album()
     if begins_album and @catalog.clashes_with(label.album()) {
       panic("a list is refused if its albums clash")
