@@ -133,7 +133,6 @@ pub fn Catalog.clashes_with(self, album: Str) -> Bool {
     }
   } by {
     spelling.span_begins_with_album(album_part(label), album.bytes + "_")
-    spelling.album_never_clashes_with_itself(album)
   }
 
   if @first_in_span(album) is some(label) { return spelling.album_of(label) != album }
@@ -326,7 +325,6 @@ fn Catalog.add_image(edit self, image: Image) -> Text {
     }
 
     prove (old self).skips_no_take() == false or (old self).has_take_if_counted(image)
-    prove (old self).skips_no_take() == false or (old self).has_take_if_counted(other)
     if spelling.is_item(image.item)
         and spelling.is_item(other.item)
         and not spelling.do_clash(album_part(image.item), album_part(other.item))

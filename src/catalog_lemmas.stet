@@ -42,6 +42,7 @@ proof fn container_holds_items(catalog: Catalog, container: Text, position: [Num
 
 // ## Batches
 
+// A batch's container is in the album that was named, or in that of the label that was.
 proof fn place_is_in_album(catalog: Catalog, place: Place) {
   require catalog.is_valid(), catalog.has_place(place)
   claim album_part(catalog.container_at(place)) == match place {
@@ -60,6 +61,7 @@ proof fn place_is_in_album(catalog: Catalog, place: Place) {
   }
 }
 
+// What's added later moves no label out of its container.
 proof fn labels_stay_in(earlier: Catalog, later: Catalog, labels: [Text], container: [u8]) {
   require earlier.is_valid(), later.extends(earlier)
   require every label in labels {
@@ -215,7 +217,6 @@ proof fn gap_is_at_place(
     if album_part(label) != album_part(found.container) {
       // Such a label is on the same side of all that's in the album's span.
       span_has_just_its_album(catalog, album_part(found.container))
-      prove not spelling.is_in_span(label, album_part(found.container))
       is_ahead_as_the_span(catalog, place, label)
       spelling.sorts_as_the_span(album_part(found.container), new_label, label)
     } else if label.starts_with(found.container) {
@@ -337,15 +338,12 @@ proof fn item_has_holder(catalog: Catalog, name: Text, label: [u8], container: T
   item = catalog.items.row(name) else return
   spelling.container_ends_before_position(container, item.container, item.position)
   if item.container == container { return }
-  spelling.name_is_in_album(item.container, item.position)
-  prove not item.container.ends_with("_")
 
   prove every outer: Text {
     if item.container.bytes == outer.bytes + "c" and catalog.items.row(outer) is not none {
       any holder: Text { catalog.is_holder(holder, label, container) }
     }
   } by {
-    spelling.album_is_kept(outer, "c")
     item_has_holder(catalog, outer, label, container)
   }
 }

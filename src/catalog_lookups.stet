@@ -184,8 +184,6 @@ pub fn Catalog.list(self, album: Album, after: Text?, count: ListSize) -> Excerp
 
   labels = @span(album).after(after).limit(count + 1).keys()
   prove are_rising(labels)
-  prove every label in labels { @has_label(label) and spelling.is_in_span(label, album) }
-  prove if @is_valid() { @admits(album) }
   proof if @is_valid() { span_has_just_its_album(self, album) }
   prove if @is_valid() {
     every label in labels { @is_listed_after(label, album, after) }

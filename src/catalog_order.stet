@@ -97,14 +97,22 @@ pub proof fn batch_is_whole_and_beside_its_label(
   claim every label in labels {
     match place {
       :end_of(album) => spelling.album_of(label) == album
-      :after(named) | :inside(named) =>
-        named < label and spelling.album_of(label) == spelling.album_of(named)
-      :before(named) => label < named and spelling.album_of(label) == spelling.album_of(named)
+      :after(named) | :inside(named) | :before(named) =>
+        spelling.album_of(label) == spelling.album_of(named)
     }
   } by {
     place_is_in_album(earlier, place)
     prove later.has_label(label)
     place_is_in_album(later, :after(label))
+  }
+
+  claim every label in labels {
+    match place {
+      :end_of(_) => true
+      :after(named) | :inside(named) => named < label
+      :before(named) => label < named
+    }
+  } by {
     if place is :after(named) | :inside(named) | :before(named) {
       prove earlier.has_label(named)
       prove earlier.is_ahead_of(named, place) == (place is not :before(_))

@@ -69,7 +69,6 @@ fn Catalog.put_item_on_record(edit self, name: Str) {
   if @items.has(name) { return }
   (container, position) = spelling.read_item_name(name) else panic("`read_label` has read it")
   proof spelling.name_is_in_album(container, position)
-  proof if spelling.holder_of(container) is some(holder) { spelling.album_is_kept(holder, "c") }
 
   // allow(deep-input): each holder's name is shorter, and `read_label` has limited the first.
   if spelling.holder_of(container) is some(holder) { @put_item_on_record(holder) }
@@ -77,9 +76,5 @@ fn Catalog.put_item_on_record(edit self, name: Str) {
   prove if is_fit { @is_valid() and @admits(album_part(name)) }
   prove if is_fit { @can_add(name, Item { container, position }) }
   @add_item(name, Item { container, position })
-  prove if is_fit {
-    @is_valid() and @can_issue(Image { item: name, side: :front })
-  }
-
   _ = @issue(Image { item: name, side: :front })
 }

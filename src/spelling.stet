@@ -105,14 +105,6 @@ pub fn albums_around(album: Str) -> List<Text> {
   container = album_container(album)
   var albums = List<Text>()
   for at, byte in album.bytes {
-    invariant every outer in albums { is_in_span(album.bytes + "_", outer) }
-    invariant every size in 0..at {
-      if is_in_span(album.bytes + "_", album.bytes[..size]) {
-        any outer in albums { outer.bytes == album.bytes[..size] }
-      }
-    }
-
-    proof span_begins_with_album(album.bytes[..at], container)
     if byte != '_' { continue }
     outer = album[..at]
     if span_start(outer) <= container < span_end(outer) { albums.push(outer) }

@@ -82,8 +82,6 @@ pub proof fn name_is_in_album(container: [u8], position: [Number]) {
   claim if container.has('_') {
     album_part(spelled_name(container, position)) == album_part(container)
   }
-
-  album_is_kept(container, spelled(position))
 }
 
 pub proof fn label_is_in_album(item: [u8], side: Side, take_number: Take) {
@@ -94,7 +92,6 @@ pub proof fn label_is_in_album(item: [u8], side: Side, take_number: Take) {
     and album_part(text) == album_part(item)
     and is_in_span(text, album_part(item))
 
-  album_is_kept(item, side.letter.bytes + spelled_take(take_number))
   part_is_in_span(text, item)
 }
 
@@ -104,7 +101,6 @@ pub proof fn album_holds_items(album: [u8], position: [Number]) {
 
   spec container = album + "_"
   spec name = spelled_name(container, position)
-  album_is_named(album)
   name_is_in_album(container, position)
   item_name_is_name(container, position)
   number_is_in_span(album, position[0], spelled(position[1..]) + "a")
@@ -131,7 +127,6 @@ pub proof fn item_holds_items(outer: [u8], position: [Number]) {
   claim album_part(outer + "c") == album_part(outer)
 
   spec name = spelled_name(outer + "c", position)
-  album_is_kept(outer, "c")
   name_is_in_album(outer + "c", position)
   item_name_is_name(outer + "c", position)
   part_is_in_span(name + "a", outer)

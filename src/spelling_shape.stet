@@ -26,8 +26,6 @@ pub spec fn is_name(text: [u8]) -> Bool {
 pub proof fn item_name_is_name(container: [u8], position: [Number]) {
   require is_name(container)
   claim is_name(spelled_name(container, position))
-
-  name_is_in_album(container, position)
 }
 
 // A label begins with no side's name but its own, unless their albums clash.
