@@ -14,8 +14,8 @@ sorting the names as plain text gives the reading order, whatever is found and i
   later start, but unset it for `--new`.
 - Stop the server before you copy or move the folder. Follow the steps below to start on a backup, or
   on any other old copy.
-- A folder from before `withdraw` was added opens with every label standing. Back it up first, since
-  the older build may refuse a folder that this one has written to.
+- A folder from an earlier build opens as it was, with every label standing if that build had no
+  `withdraw`. Back it up first, since the older build may refuse a folder that this one has written to.
 - There's no sign-in, so listen only on the stations' own network.
 - A million labels took about 150 MB of memory and as much disk, and under two seconds to load.
 
@@ -50,8 +50,9 @@ With `ask` from above, this saves all of an album's entries, and compares them w
     }
 
     export LC_ALL=C
-    entries smith > entries.txt
-    find scans -type f -printf '%f\n' | grep -o '^smith_[[:alnum:]]*' | sort -u > scanned.txt
+    album=smith
+    entries $album > entries.txt
+    find scans -type f -printf '%f\n' | grep -oP "^\Q$album\E_[d-w]\d[[:alnum:]]*" | sort -u > scanned.txt
 
     grep -v ':-$' entries.txt | cut -d: -f1 | comm -23 - scanned.txt   # stands, but has no file
     grep ':-$' entries.txt | cut -d: -f1 | comm -12 - scanned.txt      # withdrawn, but has a file
@@ -80,9 +81,10 @@ A line is a label, alone or with an ending that begins with anything but a lette
 brings in its side's earlier takes, its item's first front, and the first front of each item that
 it's inside. Half a million labels took about two seconds.
 
-A line is bad if it has no label that the server could have issued, or has a take above 9,999 that
-isn't on record. The server then names the first such line, exits with code 2 and records nothing, so
-mend or remove that line and start again.
+A line is bad if it has no label that the server could have issued, has a take above 9,999 that isn't
+on record, or has an album that [clashes](#album-names) with one on record or on an earlier line. The
+server then names the first such line, exits with code 2 and records nothing, so mend or remove that
+line and start again. A clash with what's on record may only be named once the other lines are mended.
 
 If a crash or a full disk stops the server while it's saving a list, it refuses to start without one.
 Give it the same list again. Leave out `--new` if it says that the folder already holds data.
@@ -121,6 +123,22 @@ Sort byte by byte, as `LC_ALL=C ls` does, or keep each album in its own folder. 
 albums: an English locale's `ls` puts `jones-photos_p1a1` between `jones_p9a1` and `jones_q10a1`, and
 a version sort mixes `vol1` with `vol01`.
 
+### Album names
+An album's name has 1 to 40 lower-case letters, digits, hyphens, dots and underscores, and begins with
+a letter or a digit, as `1987.12.3` and `ph_2004_17` do. Names are compared exactly, so `1987.12.3` and
+`1987-12-3` are two albums, and each label begins with the name just as it was typed.
+
+An underscore also ends the album in a label, so two kinds of name are refused. Neither can arise if
+every underscore is followed by a digit.
+- **A name that clashes with an album that has labels** gets `album_clash`. Two names clash if one's
+  labels could sort among the other's, as `smith_p2_p1a1` would between `smith_p1a1` and `smith_p2a1`.
+  That takes one name to be the other, an underscore, and then a letter from `d` to `w`, with a few
+  exceptions such as a word that begins with `w`. So `smith` clashes with `smith_letters`, but not with
+  `smith_2`, `smith_album`, `smith_wedding`, `smith-letters` or `smith.letters`. Whichever of the two
+  is used first keeps its name for good.
+- **A name that reads as a label,** alone or with an ending, gets `bad_arguments`. The files of an album
+  `smith_p1a1` or `smith_p1a1.old` couldn't be told from scans of `smith_p1a1`.
+
 ## The protocol
 A request is one datagram of up to 512 bytes, `STATION ID COMMAND ARGUMENTS`. The reply is
 `STATION ID ok WORDS` or `STATION ID error REASON`, and a newline. It can take up to 42 KB.
@@ -142,8 +160,8 @@ A request is one datagram of up to 512 bytes, `STATION ID COMMAND ARGUMENTS`. Th
 
 COUNT is 1 to 100, and SIDES is 1 for fronts only or 2 for fronts and backs. A batch's labels
 come in reading order. STATION and ID have up to 64 letters (A to Z and a to z), digits and hyphens.
-They're compared exactly, so `Cam1` and `cam1` are two stations. An ALBUM has up to 40 lower-case
-letters, digits and hyphens, and can't begin with a hyphen.
+They're compared exactly, so `Cam1` and `cam1` are two stations. An ALBUM is a name
+[as above](#album-names).
 
 **Give every request a new ID, and send it again unchanged until it's answered.** The server
 remembers its answer forever, so a station mustn't start its ids over when it restarts. A UUID will
@@ -155,6 +173,7 @@ do. Ignore replies that have another ID. The last four commands are lookups, whi
 | `id_in_use` | The station has used this ID for a different request |
 | `unknown_label` | A label hasn't been issued, or AFTER is another album's |
 | `unknown_album` | The album has never had a label |
+| `album_clash` | The new album's labels and another's could sort among each other. Choose another name |
 | `withdrawn` | None of that side's takes stands, so it has no position |
 | `no_page` | NUMBER is 0, or past the album's last page |
 | `has_back` | The item's back already has a label. Use `retake` for another |
@@ -187,6 +206,8 @@ A new request's answer (`State.answer` in src/state.stet):
   that were named, which sorts after that side's other takes.
 - The catalog answers `unknown_label` just when the label hasn't been issued, and `has_back` just
   when the item has a back.
+- `append` gets `album_clash` just when the album clashes with one that has labels. Two albums clash
+  here if either's name and underscore sort between the other's lowest and highest possible numbers.
 - A batch doesn't get `no_room` while every item in its album has a name of at most 190 characters,
   and numbers that aren't within 100 of running out. Nor does a retake, while the server has under
   99,999,999 labels.
@@ -238,11 +259,14 @@ The labels that are on record, after any requests and lists at all (src/catalog_
 ### Checked on every change
 A label that's already in use can't be issued, and nothing is saved if one would be. The proof that
 labels are new rests on that check. Each listed label is spelled afresh from what was read, and its
-line is bad unless the two match.
+line is bad unless the two match. Each listed album is checked for a clash again as it's saved, and
+the proof that a list keeps albums apart rests on that check.
 
 ### Only tested
 - Parsing, the text of replies, and `neighbors`. Requests and lookups are compared with a model that
   keeps each album as a plain list.
+- Which names are allowed, that a list finds the label in any allowed album's file names, and that
+  albums that clash really could have mixed.
 - That simultaneous requests take effect one at a time, and that labels and withdrawals are saved
   whole, and survive crashes, power failures and full disks once they're answered. The faults are
   simulated for each request that's saved, and test/run.py also kills the real server.
