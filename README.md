@@ -196,7 +196,7 @@ A label *stands* unless it's withdrawn, and a side is a *page* while at least on
 
 ## What's proved, and what's tested
 ### Proved
-A new request's answer (`State.answer` in src/state.stet):
+A new request that asks for labels, or withdraws or reinstates them (`State.answer` in src/state.stet):
 - Its labels are new, none comes twice, and no others are issued. No label is ever in the answers to
   two requests. A request that's refused issues none.
 - A batch has a front for each of its new items, followed by that item's back if backs were asked
@@ -204,12 +204,12 @@ A new request's answer (`State.answer` in src/state.stet):
   among them.
 - `back` gives the first back of the item that was named. `retake` gives a take of the item and side
   that were named, which sorts after that side's other takes.
-- The catalog answers `unknown_label` just when the label hasn't been issued, and `has_back` just
-  when the item has a back.
+- It gets `unknown_label` just when a label that it names hasn't been issued. `back` gets `has_back`
+  just when the item has a back.
 - `append` gets `album_clash` just when the album clashes with one that has labels. Two albums clash
-  here if either's name and underscore sort between the other's lowest and highest possible numbers.
-- A batch doesn't get `no_room` while every item in its album has a name of at most 190 characters,
-  and numbers that aren't within 100 of running out. Nor does a retake, while the server has under
+  if one's labels would sort between the first and the last label that the other could ever have.
+- A batch doesn't get `no_room` while its album's labels have at most 190 characters ahead of their
+  side, and no number within 100 of running out. Nor does a retake, while the server has under
   99,999,999 labels.
 - `withdraw` and `reinstate` leave every named label as was asked and every other as it was, issue
   nothing, and count each changed label once. They're refused just if a label hasn't been issued, and
@@ -226,9 +226,9 @@ The lookups (src/catalog_lookups.stet and src/catalog_pages.stet), with up to 2^
 - `list` gives the album's next labels in order, skips none, and stops short of COUNT only at the
   end. It says truly which are withdrawn, and whether more remain.
 
-A listed label (`State.put_some_on_record`, and src/catalog_recording.stet):
-- Once a change has taken it, it's on record. All that's proved here then holds for it as for any
-  issued label, so no later request gets it, and later labels sort where they should beside it.
+A label from an `--issued` list (`State.put_some_on_record`, and src/catalog_recording.stet):
+- Once it's saved, it counts as issued. So no later request gets it, and later labels sort where they
+  should beside it. Finding every label in the list, and saving them all, is only tested.
 - Nothing is added with it but its side's earlier takes, and the first fronts of its item and of the
   items that it's inside.
 - The labels that were on record, and the remembered answers, stay as they are. None is withdrawn or
@@ -247,20 +247,23 @@ The labels that are on record, after any requests and lists at all (src/catalog_
 - They go from a parsed request to its answer. They don't cover reading the datagram, passing on its
   station and id, writing the reply or saving to disk. They take the store library's word for its
   tables and indexes.
+- `full` and `unavailable` come from saving, so nothing above covers them. They aren't remembered, and
+  a request that got `unavailable` may still have been carried out.
 - Those about lookups end at the catalog's result, and don't cover turning it into the reply's words.
 - Of a start, they only show the order of its steps: the folder is checked before it's opened, and no
   request is read after a list has failed, or before the check for one that was cut short.
-- They start from an empty data folder, and show that every change keeps its rows consistent.
-  Nothing checks that of a folder as it's opened, so they don't cover one that something else wrote.
+- They start from an empty data folder, and follow this build's changes to it. Nothing checks a folder
+  against these rules as it's opened, so they take it on trust if an earlier build wrote it. Nor can
+  they tell that a folder is an old copy, which would issue labels again.
 - They're about requests that get an answer, and don't rule out a panic, which would save nothing,
   or a search for a page that never ends.
 - "Sorts" means byte by byte.
 
 ### Checked on every change
 A label that's already in use can't be issued, and nothing is saved if one would be. The proof that
-labels are new rests on that check. Each listed label is spelled afresh from what was read, and its
-line is bad unless the two match. Each listed album is checked for a clash again as it's saved, and
-the proof that a list keeps albums apart rests on that check.
+labels are new rests on that check. A listed label is accepted only if the server would spell it the
+same way. Each listed album is checked for a clash again as it's saved, and the proof that a list
+keeps albums apart rests on that check.
 
 ### Only tested
 - Parsing, the text of replies, and `neighbors`. Requests and lookups are compared with a model that
