@@ -1,9 +1,7 @@
 # Notes
 
 ## Open questions about the spec
-- Is it right to refuse some names that have an underscore? The ticket on accession numbers allows them
-  all, but with labels spelled as they are, two kinds would break rules 6 and 8. Those are refused, as
-  "Other rules" says. A name whose underscores are all followed by digits is never one of them.
+None.
 
 ## Rules that must always hold
 1. Sorting my file names as plain text puts them in reading order, whatever is inserted later.

@@ -128,14 +128,14 @@ An album's name has 1 to 40 lower-case letters, digits, hyphens, dots and unders
 a letter or a digit, as `1987.12.3` and `ph_2004_17` do. Names are compared exactly, so `1987.12.3` and
 `1987-12-3` are two albums, and each label begins with the name just as it was typed.
 
-An underscore also ends the album in a label, so two kinds of name are refused. Neither can arise if
-every underscore is followed by a digit.
+An underscore also ends the album in a label, so two kinds of name are refused.
 - **A name that clashes with an album that has labels** gets `album_clash`. Two names clash if one's
   labels could sort among the other's, as `smith_p2_p1a1` would between `smith_p1a1` and `smith_p2a1`.
   That takes one name to be the other, an underscore, and then a letter from `d` to `w`, with a few
   exceptions such as a word that begins with `w`. So `smith` clashes with `smith_letters`, but not with
   `smith_2`, `smith_album`, `smith_wedding`, `smith-letters` or `smith.letters`. Whichever of the two
-  is used first keeps its name for good.
+  is used first keeps its name for good, even against a plain accession number. So once
+  `ph_2004_17_v2` has a label, `ph_2004_17` is refused.
 - **A name that reads as a label,** alone or with an ending, gets `bad_arguments`. The files of an album
   `smith_p1a1` or `smith_p1a1.old` couldn't be told from scans of `smith_p1a1`.
 

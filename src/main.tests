@@ -74,7 +74,12 @@ test "an album's lookups leave out the albums whose names begin with its own" {
 }
 
 test "of two albums that clash, the one that came first keeps its name for good" {
-  (first, second) = each(("smith", "smith_p2"), ("smith_p2", "smith"), ("smith_letters", "smith"))
+  (first, second) = each(
+    ("smith", "smith_p2"),
+    ("smith_p2", "smith"),
+    ("smith_letters", "smith"),
+    ("ph_2004_17_v2", "ph_2004_17"),
+  )
   with_server(() => {
     expect ask("cam1", 1, "append {first} 1 1") == "ok {first}_p1a1"
     expect ask("cam1", 2, "append {second} 1 1") == "error album_clash"
