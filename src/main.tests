@@ -868,6 +868,43 @@ test "a list that can't be read is named, and nothing is recorded or created" {
   })
 }
 
+// The server is stopped, and its folder has only smith_p1a1.
+fn with_one_label_backed_up(scenario: fn()) {
+  with_server(() => {
+    expect ask("setup", 1, "append smith 1 1") == "ok smith_p1a1"
+    send_sigterm()
+    scenario()
+  })
+}
+
+test "a line that has several names is refused" {
+  names: List<Text> = ["smith_p1a1.tif", "smith_p2a1.tif", "smith_p3a1.tif"]
+  separator = each("  ", "\t", ",", "\r", "\0", "")
+  with_one_label_backed_up(() => {
+    write_file("list", names.join(separator))
+    log = refused_untouched("--data data --issued list")
+    expect log.contains("line 1 ") and log.contains("one name on each line")
+    expect log == refused_untouched("--data other --new --issued list")
+
+    start_with([])
+    expect ask("cam1", 0, "position smith_p2a1") == "error unknown_label"
+    expect start_with_list(names) == "added 2 labels"
+    expect ask("cam1", 1, "append smith 1 1") == "ok smith_p4a1"
+  })
+}
+
+test "an ending may have anything but a whole label" {
+  with_one_label_backed_up(() => {
+    write_file("list", "smith_p2a1.tif\nsmith_p3a1.old_p4a1")
+    expect refused_untouched("--data data --issued list").contains("line 2 ")
+
+    names = ["smith_p2a1_raw.dng", "smith_p3a1 copy 2.jpg", "smith_p4a1_p9a1.tif", "smith_p5a1:5"]
+    expect start_with_list(names.map(name => "{name}\r")) == "added 4 labels"
+    expect ask("cam1", 1, "append smith 1 1") == "ok smith_p6a1"
+    expect ask("cam1", 2, "append smith_p3a1.old_p4a1 1 1") == "error bad_arguments"
+  })
+}
+
 // This takes two changes to save. With all of it on record, its last label is page 3 of 3.
 const long_list: List<Text> = ["a_p1as9999.tif", "a_p2a2.tif", "a_p3a1.tif"]
 

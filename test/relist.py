@@ -62,6 +62,11 @@ stop(original)
 
 rng.shuffle(labels)
 names = [label + rng.choice(["", ".tif", "_raw.dng"]) for label in labels]
+
+# On one line, they're refused, and soon.
+Path("list").write_text(" ".join(names))
+assert launch("whole", "--new", "--issued", "list").wait(10) == 2
+
 Path("list").write_text("\r\n".join(names))
 
 server, added = start_with_list("whole", "--new")
