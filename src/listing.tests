@@ -84,3 +84,76 @@ test "a line is either bad or has a label that can be put on record" (picks: Lis
   on_record.put_on_record(labels[0])
   expect on_record.has(labels[0]) and line.starts_with(labels[0].text)
 }
+
+// ## No label goes unread
+
+data Scan { album: u8, label: u8, ending: u8, separator: u8? }
+
+fn one_of(choices: [Text], pick: u8) -> Text { choices[Int(pick) % choices.size] }
+
+test "however its names are parted, a list gives every label or is refused" (
+  first: Scan,
+  others: List<Scan>,
+) {
+  var listing = List<u8>(), labels = List<Text>(), has_one_on_each_line = true
+  for at, scan in [first] + others {
+    album = one_of(["a", "1987.12.", "ph_2004_17", "x".pad_end(40, '_')], scan.album)
+    label = "{album}_" + one_of(["p1a1", "k9q10b2", "p2cp1aq10"], scan.label)
+    if at > 0 {
+      separator = scan.separator else '\n'
+      listing.push(separator)
+      if separator != '\n' { has_one_on_each_line = false }
+    }
+
+    listing.extend(label + one_of([".tif", "_raw.dng", ":-", " é", "_p9a1.tif\r"], scan.ending))
+    labels.push(label)
+  }
+
+  if has_one_on_each_line {
+    expect texts_in(listing) == labels
+  } else {
+    expect texts_in(listing) fails BadLine { .. }
+  }
+}
+
+// This is the rule as the owner gave it, tried on every part of the ending.
+fn holds_a_label(ending: Str) -> Bool {
+  chars = ending.char_list()
+  for start in 0..chars.size {
+    var part = ""
+    for end in start..chars.size {
+      part.push_char(chars[end])
+      runs_on =
+        chars.get(end + 1) is some(next) and (unicode.is_letter(next) or unicode.is_digit(next))
+      if not runs_on and catalog.read_label(part) is not none { return true }
+    }
+  }
+
+  false
+}
+
+const ending_pieces: List<Text> = [
+  "_p1a1",
+  "_p1a1",
+  "_k9cp1bq10",
+  "_p1",
+  "_",
+  ".",
+  "-",
+  " ",
+  "x",
+  "7",
+  "X",
+  "é",
+  "–",
+  "-".repeat(38),
+]
+
+test "a line is bad just if its ending holds a whole label" (picks: List<u8>) {
+  ending = each(".", "_", " ") + picks.first_items(8).map(it => one_of(ending_pieces, it)).join("")
+  if holds_a_label(ending) {
+    expect texts_in("a_p1a1{ending}") fails BadLine { number: 1, .. }
+  } else {
+    expect texts_in("a_p1a1{ending}") == ["a_p1a1"]
+  }
+}
