@@ -23,6 +23,7 @@ None.
 13. A label begins with its album's name, exactly as I typed it.
 14. A data folder from an earlier version still opens, and its albums, labels and remembered answers
     stay as they are.
+15. A list that has a second label in a line's ending is refused, and changes nothing.
 
 After a restore, rules 2 and 10 cover the labels in the backup or the list, and rules 3 and 11 the
 requests in the backup.
@@ -69,6 +70,6 @@ requests in the backup.
 - A listed label has to begin its line, so a path or a leading space makes a bad line. A line of only
   spaces is blank, and a UTF-8 byte order mark at the start of the file is skipped.
 - A letter or a digit of any script, as in `smith_p1a1é.tif`, can't begin an ending. The rest of an
-  ending can be any bytes, and isn't searched for more labels.
+  ending can be any bytes, so long as they don't hold a label.
 - `--issued` can be given only once in a start.
 - The server doesn't remember which list was cut short, so finishing any list lets it start again.

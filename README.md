@@ -81,9 +81,14 @@ A line is a label, alone or with an ending that begins with anything but a lette
 brings in its side's earlier takes, its item's first front, and the first front of each item that
 it's inside. Half a million labels took about two seconds.
 
-A line is bad if it has no label that the server could have issued, has a take above 9,999 that isn't
-on record, or has an album that [clashes](#album-names) with one on record or on an earlier line. The
-server then names the first such line, exits with code 2 and records nothing, so mend or remove that
+A line is bad if it has:
+- no label that the server could have issued.
+- a second label in its ending, as `smith_p1a1.tifsmith_p2a1.tif` and `smith_p3a1.old_p4a1` do. That's
+  a whole label, album included, that no letter or digit follows. Put one name on each line.
+- a take above 9,999 that isn't on record.
+- an album that [clashes](#album-names) with one on record or on an earlier line.
+
+The server then names the first such line, exits with code 2 and records nothing, so mend or remove that
 line and start again. A clash with what's on record may only be named once the other lines are mended.
 
 If a crash or a full disk stops the server while it's saving a list, it refuses to start without one.

@@ -11,9 +11,13 @@ const byte_order_mark = "\u{feff}"
 
 pub table Fault | explanation: LogLine {
   no_label      | "doesn't begin with a label"
+  second_label  | "has a second label in its ending. Put one name on each line"
   take_too_high | "has a take above 9,999 that isn't on record"
   album_clash   | "has an album that clashes with one on record, or on an earlier line"
 }
+
+// Whether the same line could be fine with other labels on record.
+pub fn Fault.depends_on_record(self) -> Bool { self is :take_too_high | :album_clash }
 
 // Lines count from 1, and blank ones count too.
 pub data BadLine { number: Int, text: Text, fault: Fault }
@@ -27,6 +31,7 @@ pub fn read_labels(listing: [u8], on_record: Catalog) -> List<Label> fails BadLi
     number += 1
     if line.trim().is_empty() { continue }
     label = label_of(line) else fail bad_line(number, line, :no_label)
+    if holds_label(line[label.text.size..]) { fail bad_line(number, line, :second_label) }
     if label.take_number() > max_new_take and not on_record.has(label) {
       fail bad_line(number, line, :take_too_high)
     }
@@ -67,6 +72,20 @@ pub fn label_of(file_name: [u8]) -> Label? {
   }
 
   none
+}
+
+// Whether a whole label begins anywhere in a line's ending. If one does, so does one whose album is
+// cut down to start at its last letter or digit, so only those are tried.
+fn holds_label(ending: [u8]) -> Bool {
+  var album_start: Size? = none
+  for at, byte in ending {
+    if letters_and_digits.has(byte) { album_start = at }
+    start = album_start else continue
+    if byte != '_' or at - start > spelling.max_album_size { continue }
+    if label_with_album(ending[start..], at - start) is not none { return true }
+  }
+
+  false
 }
 
 // A file name's ending needn't be UTF-8. The CR of a Windows line ending is just part of it.

@@ -19,7 +19,7 @@ pub fn read_list(files: [cli.File], is_new: Bool) -> List<u8>? {
   file = try files.first()
   list = io.read(file.path()) catch e { fail refusal("{e}") }
   _ = listing.read_labels(list, Catalog.new()) catch bad {
-    if is_new or bad.fault is :no_label { fail refusal(bad.message()) }
+    if is_new or not bad.fault.depends_on_record() { fail refusal(bad.message()) }
   }
 
   list
