@@ -905,6 +905,17 @@ test "an ending may have anything but a whole label" {
   })
 }
 
+test "a list that has no labels is refused" {
+  with_one_label_backed_up(() => {
+    write_file("list", each("", "\n \t\r\n\n", "\u{feff}"))
+    expect refused_untouched("--data data --issued list").contains("has no labels")
+    expect refused_untouched("--data other --new --issued list").contains("has no labels")
+
+    expect start_with_list(["smith_p1a1.tif"]) == "added 0 labels"
+    expect ask("cam1", 0, "position smith_p1a1") == "ok 1 1"
+  })
+}
+
 // This takes two changes to save. With all of it on record, its last label is page 3 of 3.
 const long_list: List<Text> = ["a_p1as9999.tif", "a_p2a2.tif", "a_p3a1.tif"]
 
