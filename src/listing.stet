@@ -26,6 +26,8 @@ pub fn BadLine.message(self) -> LogLine { "line {@number} {@fault.explanation}: 
 
 // Returns the label of each line that isn't blank, or fails at the first bad line.
 pub fn read_labels(listing: [u8], on_record: Catalog) -> List<Label> fails BadLine {
+  claim if succeeds { not result.is_empty() }
+
   var labels = List<Label>(), albums = ListedAlbums {}, number = 0
   for line in (listing.strip_prefix(byte_order_mark) else listing).split('\n') {
     number += 1

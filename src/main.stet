@@ -10,6 +10,7 @@ import system
 import tasks
 import server/saved_state
 import ./data_folder
+import ./listing
 import ./recovery
 import ./state { database }
 import ./talk
@@ -30,6 +31,11 @@ claim before saved_state.Database.open_in(_, folder, _) { data_folder.check(fold
 // No request is read after a list has failed, or unless the last one that was begun was finished.
 claim before talk.serve(_) {
   recovery.put_on_record never failed and data_folder.check_list_is_finished returned _
+}
+
+// Only a list that has labels, and no bad line, can make up for one that was cut short.
+claim before data_folder.finish_list(_) {
+  any listing.read_labels(_, _) returned labels { not labels.is_empty() }
 }
 
 fn serve_until_stopped(address: net.Address) {

@@ -49,10 +49,16 @@ def stop(server):
     assert server.wait(30) == 0
 
 
-def a_restore_and_a_check_follow_links():
+# Moves a file or a folder away, and leaves a link to it.
+def replace_with_link(path):
+    Path(path).symlink_to(Path(path).rename("elsewhere").absolute())
+
+
+def a_restore_and_a_check_follow_links(link):
     Station("cam1").ask("append smith 1 1")
-    scan("disk", "smith_p1a1", "smith_p2a1")
-    Path("scans").symlink_to("disk")
+    scan("scans", "smith_p1a1")
+    scan("scans/box", "smith_p2a1")
+    replace_with_link(link)
     assert Shell().run(LIST_SCANS) == (0, [], "")
     stop(server)
 
@@ -63,13 +69,35 @@ def a_restore_and_a_check_follow_links():
     stop(restored)
 
 
+def a_restore_never_skips_a_broken_link(link):
+    scan("scans", "smith_p1a1")
+    scan("scans/box", "smith_p2a1")
+    replace_with_link(link)
+    Path("elsewhere").rename("unplugged")
+    Shell().run(LIST_SCANS)
+    stop(server)
+
+    restored = launch("data", "--issued", "issued.txt")
+    if link.endswith(".tif"):
+        assert restored.stdout.readline() == b"added 2 labels\n"
+        assert restored.stdout.readline().startswith(b"listening on")
+        stop(restored)
+    else:
+        assert restored.wait(30) == 2
+
+
+LINKS = ["scans", "scans/box", "scans/box/smith_p2a1.tif"]
+CASES = [
+    *[(a_restore_and_a_check_follow_links, link) for link in LINKS],
+    *[(a_restore_never_skips_a_broken_link, link) for link in LINKS],
+]
+
 # Each case has a folder and a new server to itself.
 top = Path.cwd()
-for case in [
-    a_restore_and_a_check_follow_links,
-]:
-    (top / case.__name__).mkdir()
-    os.chdir(top / case.__name__)
+for number, (case, *arguments) in enumerate(CASES):
+    print(case.__name__, *arguments, flush=True)
+    (top / str(number)).mkdir()
+    os.chdir(top / str(number))
     server = start("data", "--new")
-    case()
+    case(*arguments)
     stop(server)
