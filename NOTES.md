@@ -23,7 +23,7 @@ None.
 13. A label begins with its album's name, exactly as I typed it.
 14. A data folder from an earlier version still opens, and its albums, labels and remembered answers
     stay as they are.
-15. A list that has a second label in a line's ending is refused, and changes nothing.
+15. A list that has no labels, or a second label in a line's ending, is refused, and changes nothing.
 
 After a restore, rules 2 and 10 cover the labels in the backup or the list, and rules 3 and 11 the
 requests in the backup.

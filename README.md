@@ -52,7 +52,7 @@ With `ask` from above, this saves all of an album's entries, and compares them w
     export LC_ALL=C
     album=smith
     entries $album > entries.txt
-    find scans -type f -printf '%f\n' | grep -oP "^\Q$album\E_[d-w]\d[[:alnum:]]*" | sort -u > scanned.txt
+    find -L scans -type f -printf '%f\n' | grep -oP "^\Q$album\E_[d-w]\d[[:alnum:]]*" | sort -u > scanned.txt
 
     grep -v ':-$' entries.txt | cut -d: -f1 | comm -23 - scanned.txt   # stands, but has no file
     grep ':-$' entries.txt | cut -d: -f1 | comm -12 - scanned.txt      # withdrawn, but has a file
@@ -68,7 +68,8 @@ would issue them again, so give it the names of your scans:
 1. Stop the server and the stations, and keep any start script from running.
 2. Move the old folder aside, and put the copy in its place.
 3. List the scans of every album, including those that are still on a station, with one file name on
-   each line and no folders. For example, `find scans -type f -printf '%f\n' > issued.txt`.
+   each line and no folders. For example, `find -L scans -not -type d -printf '%f\n' > issued.txt`,
+   which follows links, and lists a broken one by its name. If it prints an error, the list may be short.
 4. Start the server with the list. If there's no backup at all, add `--new`.
 
        tmp/main --listen 127.0.0.1:7400 --data data --issued issued.txt
@@ -80,6 +81,8 @@ A line is a label, alone or with an ending that begins with anything but a lette
 `.tif` or `_raw.dng`. Any order, blank lines, repeats and Windows line endings are fine. A label also
 brings in its side's earlier takes, its item's first front, and the first front of each item that
 it's inside. Half a million labels took about two seconds.
+
+A list that's empty or blank exits with code 2, and changes nothing. If you have no scans, give no list.
 
 A line is bad if it has:
 - no label that the server could have issued.

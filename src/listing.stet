@@ -22,10 +22,19 @@ pub fn Fault.depends_on_record(self) -> Bool { self is :take_too_high | :album_c
 // Lines count from 1, and blank ones count too.
 pub data BadLine { number: Int, text: Text, fault: Fault }
 
-pub fn BadLine.message(self) -> LogLine { "line {@number} {@fault.explanation}: {@text}" }
+pub BadLine is Shown {
+  fn text(self) -> LogLine { "line {@number} {@fault.explanation}: {@text}" }
+}
+
+// The list is empty or blank, as when whatever made it found no scans.
+pub data NoLabels {}
+
+pub NoLabels is Shown {
+  fn text(self) -> LogLine { "the list has no labels" }
+}
 
 // Returns the label of each line that isn't blank, or fails at the first bad line.
-pub fn read_labels(listing: [u8], on_record: Catalog) -> List<Label> fails BadLine {
+pub fn read_labels(listing: [u8], on_record: Catalog) -> List<Label> fails BadLine | NoLabels {
   claim if succeeds { not result.is_empty() }
 
   var labels = List<Label>(), albums = ListedAlbums {}, number = 0
@@ -42,6 +51,7 @@ pub fn read_labels(listing: [u8], on_record: Catalog) -> List<Label> fails BadLi
     labels.push(label)
   }
 
+  if labels.is_empty() { fail NoLabels {} }
   labels
 }
 

@@ -2,7 +2,8 @@ fn texts_in(listing: [u8], on_record: Catalog = Catalog.new()) -> List<Text> {
   read_labels(listing, on_record).map(label => label.text)
 }
 
-expect texts_in("").is_empty()
+expect texts_in("") fails NoLabels {}
+expect texts_in("\u{feff} \r\n\t\n") fails NoLabels {}
 expect texts_in("\u{feff}a_p1a1.tif\r\n") == ["a_p1a1"]
 expect texts_in("\nb-2_p1b1\r\n\r\n \t\na_p1a1.tif\nb-2_p1b1") == ["b-2_p1b1", "a_p1a1", "b-2_p1b1"]
 expect texts_in("1987.12.3_p3b1.tif") == ["1987.12.3_p3b1"]
@@ -42,7 +43,8 @@ test "a line is bad unless it begins with a label" {
     "a{"_".repeat(40)}_p1a1.tif",
   )
   expect texts_in("smith_p9a1.tif\r\n\r\n{text}\r\nalso bad") fails e
-    and e == BadLine { number: 3, text, fault: :no_label }
+    and e is BadLine(bad)
+    and bad == BadLine { number: 3, text, fault: :no_label }
 }
 
 test "a take above 9,999 has to be on record" {
@@ -54,19 +56,22 @@ test "a take above 9,999 has to be on record" {
 
   text = each("a_p1at10001", "a_p1bt10000", "a_p1aw99999999")
   expect texts_in("a_p1at10000\n{text}\nThumbs.db", on_record) fails e
-    and e == BadLine { number: 2, text, fault: :take_too_high }
+    and e is BadLine(bad)
+    and bad == BadLine { number: 2, text, fault: :take_too_high }
 }
 
 test "an album can't clash with one on an earlier line, or on record" {
   (first, second) = each(("a", "a_p2"), ("a_p2", "a"), ("a_1", "a_1_k_2"), ("a_p_q", "a_p"))
   text = "{second}_p1a1.tif"
   expect texts_in("{first}_p1a1\nb_p1a1\n{first}_p2a1\n{text}\nThumbs.db") fails e
-    and e == BadLine { number: 4, text, fault: :album_clash }
+    and e is BadLine(bad)
+    and bad == BadLine { number: 4, text, fault: :album_clash }
 
   var on_record = Catalog.new()
   on_record.put_on_record(label_of("{first}_p1a1") else panic("it's a label"))
   expect texts_in("{text}\n{first}_p1a1", on_record) fails e
-    and e == BadLine { number: 1, text, fault: :album_clash }
+    and e is BadLine(bad)
+    and bad == BadLine { number: 1, text, fault: :album_clash }
 }
 
 expect texts_in("a_p1_p1a1\na_p2_p1a1\na_1_p1a1\na_p1_1_p1a1\na_x_p1a1").size == 5

@@ -1035,7 +1035,11 @@ test "whatever a restore forgets, no label that has a file is issued again" (
     restore(backup)
     gone = deleted.map(pick => issued[Int(pick) % issued.size])
     scanned = issued.filter(label => not gone.has(label))
-    _ = start_with_list(scanned.reversed().map(label => "{label}.tif"))
+    if scanned.is_empty() {
+      start([])  // There's nothing to list.
+    } else {
+      _ = start_with_list(scanned.reversed().map(label => "{label}.tif"))
+    }
 
     // The same work is the likeliest to be given the same labels.
     for label in do_work("after", lost, older) { expect not scanned.has(label) }

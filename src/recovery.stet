@@ -5,7 +5,7 @@ import settings
 import server/rules
 import ./catalog { Catalog }
 import ./data_folder
-import ./listing
+import ./listing { BadLine }
 import ./state { database }
 
 // Returns the list's contents, if one was given. It's called before the store is opened, so that a
@@ -18,8 +18,9 @@ pub fn read_list(files: [cli.File], is_new: Bool) -> List<u8>? {
 
   file = try files.first()
   list = io.read(file.path()) catch e { fail refusal("{e}") }
-  _ = listing.read_labels(list, Catalog.new()) catch bad {
-    if is_new or not bad.fault.depends_on_record() { fail refusal(bad.message()) }
+  _ = listing.read_labels(list, Catalog.new()) catch e {
+    may_suit_the_store = not is_new and e is BadLine(bad) and bad.fault.depends_on_record()
+    if not may_suit_the_store { fail refusal("{e}") }
   }
 
   list
@@ -30,9 +31,7 @@ fn refusal(reason: LogLine) -> settings.Invalid { settings.invalid("--issued", r
 
 // Returns once all of the list's labels are safely on disk. If a line is bad, none is saved.
 pub fn put_on_record(folder: Path, list: [u8]) {
-  var labels = listing.read_labels(list, database.state().catalog) catch bad {
-    fail refusal(bad.message())
-  }
+  var labels = listing.read_labels(list, database.state().catalog) catch e { fail refusal("{e}") }
 
   // A change is much quicker if its rows are next to each other.
   labels.sort_by(label => label.text[..])
