@@ -953,6 +953,37 @@ test "a list that a full disk cut short has to be given again" {
   })
 }
 
+test "a list that met a disk that was already full has to be given again" {
+  with_one_label_backed_up(() => {
+    write_file("list", "smith_p2a1.tif")
+    write_file("empty", "")
+    write_file("clashing", "smith_letters_p1a1.tif")
+    main_host().edit_disk(disk => { disk.max_file_size = 0 })
+    expect start_command("--listen 127.0.0.1:8090 --data data --issued list").wait_for_exit(1m) == 1
+
+    main_host().edit_disk(disk => { disk.max_file_size = 1 << 30 })
+    for options in ["", " --issued empty", " --issued clashing", ""] {
+      _ = refused_start("--data data{options}")
+    }
+
+    expect start_with_list(["smith_p2a1.tif"]) == "added 1 label"
+    expect ask("cam1", 1, "append smith 1 1") == "ok smith_p3a1"
+  })
+}
+
+test "a list that's refused, or whose folder is in use, doesn't hold up the next start" {
+  with_one_label_backed_up(() => {
+    write_file("list", each("smith_letters_p1a1.tif", "smith_p1at10000.tif"))
+    expect refused_start("--data data --issued list").contains("line 1 ")
+
+    start([])
+    expect start_command("--listen 127.0.0.1:8091 --data data --issued list").wait_for_exit(1m) == 3
+    send_sigterm()
+    start([])
+    expect ask("cam1", 1, "append smith 1 1") == "ok smith_p2a1"
+  })
+}
+
 // The folder is new, or else a backup that knows of no label.
 fn expect_list_survives_faults(is_new: Bool) {
   write_file("list", long_list.join("\n"))
