@@ -971,6 +971,48 @@ test "a list that met a disk that was already full has to be given again" {
   })
 }
 
+// Some disks refuse every write, and others begin to fail at any step of a start.
+test "however the disk fails a start that has a list, the next one has the list or refuses" {
+  is_new = each(false, true)
+  fault = each(0..5)
+  with_one_label_backed_up(() => {
+    write_file("list", "smith_p2a1.tif")
+    start_line = "--listen 127.0.0.1:8090 --data {if is_new { "other" } else { "data" }}"
+    main_host().edit_disk(disk => match fault {
+      0 => disk.max_file_size = 0
+      1 => disk.free_bytes = 0
+      2 => disk.fullness = each(:full, :filling)
+      3 => disk.syncs_before_failure = each(0..30)
+      else => disk.failing_changes = [each(0..60)]
+    })
+
+    first = start_command("{start_line} --issued list{if is_new { " --new" } else { "" }}")
+    _ = first.wait_for_exit(1m)
+    first.signal(:kill)
+    main_host().edit_disk(disk => {
+      disk.max_file_size = 1 << 30
+      disk.free_bytes = 1_000_000_000
+      disk.fullness = :not_full
+      disk.syncs_before_failure = none
+      disk.failing_changes = []
+    })
+
+    // If a new folder or its first file couldn't be made, there's nowhere to remember the list.
+    paths = main_host().edit_disk(disk => disk.files.keys())
+    is_out_of_reach = is_new and fault == 4 and not paths.any(path => path.starts_with("other/"))
+    for option in ["", " --new"] {
+      if is_out_of_reach and option == " --new" { continue }
+      server = start_command(start_line + option)
+      if server.wait_for_exit(1m) is some(code) {
+        expect code == 2
+      } else {
+        expect ask("cam1", 0, "position smith_p2a1").starts_with("ok ")
+        server.signal(:kill)
+      }
+    }
+  })
+}
+
 test "a list that's refused, or whose folder is in use, doesn't hold up the next start" {
   with_one_label_backed_up(() => {
     write_file("list", each("smith_letters_p1a1.tif", "smith_p1at10000.tif"))

@@ -3,10 +3,13 @@
 # outlive every version. earlier-builds/record.py made them.
 import json
 import os
+import resource
+import shutil
+import subprocess
 import tarfile
 from pathlib import Path
 
-from harness import Station, entries_of, launch, start, walk
+from harness import ADDRESS, Station, entries_of, launch, start, walk
 
 
 def every_request_gets_its_old_reply(exchanges):
@@ -64,6 +67,30 @@ def new_labels_fit_among_the_old(album, issued):
     assert walk(station, labels[0]) == [label for label in labels if label.endswith("a1")]
 
 
+# An earlier build's folder may have to be written to before it can even be opened.
+def a_full_disk_does_not_lose_a_list(data):
+    def exit_code_when_full(*options):
+        command = [os.environ["PROGRAM"], "--listen", f"127.0.0.1:{ADDRESS[1]}", "--data", data]
+        return subprocess.run(
+            [*command, *options],
+            preexec_fn=lambda: resource.setrlimit(resource.RLIMIT_FSIZE, (0, 0)),
+            capture_output=True,
+            timeout=30,
+        ).returncode
+
+    Path("list").write_text("smith_t10000a1.tif")
+    assert exit_code_when_full("--issued", "list") == 1
+    assert exit_code_when_full() == 2
+    assert launch(data).wait(30) == 2
+
+    server = launch(data, "--issued", "list")
+    assert server.stdout.readline() == b"added 1 label\n"
+    assert server.stdout.readline().startswith(b"listening on")
+    assert Station("restored").ask("append smith 1 1") == ["smith_t10001a1"]
+    server.terminate()
+    assert server.wait(30) == 0
+
+
 archives = sorted(Path(__file__).parent.glob("earlier-builds/*.tar.xz"))
 assert archives
 for path in archives:
@@ -76,6 +103,7 @@ for path in archives:
     issued = [label for reply in replies if reply[0] == "ok" for label in reply[1:]]
 
     assert launch(data, "--new").wait(30) == 2
+    a_full_disk_does_not_lose_a_list(shutil.copytree(data, f"{data}-restored"))
 
     # The lookups come out the same only if no label is lost, and the repeats issue no more.
     server = start(data)
