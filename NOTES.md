@@ -24,6 +24,8 @@ None.
 14. A data folder from an earlier version still opens, and its albums, labels and remembered answers
     stay as they are.
 15. A list that has no labels, or a second label in a line's ending, is refused, and changes nothing.
+16. If a full disk keeps my list from being saved, no start answers a request until a list is saved,
+    unless the folder couldn't be changed at all or the server was killed while checking the list.
 
 After a restore, rules 2 and 10 cover the labels in the backup or the list, and rules 3 and 11 the
 requests in the backup.
@@ -73,3 +75,6 @@ requests in the backup.
   ending can be any bytes, so long as they don't hold a label.
 - `--issued` can be given only once in a start.
 - The server doesn't remember which list was cut short, so finishing any list lets it start again.
+- If the disk keeps the store from opening, a list can't be checked against what's on record. So later
+  starts need a list, even if that one would have been refused. A folder that's in use or damaged is
+  left as it was.

@@ -74,8 +74,9 @@ would issue them again, so give it the names of your scans:
 
        tmp/main --listen 127.0.0.1:7400 --data data --issued issued.txt
 
-5. It prints a count, such as `added 3 labels`, and then listens. Those labels are on record for good,
-   so later starts don't need the list, though it does no harm. Make a new backup.
+5. It prints a count, such as `added 3 labels`, and then listens. **The restore is done only once that
+   count is printed.** Those labels are on record for good, so later starts don't need the list, though
+   it does no harm. Make a new backup.
 
 A line is a label, alone or with an ending that begins with anything but a letter or a digit, such as
 `.tif` or `_raw.dng`. Any order, blank lines, repeats and Windows line endings are fine. A label also
@@ -94,10 +95,14 @@ A line is bad if it has:
 The server then names the first such line, exits with code 2 and records nothing, so mend or remove that
 line and start again. A clash with what's on record may only be named once the other lines are mended.
 
-If a crash or a full disk stops the server while it's saving a list, it refuses to start without one.
-Give it the same list again. Leave out `--new` if it says that the folder already holds data.
+If a crash or a full disk keeps a list from being saved, a start without one exits with code 2, even if
+not one byte could be written. Give it the same list again. Leave out `--new` if it says that the folder
+already holds data. A list that's refused leaves later starts as they were.
 
 A restore has limits:
+- **The server can't remember a list if the folder can't be changed at all, or if it's killed while
+  it's still checking the list.** The next start then serves without it. So if no count was printed,
+  give the list again before any other start.
 - **A label that has no file yet may be issued again.** So have the stations throw away any labels
   that they haven't used. That goes for a withdrawn label too, if the backup lacks it and its file
   was deleted. The lines of a saved `entries.txt` can be added to the list as they are.

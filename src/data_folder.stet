@@ -35,8 +35,26 @@ fn has_records(journal: Path) -> Bool {
 fn list_marker(folder: Path) -> Path { "{folder}/unfinished-list" }
 
 pub fn begin_list(folder: Path) {
-  io.make_folders(folder)
-  io.save(list_marker(folder), "The server needs its --issued list again.\n")
+  io.make_folders(folder) catch e {
+    if io.exists(folder) { mark(folder) }  // Only its sync failed.
+    fail e
+  }
+
+  mark(folder)
+}
+
+// The marker is empty, so that it fits on a full disk. Some disks then refuse even an empty file,
+// so the store's reserve of space is renamed instead. The store makes another when it's next
+// opened.
+fn mark(folder: Path) {
+  marker = list_marker(folder)
+  _ = io.open_to_write(marker, durable: false) catch e {
+    io.rename("{folder}/state.room", marker, durable: false) catch _ { fail e }
+    io.sync_parent(marker)
+    fail e
+  }
+
+  io.sync_parent(marker)
 }
 
 pub fn finish_list(folder: Path) { io.remove(list_marker(folder)) }

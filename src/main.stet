@@ -65,7 +65,20 @@ fn main() {
   // Otherwise a crash could leave a new store that's empty, and that a later start would accept.
   if options.new and list is not none { data_folder.begin_list(folder) }
 
-  with saved_state.Store = database.open_in(folder) {
+  store = database.open_in(folder) catch e {
+    // A full disk can keep the store from opening, and a list mustn't be forgotten that way.
+    if e.exit_code() == 1 {
+      if list is none {
+        data_folder.check_list_is_finished(folder)
+      } else {
+        data_folder.begin_list(folder)
+      }
+    }
+
+    fail e
+  }
+
+  with saved_state.Store = take store {
     database.upkeep().run(() => {
       if list.take() is some(lines) { recovery.put_on_record(folder, lines) }
       data_folder.check_list_is_finished(folder)
