@@ -1,13 +1,17 @@
 #!/usr/bin/env python3
 # Runs the commands that README.md shows, just as they're printed but for the port.
+import itertools
 import os
 import re
+import signal
+import socket
 import subprocess
+import threading
 from pathlib import Path
 
 from harness import ADDRESS, Station, launch, start
 
-README = (Path(__file__).parent.parent / "README.md").read_text().replace("7400", str(ADDRESS[1]))
+README = (Path(__file__).parent.parent / "README.md").read_text()
 
 
 # Returns the indented lines under a heading.
@@ -23,9 +27,9 @@ CHECK = commands_under("Checking a folder of scans")
 
 # One bash, in which each command finds what the earlier ones left.
 class Shell:
-    def __init__(self):
+    def __init__(self, port=ADDRESS[1]):
         self.bash = subprocess.Popen("bash", stdin=subprocess.PIPE, stdout=subprocess.PIPE, text=True)
-        assert self.run(ASK) == (0, [], "")
+        assert self.run(ASK.replace("7400", str(port))) == (0, [], "")
 
     # Returns the exit code, the lines of output, and the errors.
     def run(self, commands):
@@ -86,10 +90,64 @@ def a_restore_never_skips_a_broken_link(link):
         assert restored.wait(30) == 2
 
 
+def has_failed(result):
+    code, output, errors = result
+    return code != 0 and output == [] and errors != ""
+
+
+def a_late_reply_does_not_spoil_later_checks():
+    station, shell = Station("setup"), Shell()
+    scan("scans", *station.ask("append smith 2 1"), *station.ask("append jones 2 1"))
+    server.send_signal(signal.SIGSTOP)
+    result = shell.check("smith")
+    server.send_signal(signal.SIGCONT)
+    assert has_failed(result) and "the check failed" in result[2], result
+
+    assert shell.check("jones") == (0, [], "")
+    assert shell.run("ask cam1 9 append smith 1 1") == (0, ["cam1 9 ok smith_p3a1"], "")
+    assert shell.check("smith") == (0, ["smith_p3a1 stands, but has no file"], "")
+
+
+# Passes datagrams between a shell and the server. The reply to one request is held back, and is
+# sent just ahead of the next reply, to the sockets of both.
+class Delayer:
+    def __init__(self, late_request):
+        self.socket = socket.socket(socket.AF_INET, socket.SOCK_DGRAM)
+        self.socket.bind(("127.0.0.1", 0))
+        self.port = self.socket.getsockname()[1]
+        threading.Thread(target=self.relay, args=[late_request], daemon=True).start()
+
+    def relay(self, late_request):
+        upstream = socket.socket(socket.AF_INET, socket.SOCK_DGRAM)
+        for number in itertools.count(1):
+            request, sender = self.socket.recvfrom(65536)
+            upstream.sendto(request, ADDRESS)
+            reply = upstream.recv(65536)
+            if number == late_request:
+                late_reply, late_sender = reply, sender
+                continue
+            if number == late_request + 1:
+                for address in {late_sender, sender}:
+                    self.socket.sendto(late_reply, address)
+            self.socket.sendto(reply, sender)
+
+
+def entries_gives_the_whole_album_or_fails(late_request):
+    station = Station("setup")
+    labels = [label for _ in range(3) for label in station.ask("append smith 100 1")]
+    shell = Shell(Delayer(late_request).port)
+    shell.run(CHECK.split("export ")[0])
+    assert has_failed(shell.run("entries smith"))
+    expected = [f"{label}:{page}" for page, label in enumerate(labels, 1)]
+    assert shell.run("entries smith") == (0, expected, "")
+
+
 LINKS = ["scans", "scans/box", "scans/box/smith_p2a1.tif"]
 CASES = [
     *[(a_restore_and_a_check_follow_links, link) for link in LINKS],
     *[(a_restore_never_skips_a_broken_link, link) for link in LINKS],
+    (a_late_reply_does_not_spoil_later_checks,),
+    (entries_gives_the_whole_album_or_fails, 3),
 ]
 
 # Each case has a folder and a new server to itself.
