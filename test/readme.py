@@ -2,6 +2,7 @@
 # Runs the commands that README.md shows, just as they're printed but for the port.
 import itertools
 import os
+import random
 import re
 import signal
 import socket
@@ -142,12 +143,71 @@ def entries_gives_the_whole_album_or_fails(late_request):
     assert shell.run("entries smith") == (0, expected, "")
 
 
+# A lookup's id may be used again, so the id alone doesn't say whose a reply is.
+def ask_prints_only_its_own_reply(late_header):
+    Station("setup").ask("append smith 2 1")
+    shell = Shell()
+    server.send_signal(signal.SIGSTOP)
+    result = shell.run(f"ask {late_header} page smith 1")
+    server.send_signal(signal.SIGCONT)
+    assert has_failed(result), result
+    assert shell.run("ask cam1 1 page smith 2") == (0, ["cam1 1 ok smith_p2a1"], "")
+
+
+def a_check_that_cannot_see_everything_fails(trouble):
+    scan("scans", "smith_p9a1")
+    scan("scans/box", *Station("setup").ask("append smith 2 1"))
+    shell = Shell()
+    assert shell.run(trouble) == (0, [], "")
+    result = shell.check("smith")
+    assert has_failed(result) and "the check failed" in result[2], result
+
+
+TROUBLES = [
+    "mv scans unplugged",
+    "mv scans unplugged; ln -s nowhere scans",
+    "mv scans/box unplugged; ln -s nowhere scans/box",
+    "ln -s /dev/full entries.txt",
+    "ln -s /dev/full scanned.txt",
+]
+
+
+# The albums' names begin alike. One has no files, and the others are short of some and have extras.
+def a_check_reports_just_what_is_wrong():
+    station, shell, rng = Station("setup"), Shell(), random.Random(1)
+    albums = ["smith", "smith_2", "smith_w9", "smith_d0.1", "smith-2", "1.2", "1-2", "unscanned"]
+    expected = {}
+    for album in albums:
+        labels = station.ask(f"append {album} 60 2")
+        for verb in ["before", "after", "inside"]:
+            labels += station.ask(f"{verb} {labels[0]} 12 1")
+        withdrawn = set(rng.sample(labels, 10))
+        station.ask(f"withdraw {' '.join(withdrawn)}")
+
+        extras = {f"{album}_{it}" for it in ["p1a2", "d00000000a1", "w99999999b1"]}
+        files = set() if album == "unscanned" else set(rng.sample(labels, 100)) | extras
+        scan("scans", *files)
+        scan("scans/raw", *[f"{label}_raw" for label in sorted(files)[::2]])
+        expected[album] = [
+            *[f"{it} stands, but has no file" for it in sorted(set(labels) - withdrawn - files)],
+            *[f"{it} is withdrawn, but has a file" for it in sorted(withdrawn & files)],
+            *[f"{it} has a file, but wasn't issued" for it in sorted(files - set(labels))],
+        ]
+
+    for album in albums:
+        assert shell.check(album) == (0, expected[album], ""), album
+    assert has_failed(shell.check("mistyped"))
+
+
 LINKS = ["scans", "scans/box", "scans/box/smith_p2a1.tif"]
 CASES = [
     *[(a_restore_and_a_check_follow_links, link) for link in LINKS],
     *[(a_restore_never_skips_a_broken_link, link) for link in LINKS],
     (a_late_reply_does_not_spoil_later_checks,),
-    (entries_gives_the_whole_album_or_fails, 3),
+    *[(entries_gives_the_whole_album_or_fails, late) for late in [1, 2, 3]],
+    *[(ask_prints_only_its_own_reply, header) for header in ["cam1 1", "cam1 10"]],
+    *[(a_check_that_cannot_see_everything_fails, trouble) for trouble in TROUBLES],
+    (a_check_reports_just_what_is_wrong,),
 ]
 
 # Each case has a folder and a new server to itself.
