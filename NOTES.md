@@ -26,6 +26,7 @@ None.
 15. A list that has no labels, or a second label in a line's ending, is refused, and changes nothing.
 16. If a full disk keeps my list from being saved, no start answers a request until a list is saved,
     unless the folder couldn't be changed at all or the server was killed while checking the list.
+17. README.md's check of my scans is right, or says that it failed.
 
 After a restore, rules 2 and 10 cover the labels in the backup or the list, and rules 3 and 11 the
 requests in the backup.

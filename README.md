@@ -19,10 +19,16 @@ sorting the names as plain text gives the reading order, whatever is found and i
 - There's no sign-in, so listen only on the stations' own network.
 - A million labels took about 150 MB of memory and as much disk, and under two seconds to load.
 
-Try it from bash:
+Try it from bash. Each `ask` has its own socket, and prints the reply to its own request or else fails:
 
-    exec 3<>/dev/udp/127.0.0.1/7400
-    ask() { echo "$*" >&3; timeout 2 dd bs=64k count=1 status=none <&3; }
+    ask() (
+      exec 3<>/dev/udp/127.0.0.1/7400 && echo "$*" >&3 || exit
+      read -r station id _ <<< "$*"
+      while reply=$(timeout 2 dd bs=64k count=1 status=none <&3); do
+        if [[ $reply == "$station $id "* ]]; then echo "$reply"; exit; fi
+      done
+      echo "no reply" >&2; exit 1
+    )
 
     ask cam1 1 append smith 2 2        # cam1 1 ok smith_p1a1 smith_p1b1 smith_p2a1 smith_p2b1
     ask cam2 1 after smith_p1a1 1 1    # cam2 1 ok smith_p1p1a1
@@ -39,27 +45,35 @@ Try it from bash:
 With `ask` from above, this saves all of an album's entries, and compares them with the folder `scans`:
 
     entries() {
-      local after=- status more words
-      while read -r _ _ status more words < <(ask check 0 list "$1" "$after" 100); do
+      local after=- status more words all=()
+      while read -r _ _ status more words < <(ask check "$RANDOM-$RANDOM" list "$1" "$after" 100); do
         [ "$status" = ok ] || break
-        printf '%s\n' $words
-        [ "$more" = end ] && return
+        all+=($words)
+        if [ "$more" = end ]; then printf '%s\n' "${all[@]}"; return; fi
         after=${words##* }; after=${after%:*}
       done
       echo "the list is incomplete: ${more:-no reply}" >&2; return 1
     }
 
+    scanned() (
+      set -o pipefail
+      find -L scans/ -type f -printf '%f\n' -o -type l -exec stat -L {} + |   # A broken link fails.
+        { grep -oP "^\Q$1\E_([e-v]\d|[dw]\d{8}[a-w])[[:alnum:]]*" || [ $? = 1 ]; } | sort -u
+    )
+
     export LC_ALL=C
     album=smith
-    entries $album > entries.txt
-    find -L scans -type f -printf '%f\n' | grep -oP "^\Q$album\E_[d-w]\d[[:alnum:]]*" | sort -u > scanned.txt
+    if entries "$album" > entries.txt && scanned "$album" > scanned.txt; then
+      grep -v ':-$' entries.txt | cut -d: -f1 | comm -23 - scanned.txt | sed "s/$/ stands, but has no file/"
+      grep ':-$' entries.txt | cut -d: -f1 | comm -12 - scanned.txt | sed "s/$/ is withdrawn, but has a file/"
+      cut -d: -f1 entries.txt | comm -13 - scanned.txt | sed "s/$/ has a file, but wasn't issued/"
+    else
+      echo "the check failed" >&2; false
+    fi
 
-    grep -v ':-$' entries.txt | cut -d: -f1 | comm -23 - scanned.txt   # stands, but has no file
-    grep ':-$' entries.txt | cut -d: -f1 | comm -12 - scanned.txt      # withdrawn, but has a file
-    cut -d: -f1 entries.txt | comm -13 - scanned.txt                   # has a file, but wasn't issued
-
-Scan or withdraw each label of the first kind. Check while no station is working on the album, since
-each request sees it as it is at that moment.
+It prints nothing if all is well. Scan or withdraw each label that stands but has no file. If it says
+that the check failed, it reports no labels, so mend the cause and run it again. Check while no station
+is working on the album, since each request sees it as it is at that moment.
 
 ## Restoring a backup
 A backup knows nothing of the labels that were issued after it was made. The server can't tell, and
