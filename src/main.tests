@@ -916,6 +916,23 @@ test "a list that has no labels is refused" {
   })
 }
 
+test "a list's new albums are named ahead of its count" {
+  names: List<Text> = [
+    "smith_p1a1.tif", "jones_p1a1.tif", "edited_smith_p2a1.tif", "jones_p2a1.tif",
+  ]
+  announced = "new album edited_smith\nnew album jones\n"
+  if each(true, false) {
+    with_one_label_backed_up(() => {
+      expect start_with_list(names) == "{announced}added 3 labels"
+      expect start_with_list(names) == "added 0 labels"
+    })
+  } else {
+    with_empty_disk(() => {
+      expect start_with_list(names, ["--new"]) == "{announced}new album smith\nadded 4 labels"
+    })
+  }
+}
+
 // This takes two changes to save. With all of it on record, its last label is page 3 of 3.
 const long_list: List<Text> = ["a_p1as9999.tif", "a_p2a2.tif", "a_p3a1.tif"]
 
