@@ -933,6 +933,41 @@ test "a list's new albums are named ahead of its count" {
   }
 }
 
+// These are in byte order, which isn't the order of their labels.
+const similar_albums: List<Text> = ["1.2", "a", "a-2", "a.", "a_2", "ab", "edited_a"]
+
+fn similar_album(pick: u8) -> Text { similar_albums[Int(pick) % similar_albums.size] }
+
+test "every album that a list makes is named once, in byte order, before it's saved" (
+  on_record: List<u8>,
+  first: u8,
+  others: List<u8>,
+) {
+  known = Set.of(on_record.map(similar_album))
+  listed = ([first] + others).map(similar_album)
+  made = similar_albums.filter(album => listed.has(album) and not known.has(album))
+  with_server(() => {
+    // An album is on record even if nothing in it stands.
+    for id, album in known.keys() {
+      expect ask("setup", id, "append {album} 1 1") == "ok {album}_p1a1"
+      if id % 2 == 0 { expect ask("cam1", id, "withdraw {album}_p1a1") == "ok 1" }
+    }
+
+    send_sigterm()
+    write_file("list", listed.map(album => "{album}_p2a1.tif").join("\n"))
+    set_disk_fault(:slow(1s))
+    server = start_command("--listen 127.0.0.1:8090 --data data --issued list")
+    announced = made.map(album => "new album {album}\n").join("")
+    if not made.is_empty() {
+      wait_for(1m, () => server.stdout() != "")
+      expect server.stdout() == announced
+    }
+
+    wait_for(1m, () => server.stdout().contains("listening on"))
+    expect server.stdout().starts_with("{announced}added ")
+  })
+}
+
 // This takes two changes to save. With all of it on record, its last label is page 3 of 3.
 const long_list: List<Text> = ["a_p1as9999.tif", "a_p2a2.tif", "a_p3a1.tif"]
 
