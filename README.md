@@ -80,7 +80,7 @@ A backup knows nothing of the labels that were issued after it was made. The ser
 would issue them again, so give it the names of your scans:
 
 1. Stop the server and the stations, and keep any start script from running.
-2. Move the old folder aside, and put the copy in its place.
+2. Move the old folder aside, and put a copy of the backup in its place.
 3. List the scans of every album, including those that are still on a station, with one file name on
    each line and no folders. For example, `find -L scans -not -type d -printf '%f\n' > issued.txt`,
    which follows links, and lists a broken one by its name. If it prints an error, the list may be short.
@@ -88,9 +88,11 @@ would issue them again, so give it the names of your scans:
 
        tmp/main --listen 127.0.0.1:7400 --data data --issued issued.txt
 
-5. It prints a count, such as `added 3 labels`, and then listens. **The restore is done only once that
-   count is printed.** Those labels are on record for good, so later starts don't need the list, though
-   it does no harm. Make a new backup.
+5. It prints `new album NAME` for each listed album that has no label on record, in byte order. Then it
+   saves the list, prints a count such as `added 3 labels`, and listens. **The restore is done only
+   once that count is printed.** Those labels are on record for good, so later starts don't need the
+   list, though it does no harm.
+6. Check that you expect each new album before the stations go on, and make a new backup.
 
 A line is a label, alone or with an ending that begins with anything but a letter or a digit, such as
 `.tif` or `_raw.dng`. Any order, blank lines, repeats and Windows line endings are fine. A label also
@@ -117,6 +119,13 @@ A restore has limits:
 - **The server can't remember a list if the folder can't be changed at all, or if it's killed while
   it's still checking the list.** The next start then serves without it. So if no count was printed,
   give the list again before any other start.
+- **A file name that has a prefix is read as another album's.** `edited_smith_p2a1.tif` makes an album
+  `edited_smith`, and leaves `smith_p2a1` free to be issued again. The only sign is `new album
+  edited_smith`, which isn't printed again once that album has a label, even from a start that was cut
+  short. If you don't expect a name, stop the server, mend those lines of the list, and start over from
+  step 2 with a fresh copy of the backup, or with `--new` on an empty folder if there's none. If the
+  stations have worked since, keep the folder and start it with the mended list. The stray album then
+  keeps its name for good, though you can withdraw its labels.
 - **A label that has no file yet may be issued again.** So have the stations throw away any labels
   that they haven't used. That goes for a withdrawn label too, if the backup lacks it and its file
   was deleted. The lines of a saved `entries.txt` can be added to the list as they are.

@@ -103,7 +103,7 @@ fn Catalog.latest_standing(self, original: Text) -> Text {
   latest
 }
 
-fn Catalog.has_album(self, album: Str) -> Bool {
+pub fn Catalog.has_album(self, album: Str) -> Bool {
   claim if @is_valid() {
     result == any label: Text { @has_label_in(label, album) }
   }

@@ -785,7 +785,7 @@ test "a restore forgets what was withdrawn or reinstated since the backup, whate
 
 test "with no backup at all, --new starts from the list" {
   with_empty_disk(() => {
-    expect start_with_list(["jones_p2cp1b3.tif"], ["--new"]) == "added 5 labels"
+    expect start_with_list(["jones_p2cp1b3.tif"], ["--new"]) == "new album jones\nadded 5 labels"
     expect ask("cam1", 0, "position jones_p2cp1b3") == "ok 3 3"
     expect ask("cam1", 1, "retake jones_p2cp1b1") == "ok jones_p2cp1b4"
     expect ask("cam1", 2, "append jones 1 1") == "ok jones_p3a1"
@@ -826,7 +826,7 @@ test "a line with no label is refused before the folder is opened" {
 
 test "a take above 9,999 may be listed once it's on record" {
   with_empty_disk(() => {
-    expect start_with_list(["a_p1as9999.tif"], ["--new"]) == "added 9999 labels"
+    expect start_with_list(["a_p1as9999.tif"], ["--new"]) == "new album a\nadded 9999 labels"
     expect ask("cam1", 1, "retake a_p1a1") == "ok a_p1at10000"
     expect start_with_list(["a_p1at10000.tif", "a_p2a1.tif"]) == "added 1 label"
 
@@ -840,7 +840,7 @@ test "a list can't bring in an album that clashes, and a listed album keeps its 
   with_empty_disk(() => {
     write_file("list", "smith_p2_p1a1.tif\nsmith_p1a1.tif")
     expect refused_untouched("--data data --new --issued list").contains("line 2 ")
-    expect start_with_list(["smith_p2_p1a1.tif"], ["--new"]) == "added 1 label"
+    expect start_with_list(["smith_p2_p1a1.tif"], ["--new"]) == "new album smith_p2\nadded 1 label"
     expect ask("cam1", 1, "append smith 1 1") == "error album_clash"
 
     send_sigterm()
@@ -995,7 +995,8 @@ test "a list that a full disk cut short has to be given again" {
     write_file("list", files.join("\n"))
     main_host().edit_disk(disk => { disk.free_bytes = 1_000_000 })
     server = start_command("--listen 127.0.0.1:8090 --data data --issued list")
-    expect server.wait_for_exit(1m) == 1 and server.stdout() == ""
+    announced = List.filled_by(files.size, i => "new album album-{i}\n").sorted().join("")
+    expect server.wait_for_exit(1m) == 1 and server.stdout() == announced
 
     main_host().edit_disk(disk => { disk.free_bytes = 1_000_000_000 })
     expect refused_start("--data data").contains("--issued")
@@ -1093,7 +1094,7 @@ fn expect_list_survives_faults(is_new: Bool) {
   power_loss()
   server = start_command("--listen 127.0.0.1:8090 --data data")
   if server.wait_for_exit(1s) is some(code) {
-    expect code == 2 and printed == ""
+    expect code == 2 and printed is "" | "new album a\n"
   } else if ask("cam1", 0, "position a_p3a1") != "ok 3 3" {
     // The fault came before the old folder was touched, as if the list had never been given.
     expect not is_new and printed == ""

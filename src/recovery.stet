@@ -3,7 +3,7 @@ import cli
 import io
 import settings
 import server/rules
-import ./catalog { Catalog }
+import ./catalog { Catalog, Label }
 import ./data_folder
 import ./listing { BadLine }
 import ./state { database }
@@ -37,6 +37,7 @@ pub fn put_on_record(folder: Path, list: [u8]) {
   labels.sort_by(label => label.text[..])
   count_before = database.state().catalog.label_count()
   data_folder.begin_list(folder)
+  name_new_albums(labels, database.state().catalog)
 
   var saved = 0
   while saved < labels.size {
@@ -47,4 +48,16 @@ pub fn put_on_record(folder: Path, list: [u8]) {
   data_folder.finish_list(folder)
   added = database.state().catalog.label_count() - count_before
   Console.line(if added == 1 { "added 1 label" } else { "added {added} labels" })
+}
+
+// A file name that has a prefix reads as another album's, which only the owner can tell.
+fn name_new_albums(labels: [Label], on_record: Catalog) {
+  var albums = labels.map(label => label.album())
+  albums.sort()
+  albums.dedup()
+  for album in albums {
+    if not on_record.has_album(album) { Console.print("new album {album}") }
+  }
+
+  _ = Stdout.flush()
 }

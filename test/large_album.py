@@ -17,7 +17,10 @@ station = Station("lead")
 def write_folder():
     Path("list").write_text("takes_p1a1\ntakes_p2as9999")
     server = launch("data", "--new", "--issued", "list", program=os.environ.get("EARLIER_PROGRAM"))
-    assert server.stdout.readline() == b"added 10000 labels\n"
+    line = server.stdout.readline()
+    if line == b"new album takes\n":  # An earlier build may not print this.
+        line = server.stdout.readline()
+    assert line == b"added 10000 labels\n"
     assert server.stdout.readline().startswith(b"listening on")
     labels = [label for _ in range(2500) for label in station.ask("append big 100 2")]
     server.terminate()

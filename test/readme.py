@@ -84,6 +84,7 @@ def a_restore_never_skips_a_broken_link(link):
 
     restored = launch("data", "--issued", "issued.txt")
     if link.endswith(".tif"):
+        assert restored.stdout.readline() == b"new album smith\n"
         assert restored.stdout.readline() == b"added 2 labels\n"
         assert restored.stdout.readline().startswith(b"listening on")
         stop(restored)

@@ -38,12 +38,19 @@ def replies_to(requests):
     return [station.send(id, request) for id, request in enumerate(requests)]
 
 
-# Returns the server, and how many labels it added.
+def announcement(names):
+    return "".join(f"new album {name}\n" for name in sorted(names)).encode()
+
+
+# Returns the server, what it printed ahead of its count, and how many labels it added.
 def start_with_list(data, *options):
     server = launch(data, "--issued", "list", *options)
-    [verb, added, _] = server.stdout.readline().split()
+    announced = b""
+    while (line := server.stdout.readline()).startswith(b"new album "):
+        announced += line
+    [verb, added, _] = line.split()
     assert verb == b"added" and server.stdout.readline().startswith(b"listening on")
-    return server, int(added)
+    return server, announced, int(added)
 
 
 def stop(server):
@@ -69,8 +76,9 @@ assert launch("whole", "--new", "--issued", "list").wait(10) == 2
 
 Path("list").write_text("\r\n".join(names))
 
-server, added = start_with_list("whole", "--new")
-assert added == len(labels)
+server, announced, added = start_with_list("whole", "--new")
+listed_albums = {label.rsplit("_", 1)[0] for label in labels}
+assert announced == announcement(listed_albums) and added == len(labels)
 assert replies_to(requests) == expected
 stop(server)
 
@@ -81,10 +89,10 @@ while sum(file.stat().st_size for file in Path("cut").glob("state.[01]")) < 8 <<
     time.sleep(0.005)
 server.kill()
 server.wait()
-assert server.stdout.read() == b""
+assert server.stdout.read() == announcement(listed_albums)
 assert launch("cut").wait(60) == 2
 
-server, added = start_with_list("cut")
+server, _, added = start_with_list("cut")
 assert 0 < added < len(labels)
 server.kill()
 server.wait()
