@@ -287,7 +287,8 @@ The labels that are on record, after any requests and lists at all (src/catalog_
   a request that got `unavailable` may still have been carried out.
 - Those about lookups end at the catalog's result, and don't cover turning it into the reply's words.
 - Of a start, they only show the order of its steps: the folder is checked before it's opened, and no
-  request is read after a list has failed, or before the check for one that was cut short.
+  request is read after a list has failed, or before the check for one that was cut short. The mark
+  that such a list leaves is only removed once a list has been read that has labels.
 - They start from an empty data folder, and follow this build's changes to it. Nothing checks a folder
   against these rules as it's opened, so they take it on trust if an earlier build wrote it. Nor can
   they tell that a folder is an old copy, which would issue labels again.
@@ -313,8 +314,13 @@ keeps albums apart rests on that check.
 - Telling whether a folder holds data, which goes by the sizes of the store's two journals.
 - Finding the label in each line of a list, which lines are bad, and that a label brings in all that it
   should. Restores are compared with the model, and test/relist.py lists 500,000 labels.
+- That a list with no labels, or with a second label in an ending, changes nothing, and that each new
+  album is named.
 - That all of a list is saved before any request is answered, even if the start that was saving it
-  met a crash, a power failure or a full disk.
+  met a crash, a power failure or a full disk. The disk is failed at each step of a start, and
+  test/upgrade.py runs the real server with a file size limit of 0. No test fills a real disk.
+- This page's `ask`, its check of scans and its `find` for a restore. test/readme.py runs them as
+  they're printed, with late replies, links and albums whose names begin alike.
 - That this build gives an earlier build's answers from its data folder, and fits new labels among
   its old ones. test/upgrade.py opens each folder in test/earlier-builds, where record.py says how
   to add one. It's this test and the examples, and not the proofs, that keep the spelling fixed.
