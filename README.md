@@ -48,8 +48,8 @@ With `ask` from above, this saves all of an album's entries, and compares them w
       local after=- status more words all=()
       while read -r _ _ status more words < <(ask check "$RANDOM-$RANDOM" list "$1" "$after" 100); do
         [ "$status" = ok ] || break
-        all+=($words)
-        if [ "$more" = end ]; then printf '%s\n' "${all[@]}"; return; fi
+        all+=("$words")
+        if [ "$more" = end ]; then printf '%s\n' ${all[*]}; return; fi
         after=${words##* }; after=${after%:*}
       done
       echo "the list is incomplete: ${more:-no reply}" >&2; return 1
