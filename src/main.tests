@@ -119,6 +119,20 @@ test "a malformed request is refused" {
   })
 }
 
+test "tabs may part a request's words, but a command, a count of sides and a label are exact" {
+  with_server(() => {
+    expect send("cam1", "cam1 1 APPEND smith 1 1") == "cam1 1 error unknown_command\n"
+    for request in ["cam1\t1\tappend\tsmith\t1\t2", "cam1 1 append smith 1 2"] {
+      expect send("cam1", request) == "cam1 1 ok smith_p1a1 smith_p1b1\n"
+    }
+
+    expect_replies("cam2", [
+      "append smith 1 02 => error bad_arguments",
+      "position smith_p1a1.tif => error unknown_label",
+    ])
+  })
+}
+
 test "a datagram that isn't a request gets no reply" {
   with_server(() => {
     for text in ["cam1 1", "GET / HTTP/1.1", "cam1 1 ok a_p1a1", "cam1 1 error no_room"] {
@@ -720,11 +734,15 @@ test "whatever the folder has lost, the server either knows its labels or doesn'
 
 type Backup = List<(Text, List<u8>)>
 
+fn files_in_folder() -> Backup {
+  paths = main_host().edit_disk(disk => disk.files.keys()).filter(path => path.starts_with("data/"))
+  paths.map(path => (copy path, read_file_bytes(path) else panic("{path} is missing")))
+}
+
 // Stops the server, and copies the files in its folder.
 fn back_up() -> Backup {
   send_sigterm()
-  paths = main_host().edit_disk(disk => disk.files.keys()).filter(path => path.starts_with("data/"))
-  paths.map(path => (copy path, read_file_bytes(path) else panic("{path} is missing")))
+  files_in_folder()
 }
 
 // Stops the server, and replaces the files in its folder.
@@ -790,6 +808,24 @@ test "with no backup at all, --new starts from the list" {
     expect ask("cam1", 1, "retake jones_p2cp1b1") == "ok jones_p2cp1b4"
     expect ask("cam1", 2, "append jones 1 1") == "ok jones_p3a1"
     expect ask("cam1", 0, "position jones_p1a1") == "error unknown_label"
+  })
+}
+
+test "listed labels can use up an album's first and last numbers, and no_room is remembered" {
+  with_empty_disk(() => {
+    _ = start_with_list(["smith_d00000000a1.tif", "smith_w99999999a1.tif"], ["--new"])
+    expect ask("cam1", 1, "append smith 1 1") == "error no_room"
+    expect_replies("cam2", [
+      "before smith_d00000000a1 1 1 => error no_room",
+      "after smith_w99999999a1 1 1 => error no_room",
+      "after smith_d00000000a1 1 1 => ok smith_d00000000p1a1",
+      "inside smith_w99999999a1 1 1 => ok smith_w99999999cp1a1",
+    ])
+
+    kill()
+    start_with([])
+    expect ask("cam1", 1, "append smith 1 1") == "error no_room"
+    expect ask("cam1", 1, "append jones 1 1") == "error id_in_use"
   })
 }
 
@@ -905,6 +941,18 @@ test "an ending may have anything but a whole label" {
   })
 }
 
+test "names that are run together with no ending are read as one label, of another album" {
+  with_one_label_backed_up(() => {
+    write_file("list", "smith_p1a1smith_p2a1")
+    expect refused_start("--data data --issued list").contains("line 1 has an album that clashes")
+
+    server = start_command("--listen 127.0.0.1:8090 --data other --new --issued list")
+    wait_for(1m, () => server.stdout().contains("listening on"))
+    expect server.stdout().starts_with("new album smith_p1a1smith\nadded 1 label\nlistening on")
+    expect ask("cam1", 0, "position smith_p2a1") == "error unknown_label"
+  })
+}
+
 test "a list that has no labels is refused" {
   with_one_label_backed_up(() => {
     write_file("list", each("", "\n \t\r\n\n", "\u{feff}"))
@@ -931,6 +979,19 @@ test "a list's new albums are named ahead of its count" {
       expect start_with_list(names, ["--new"]) == "{announced}new album smith\nadded 4 labels"
     })
   }
+}
+
+test "a list that had a prefixed name can be mended, and its stray label withdrawn" {
+  with_one_label_backed_up(() => {
+    expect start_with_list(["edited_smith_p2a1.tif"]) == "new album edited_smith\nadded 1 label"
+    send_sigterm()
+    expect start_with_list(["smith_p2a1.tif"]) == "added 1 label"
+    expect_replies("cam1", [
+      "withdraw edited_smith_p2a1 => ok 1",
+      "append smith 1 1 => ok smith_p3a1",
+      "list edited_smith - 9 => ok end edited_smith_p2a1:-",
+    ])
+  })
 }
 
 // These are in byte order, which isn't the order of their labels.
@@ -1076,6 +1137,34 @@ test "a list that's refused, or whose folder is in use, doesn't hold up the next
     send_sigterm()
     start([])
     expect ask("cam1", 1, "append smith 1 1") == "ok smith_p2a1"
+  })
+}
+
+test "a list stays saved though its start then finds the port in use" {
+  with_one_label_backed_up(() => {
+    write_file("list", "smith_p2a1.tif")
+    rival = start_command("--listen 127.0.0.1:8090 --data other --new")
+    wait_for(1m, () => rival.stdout().contains("listening on"))
+    server = start_command("--listen 127.0.0.1:8090 --data data --issued list")
+    expect server.wait_for_exit(1m) == 1 and server.stdout() == "added 1 label\n"
+
+    rival.signal(:kill)
+    start([])
+    expect ask("cam1", 1, "append smith 1 1") == "ok smith_p3a1"
+  })
+}
+
+test "a list leaves a damaged folder as it was" {
+  with_one_label_backed_up(() => {
+    write_file("list", "smith_p2a1.tif")
+    journals = files_in_folder().filter(((path, _)) => path is "data/state.0" | "data/state.1")
+    (path, bytes) = journals.max_by(journal => journal.1.size) else panic("it has two")
+    write_file(path, concat(["x".repeat(64), bytes[64..]]))
+    damaged = files_in_folder()
+
+    server = start_command("--listen 127.0.0.1:8090 --data data --issued list")
+    expect server.wait_for_exit(1m) == 4 and server.stdout() == ""
+    expect files_in_folder() == damaged
   })
 }
 
