@@ -33,26 +33,78 @@ pub NoLabels is Shown {
   fn text(self) -> LogLine { "the list has no labels" }
 }
 
-// Returns the label of each line that isn't blank, or fails at the first bad line.
-pub fn read_labels(listing: [u8], on_record: Catalog) -> List<Label> fails BadLine | NoLabels {
-  claim if succeeds { not result.is_empty() }
+// A file whose labels have been read, but not yet checked against what's on record.
+pub type IssuedFile {
+  contents: List<u8>,   // kept so that a bad line can be quoted
+  labels: List<Label>,  // one for each line that isn't blank, until one can't be read
+  next_fault: Fault?,   // why the line after those couldn't be
+}
 
-  var labels = List<Label>(), albums = ListedAlbums {}, number = 0
-  for line in (listing.strip_prefix(byte_order_mark) else listing).split('\n') {
-    number += 1
-    if line.trim().is_empty() { continue }
-    label = label_of(line) else fail bad_line(number, line, :no_label)
-    if holds_label(line[label.text.size..]) { fail bad_line(number, line, :second_label) }
-    if label.take_number() > max_new_take and not on_record.has(label) {
-      fail bad_line(number, line, :take_too_high)
+pub fn read(take contents: List<u8>) -> IssuedFile {
+  var labels = List<Label>(), next_fault: Fault? = none
+  for line in without_byte_order_mark(contents).split('\n') {
+    if is_blank(line) { continue }
+    label = label_of_line(line) catch fault {
+      next_fault = fault
+      break
     }
 
-    if not albums.add(label.album(), on_record) { fail bad_line(number, line, :album_clash) }
     labels.push(label)
   }
 
-  if labels.is_empty() { fail NoLabels {} }
-  labels
+  IssuedFile { contents, labels, next_fault }
+}
+
+fn without_byte_order_mark(contents: [u8]) -> [u8] {
+  contents.strip_prefix(byte_order_mark) else contents
+}
+
+fn is_blank(line: [u8]) -> Bool { line.trim().is_empty() }
+
+fn label_of_line(line: [u8]) -> Label fails Fault {
+  label = label_of(line) else fail :no_label
+  if holds_label(line[label.text.size..]) { fail :second_label }
+  label
+}
+
+// Fails at the first bad line.
+pub fn IssuedFile.check(self, on_record: Catalog) fails BadLine | NoLabels {
+  var albums = ListedAlbums {}
+  for at, label in @labels {
+    if label.take_number() > max_new_take and not on_record.has(label) {
+      fail @bad_line(at, :take_too_high)
+    }
+
+    if not albums.add(label.album(), on_record) { fail @bad_line(at, :album_clash) }
+  }
+
+  if @next_fault is some(fault) { fail @bad_line(@labels.size, fault) }
+  if @labels.is_empty() { fail NoLabels {} }
+}
+
+// Returns the label of each line that isn't blank, if the file passes its check.
+pub fn IssuedFile.into_labels(take self, on_record: Catalog) -> List<Label>
+    fails BadLine | NoLabels {
+  claim if succeeds { not result.is_empty() }
+
+  @check(on_record)
+  @labels
+}
+
+// Finds the line that has `labels_before` labels ahead of it.
+fn IssuedFile.bad_line(self, labels_before: Size, fault: Fault) -> BadLine {
+  var number = 0, passed = 0
+  for line in without_byte_order_mark(@contents).split('\n') {
+    number += 1
+    if is_blank(line) { continue }
+    if passed == labels_before {
+      return BadLine { number, text: line.trim_end().utf8_lossy(), fault }
+    }
+
+    passed += 1
+  }
+
+  panic("`read` came to that line")
 }
 
 // The albums of the lines so far, and those in whose spans their labels would sort.
@@ -68,10 +120,6 @@ fn ListedAlbums.add(edit self, album: Str, on_record: Catalog) -> Bool {
   @names.add(album)
   @around.extend(around)
   true
-}
-
-fn bad_line(number: Int, line: [u8], fault: Fault) -> BadLine {
-  BadLine { number, text: line.trim_end().utf8_lossy(), fault }
 }
 
 const letters_and_digits = ascii_set_where(c => c.is_letter() or c.is_digit())

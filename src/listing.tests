@@ -1,5 +1,5 @@
 fn texts_in(listing: [u8], on_record: Catalog = Catalog.new()) -> List<Text> {
-  read_labels(listing, on_record).map(label => label.text)
+  read(copy listing).into_labels(on_record).map(label => label.text)
 }
 
 expect texts_in("") fails NoLabels {}
@@ -84,7 +84,7 @@ const pieces: List<Text> = [
 
 test "a line is either bad or has a label that can be put on record" (picks: List<u8>) {
   line = "z_" + picks.map(pick => pieces[Int(pick) % pieces.size]).join("") + each("", "p1a1")
-  labels = read_labels(line, Catalog.new()) catch _ { return }
+  labels = read(copy line.bytes).into_labels(Catalog.new()) catch _ { return }
   var on_record = Catalog.new()
   on_record.put_on_record(labels[0])
   expect on_record.has(labels[0]) and line.starts_with(labels[0].text)

@@ -35,7 +35,7 @@ claim before talk.serve(_) {
 
 // Only a list that has labels, and no bad line, can make up for one that was cut short.
 claim before data_folder.finish_list(_) {
-  any listing.read_labels(_, _) returned labels { not labels.is_empty() }
+  any listing.IssuedFile.into_labels returned labels { not labels.is_empty() }
 }
 
 fn serve_until_stopped(address: net.Address) {
@@ -80,7 +80,7 @@ fn main() {
 
   with saved_state.Store = take store {
     database.upkeep().run(() => {
-      if list.take() is some(lines) { recovery.put_on_record(folder, lines) }
+      if list.take() is some(file) { recovery.put_on_record(folder, file) }
       data_folder.check_list_is_finished(folder)
       serve_until_stopped(options.listen)
     })

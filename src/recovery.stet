@@ -5,20 +5,20 @@ import settings
 import server/rules
 import ./catalog { Catalog, Label }
 import ./data_folder
-import ./listing { BadLine }
+import ./listing { BadLine, IssuedFile }
 import ./state { database }
 
-// Returns the list's contents, if one was given. It's called before the store is opened, so that a
+// Returns the list, if one was given. It's called before the store is opened, so that a
 // bad list leaves the folder alone. In an old folder, a high take or a clash has to wait for the
 // store.
-pub fn read_list(files: [cli.File], is_new: Bool) -> List<u8>? {
+pub fn read_list(files: [cli.File], is_new: Bool) -> IssuedFile? {
   if files.size > 1 {
     fail refusal("it takes one list, so join these into one file")
   }
 
   file = try files.first()
-  list = io.read(file.path()) catch e { fail refusal("{e}") }
-  _ = listing.read_labels(list, Catalog.new()) catch e {
+  list = listing.read(io.read(file.path()) catch e { fail refusal("{e}") })
+  list.check(Catalog.new()) catch e {
     may_suit_the_store = not is_new and e is BadLine(bad) and bad.fault.depends_on_record()
     if not may_suit_the_store { fail refusal("{e}") }
   }
@@ -30,8 +30,8 @@ pub fn read_list(files: [cli.File], is_new: Bool) -> List<u8>? {
 fn refusal(reason: LogLine) -> settings.Invalid { settings.invalid("--issued", reason) }
 
 // Returns once all of the list's labels are safely on disk. If a line is bad, none is saved.
-pub fn put_on_record(folder: Path, list: [u8]) {
-  var labels = listing.read_labels(list, database.state().catalog) catch e { fail refusal("{e}") }
+pub fn put_on_record(folder: Path, take list: IssuedFile) {
+  var labels = list.into_labels(database.state().catalog) catch e { fail refusal("{e}") }
 
   // A change is much quicker if its rows are next to each other.
   labels.sort_by(label => label.text[..])
