@@ -28,40 +28,44 @@ fn has_records(journal: Path) -> Bool {
   io.stat(journal) is some(file) and file.size > journal_header_size
 }
 
-// ## A list that's being saved
+// ## The mark of a list that isn't saved yet
 // A long list takes many changes, so a crash can leave part of it on record. A file marks the
-// folder meanwhile. It isn't a row in the store, since it has to be there before a new store is.
+// folder meanwhile. It isn't a row in the store, since it has to be there before a new store is,
+// and it's empty, so that it fits on a full disk.
 
-fn list_marker(folder: Path) -> Path { "{folder}/unfinished-list" }
+fn marker_of(folder: Path) -> Path { "{folder}/unfinished-list" }
 
-pub fn begin_list(folder: Path) {
-  io.make_folders(folder) catch e {
-    if io.exists(folder) { mark(folder) }  // Only its sync failed.
-    fail e
-  }
+// Marks the folder by any means, and makes it if it's missing. If the disk refuses a step, this
+// fails even once the mark is there, since such a disk can't be trusted to hold the list.
+pub fn mark(folder: Path) {
+  // If the folder is there all the same, only its sync failed.
+  folder_error = error_of(() => io.make_folders(folder))
+  if folder_error is some(e) and not io.exists(folder) { fail e }
 
-  mark(folder)
-}
-
-// The marker is empty, so that it fits on a full disk. Some disks then refuse even an empty file,
-// so the store's reserve of space is renamed instead. The store makes another when it's next
-// opened.
-fn mark(folder: Path) {
-  marker = list_marker(folder)
-  _ = io.open_to_write(marker, durable: false) catch e {
-    io.rename("{folder}/state.room", marker, durable: false) catch _ { fail e }
-    io.sync_parent(marker)
-    fail e
-  }
+  marker = marker_of(folder)
+  marker_error = error_of(() => { _ = io.open_to_write(marker, durable: false) })
+  if marker_error is some(e) and not mark_with_reserve(folder) { fail e }
 
   io.sync_parent(marker)
+  if (marker_error else folder_error) is some(e) { fail e }
 }
 
-pub fn finish_list(folder: Path) { io.remove(list_marker(folder)) }
+// Some disks refuse even an empty file, so this renames the store's reserve of space, and returns
+// whether it could. The store makes another when it's next opened.
+fn mark_with_reserve(folder: Path) -> Bool {
+  error_of(() => io.rename("{folder}/state.room", marker_of(folder), durable: false)) is none
+}
 
-// Fails, with exit code 2, if the last list that was begun wasn't finished.
-pub fn check_list_is_finished(folder: Path) {
-  if not io.exists(list_marker(folder)) { return }
+fn error_of(step: fn() fails io.Error) -> io.Error? {
+  step() catch e { return e }
+  none
+}
+
+pub fn unmark(folder: Path) { io.remove(marker_of(folder)) }
+
+// Fails, with exit code 2, if the folder is marked.
+pub fn check_unmarked(folder: Path) {
+  if not io.exists(marker_of(folder)) { return }
   fail settings.invalid(
     "--data",
     "folder {folder} may lack part of its last list. Start with --issued and that list again",

@@ -1,16 +1,15 @@
-// Carries out --issued, which tells the server of labels that its data folder has forgotten.
+// Carries out --issued, which tells the server of labels that its data folder has forgotten. `main`
+// has the order of these steps.
 import cli
 import io
 import settings
 import server/rules
 import ./catalog { Catalog, Label }
-import ./data_folder
 import ./listing { BadLine, IssuedFile }
 import ./state { database }
 
-// Returns the list, if one was given. It's called before the store is opened, so that a
-// bad list leaves the folder alone. In an old folder, a high take or a clash has to wait for the
-// store.
+// Returns the list, if one was given, and refuses it if it's bad whatever is on record. In an old
+// folder, a high take or a clash has to wait for `labels_to_save`.
 pub fn read_list(files: [cli.File], is_new: Bool) -> IssuedFile? {
   if files.size > 1 {
     fail refusal("it takes one list, so join these into one file")
@@ -26,32 +25,32 @@ pub fn read_list(files: [cli.File], is_new: Bool) -> IssuedFile? {
   list
 }
 
-// This makes the server exit with code 2.
-fn refusal(reason: LogLine) -> settings.Invalid { settings.invalid("--issued", reason) }
-
-// Returns once all of the list's labels are safely on disk. If a line is bad, none is saved.
-pub fn put_on_record(folder: Path, take list: IssuedFile) {
+// Refuses the list if it doesn't suit what's on record.
+pub fn labels_to_save(take list: IssuedFile) -> List<Label> {
   var labels = list.into_labels(database.state().catalog) catch e { fail refusal("{e}") }
 
   // A change is much quicker if its rows are next to each other.
   labels.sort_by(label => label.text[..])
-  count_before = database.state().catalog.label_count()
-  data_folder.begin_list(folder)
-  name_new_albums(labels, database.state().catalog)
+  labels
+}
 
+// This makes the server exit with code 2.
+fn refusal(reason: LogLine) -> settings.Invalid { settings.invalid("--issued", reason) }
+
+// Returns how many labels were added, once all of them are safely on disk.
+pub fn put_on_record(labels: [Label]) -> Int {
+  count_before = database.state().catalog.label_count()
   var saved = 0
   while saved < labels.size {
     rest = labels[saved..]
     saved += database.change(rules.no_caller(), (state, _) => state.put_some_on_record(rest))
   }
 
-  data_folder.finish_list(folder)
-  added = database.state().catalog.label_count() - count_before
-  Console.line(if added == 1 { "added 1 label" } else { "added {added} labels" })
+  database.state().catalog.label_count() - count_before
 }
 
 // A file name that has a prefix reads as another album's, which only the owner can tell.
-fn name_new_albums(labels: [Label], on_record: Catalog) {
+pub fn name_new_albums(labels: [Label], on_record: Catalog) {
   var albums = labels.map(label => label.album())
   albums.sort()
   albums.dedup()
