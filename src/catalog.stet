@@ -54,7 +54,7 @@ ImageIndexes is store.Indexes<Text, Image> {
   fn add_keys(edit self, label: Text, image: Image) {
     if image.counts_as_page() { @pages_of_album.add(spelling.album_of(label)) }
     if image.take_number > 1 and image.stands() {
-      @standing_retakes.add(spelling.page_name(image.item, image.side))
+      @standing_retakes.add(spelling.side_name(image.item, image.side))
     }
   }
 }
@@ -264,8 +264,8 @@ fn Catalog.count_takes(self, item: Str, side: Side) -> Int {
     }
   }
 
-  proof page_has_only_its_takes(self, item, side)
-  @images.count_prefix(spelling.page_name(item, side))
+  proof side_has_only_its_takes(self, item, side)
+  @images.count_prefix(spelling.side_name(item, side))
 }
 
 fn Catalog.add_item(edit self, name: Str, item: Item) {
@@ -328,8 +328,8 @@ fn Catalog.add_image(edit self, image: Image) -> Text {
     if spelling.is_item(image.item)
         and spelling.is_item(other.item)
         and not spelling.do_clash(album_part(image.item), album_part(other.item))
-        and label.starts_with(spelling.spelled_page(other.item, other.side)) {
-      spelling.label_has_one_page(image.item, image.side, image.take_number, other.item, other.side)
+        and label.starts_with(spelling.spelled_side(other.item, other.side)) {
+      spelling.label_has_one_side(image.item, image.side, image.take_number, other.item, other.side)
     }
   }
 

@@ -350,19 +350,19 @@ proof fn item_has_holder(catalog: Catalog, name: Text, label: [u8], container: T
 
 // ## Backs and retakes
 
-proof fn page_has_only_its_takes(catalog: Catalog, item: Str, side: Side) {
+proof fn side_has_only_its_takes(catalog: Catalog, item: Str, side: Side) {
   claim every label: Text {
     if catalog.is_valid()
         and catalog.items.row(item) is not none
         and catalog.admits(album_part(item))
         and catalog.images.row(label) is some(image) {
-      label.starts_with(spelling.spelled_page(item, side))
+      label.starts_with(spelling.spelled_side(item, side))
         == (image.item == item and image.side == side)
     }
   } by {
     if catalog.images.row(label) is some(found)
-        and label.starts_with(spelling.spelled_page(item, side)) {
-      spelling.label_has_one_page(found.item, found.side, found.take_number, item, side)
+        and label.starts_with(spelling.spelled_side(item, side)) {
+      spelling.label_has_one_side(found.item, found.side, found.take_number, item, side)
     }
   }
 }

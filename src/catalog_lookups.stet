@@ -86,7 +86,7 @@ pub fn Catalog.page(self, album: Album, number: Size) -> Text fails Refusal {
 
 fn Catalog.latest_standing(self, original: Text) -> Text {
   claim if @is_valid() and @begins_page(original, spelling.album_of(original)) {
-    @are_one_page(original, result) and @is_latest_standing(result)
+    @are_one_side(original, result) and @is_latest_standing(result)
   }
 
   image = @issued(original)
@@ -94,7 +94,7 @@ fn Catalog.latest_standing(self, original: Text) -> Text {
   proof if @is_valid() and @begins_page(original, spelling.album_of(original)) {
     an_item_sorts_in_reading_order(self, original, latest)
     prove every other: Text {
-      if @are_one_page(other, original) and @stands(other) {
+      if @are_one_side(other, original) and @stands(other) {
         other == original or @is_standing_retake(other, image)
       }
     }
@@ -346,7 +346,7 @@ fn Catalog.standing_retakes(self, image: Image) -> ImageWalk {
     }
   }
 
-  @images.all_with_key(it => it.standing_retakes, spelling.page_name(image.item, image.side))
+  @images.all_with_key(it => it.standing_retakes, spelling.side_name(image.item, image.side))
 }
 
 fn first_label(take walk: ImageWalk) -> Text? {

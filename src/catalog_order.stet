@@ -45,7 +45,7 @@ pub proof fn sides_and_takes_stay_together(
   if a.item != b.item { return }
   spelling.prefix_is_shared(a.item, first, middle, last)
   side: Side = if middle.bytes.get(a.item.size) == 'a' { :front } else { :back }
-  spelling.label_has_one_page(between.item, between.side, between.take_number, a.item, side)
+  spelling.label_has_one_side(between.item, between.side, between.take_number, a.item, side)
 }
 
 // Every label that sorts between two of one album is in that album too.
@@ -69,7 +69,7 @@ pub proof fn endings_dont_matter(catalog: Catalog, earlier: Text, later: Text, x
   b = catalog.images.row(later) else return
   if later.starts_with(earlier) {
     // They're takes of one side, and no take's spelling begins with another's.
-    spelling.label_has_one_page(b.item, b.side, b.take_number, a.item, a.side)
+    spelling.label_has_one_side(b.item, b.side, b.take_number, a.item, a.side)
     spelling.spelled_takes_sort(a.item, a.side, a.take_number, b.take_number, x, y)
     spelling.spelled_takes_sort(a.item, a.side, b.take_number, a.take_number, [], [])
   } else {

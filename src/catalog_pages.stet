@@ -33,7 +33,7 @@ spec fn Catalog.has_label_in(self, label: Text, album: Str) -> Bool {
 // Whether `label` stands, and no later take of its side does.
 spec fn Catalog.is_latest_standing(self, label: Text) -> Bool {
   @stands(label) and every other: Text {
-    if @are_one_page(other, label) and @stands(other) { other <= label }
+    if @are_one_side(other, label) and @stands(other) { other <= label }
   }
 }
 
@@ -84,7 +84,7 @@ pub proof fn pages_are_numbered_in_order(catalog: Catalog, album: Str, first: Te
 
 // Every take of a side has its original's number.
 pub proof fn takes_share_a_number(catalog: Catalog, original: Text, label: Text) {
-  require catalog.is_valid(), catalog.are_one_page(original, label)
+  require catalog.is_valid(), catalog.are_one_side(original, label)
   require catalog.images.row(original)?.take_number == 1
   claim spelling.album_of(label) == spelling.album_of(original)
   claim catalog.number_of(label) == catalog.number_of(original)
@@ -116,11 +116,11 @@ proof fn side_has_original(catalog: Catalog, label: Text, original: Text) {
   require catalog.is_valid()
   require catalog.images.row(label) is some(image)
     and original.bytes == spelled_label(image.item, image.side, 1)
-  claim catalog.are_one_page(original, label) and catalog.images.row(original)?.take_number == 1
+  claim catalog.are_one_side(original, label) and catalog.images.row(original)?.take_number == 1
 
   image = catalog.images.row(label) else return
-  spec page = spelling.page_name(image.item, image.side)
-  prove image.take_number <= catalog.images.count_in(:prefix(page))
+  spec side_name = spelling.side_name(image.item, image.side)
+  prove image.take_number <= catalog.images.count_in(:prefix(side_name))
   prove catalog.has_take_if_counted(Image { item: image.item, side: image.side })
 }
 

@@ -138,12 +138,12 @@ pub spec fn Catalog.is_back_of(self, back: Text, named: Text) -> Bool {
 
 // Whether `retake` is of the same item and side as `named`, and sorts after all its other takes.
 pub spec fn Catalog.is_last_take_of(self, retake: Text, named: Text) -> Bool {
-  @are_one_page(retake, named) and every other: Text {
-    if @are_one_page(other, named) { other <= retake }
+  @are_one_side(retake, named) and every other: Text {
+    if @are_one_side(other, named) { other <= retake }
   }
 }
 
-spec fn Catalog.are_one_page(self, first: Text, second: Text) -> Bool {
+spec fn Catalog.are_one_side(self, first: Text, second: Text) -> Bool {
   @images.row(first) is some(a)
     and @images.row(second) is some(b)
     and a.item == b.item
@@ -161,7 +161,7 @@ spec fn Catalog.is_withdrawn(self, label: Text) -> Bool { @has_label(label) and 
 
 // Whether any take of the side that has the label `named` stands.
 spec fn Catalog.is_page(self, named: Text) -> Bool {
-  any label: Text { @are_one_page(label, named) and @stands(label) }
+  any label: Text { @are_one_side(label, named) and @stands(label) }
 }
 
 // Whether no label has been withdrawn or reinstated since `earlier`, and all the new ones stand.

@@ -55,10 +55,10 @@ spec fn Catalog.keeps_albums_apart(self) -> Bool {
 // No take's number is above its side's count of takes, so one more than that count is the highest.
 spec fn Catalog.counts_every_take(self) -> Bool {
   every label: Text {
-    every page: Text {
+    every side_name: Text {
       if @images.row(label) is some(image)
-          and page.bytes == spelling.spelled_page(image.item, image.side) {
-        image.take_number <= @images.count_in(:prefix(page))
+          and side_name.bytes == spelling.spelled_side(image.item, image.side) {
+        image.take_number <= @images.count_in(:prefix(side_name))
       }
     }
   }
@@ -71,12 +71,12 @@ spec fn Catalog.skips_no_take(self) -> Bool {
 
 spec fn Catalog.has_take_if_counted(self, image: Image) -> Bool {
   every label: Text {
-    every page: Text {
+    every side_name: Text {
       if spelling.is_item(image.item)
           and @admits(album_part(image.item))
           and label.bytes == spelling.spelled_label(image.item, image.side, image.take_number)
-          and page.bytes == spelling.spelled_page(image.item, image.side)
-          and image.take_number <= @images.count_in(:prefix(page)) {
+          and side_name.bytes == spelling.spelled_side(image.item, image.side)
+          and image.take_number <= @images.count_in(:prefix(side_name)) {
         @images.row(label) is not none
       }
     }
@@ -97,7 +97,7 @@ spec fn Image.shares_side(self, other: Image) -> Bool {
 }
 
 spec fn Catalog.count_of_side(self, image: Image) -> Int {
-  @images.count_in(:prefix(spelling.page_name(image.item, image.side)))
+  @images.count_in(:prefix(spelling.side_name(image.item, image.side)))
 }
 
 spec fn Catalog.can_add(self, name: [u8], item: Item) -> Bool {
@@ -110,9 +110,9 @@ spec fn Catalog.can_issue(self, image: Image) -> Bool {
   image.stands()
     and @items.row(image.item) is not none
     and @admits(album_part(image.item))
-    and every page: Text {
-      if page.bytes == spelling.spelled_page(image.item, image.side) {
-        image.take_number <= @images.count_in(:prefix(page)) + 1
+    and every side_name: Text {
+      if side_name.bytes == spelling.spelled_side(image.item, image.side) {
+        image.take_number <= @images.count_in(:prefix(side_name)) + 1
       }
     }
 }

@@ -37,8 +37,8 @@ pub fn Catalog.set_standing(edit self, labels: [Text], stands: Bool) -> Size fai
 fn Catalog.update_page(edit self, image: Image) {
   claim @extends(old self) and identical(@items, old @items)
   claim @sets_just(old self, [], true)
-  claim every page: Text {
-    @images.count_in(:prefix(page)) == (old @images).count_in(:prefix(page))
+  claim every start: Text {
+    @images.count_in(:prefix(start)) == (old @images).count_in(:prefix(start))
   }
 
   claim if (old self).has_valid_labels()

@@ -129,12 +129,12 @@ pub fn item_name(container: Str, position: [Number]) -> Text {
 }
 
 // Returns the text that the labels of every take of one side begin with.
-pub fn page_name(item: Str, side: Side) -> Text { "{item}{side.letter}" }
+pub fn side_name(item: Str, side: Side) -> Text { "{item}{side.letter}" }
 
 // The first nine takes need no letter, since digits sort before letters.
 pub fn label(item: Str, side: Side, take_number: Take) -> Text {
-  claim result.starts_with(page_name(item, side))
+  claim result.starts_with(side_name(item, side))
   claim result.bytes == spelled_label(item, side, take_number)
 
-  page_name(item, side) + if take_number <= 9 { "{take_number}" } else { spell_number(take_number) }
+  side_name(item, side) + if take_number <= 9 { "{take_number}" } else { spell_number(take_number) }
 }

@@ -15,7 +15,7 @@ pub proof fn items_sort_by_position(
 
   spec first = item_name(container, earlier)
   spec second = item_name(container, later)
-  claim (page_name(first, side).bytes + x).less(second.bytes + y)
+  claim (side_name(first, side).bytes + x).less(second.bytes + y)
   claim (item_container(first).bytes + x).less(second.bytes + y)
 
   positions_sort(container.bytes, earlier, later, side.letter.bytes + x, y)
@@ -24,9 +24,9 @@ pub proof fn items_sort_by_position(
 
 // An item's front comes before its back, and both come before what's inside it.
 pub proof fn fronts_sort_before_backs_and_contents(item: Str, x: [u8], y: [u8]) {
-  claim (page_name(item, :front).bytes + x).less(page_name(item, :back).bytes + y)
-  claim (page_name(item, :front).bytes + x).less(item_container(item).bytes + y)
-  claim (page_name(item, :back).bytes + x).less(item_container(item).bytes + y)
+  claim (side_name(item, :front).bytes + x).less(side_name(item, :back).bytes + y)
+  claim (side_name(item, :front).bytes + x).less(item_container(item).bytes + y)
+  claim (side_name(item, :back).bytes + x).less(item_container(item).bytes + y)
 }
 
 // A side's takes come in the order that they were made.
@@ -65,8 +65,8 @@ pub proof fn spelled_takes_sort(item: [u8], side: Side, a: Take, b: Take, x: [u8
   claim if a < b { first.less(second) }
 
   if a >= b { return }
-  spec page = spelled_page(item, side)
-  if a > 9 { numbers_sort(page, a, b, x, y) } else { less_past(first, second, page.size) }
+  spec start = spelled_side(item, side)
+  if a > 9 { numbers_sort(start, a, b, x, y) } else { less_past(first, second, start.size) }
 }
 
 // The texts that begin with `start` sort next to each other.

@@ -7,10 +7,10 @@ pub spec fn spelled_name(container: [u8], position: [Number]) -> [u8] {
   container + spelled(position)
 }
 
-pub spec fn spelled_page(item: [u8], side: Side) -> [u8] { item + side.letter.bytes }
+pub spec fn spelled_side(item: [u8], side: Side) -> [u8] { item + side.letter.bytes }
 
 pub spec fn spelled_label(item: [u8], side: Side, take_number: Take) -> [u8] {
-  spelled_page(item, side) + spelled_take(take_number)
+  spelled_side(item, side) + spelled_take(take_number)
 }
 
 spec fn spelled_take(take_number: Take) -> [u8] {
@@ -29,7 +29,7 @@ pub proof fn item_name_is_name(container: [u8], position: [Number]) {
 }
 
 // A label begins with no side's name but its own, unless their albums clash.
-pub proof fn label_has_one_page(
+pub proof fn label_has_one_side(
   item: [u8],
   side: Side,
   take_number: Take,
@@ -37,7 +37,7 @@ pub proof fn label_has_one_page(
   other_side: Side,
 ) {
   require is_item(item), is_item(other), not do_clash(album_part(item), album_part(other))
-  require spelled_label(item, side, take_number).starts_with(spelled_page(other, other_side))
+  require spelled_label(item, side, take_number).starts_with(spelled_side(other, other_side))
   claim item == other and side == other_side
 
   spec text = spelled_label(item, side, take_number)
