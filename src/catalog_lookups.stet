@@ -146,10 +146,10 @@ fn halfway(low: Str, high: Str) -> Text {
   "{shared}{Char((low[shared.size] + high[shared.size] + 1) / 2)}"
 }
 
-// ## Lists
+// ## The `list` request
 
 // This keeps a reply within one datagram.
-pub type ListSize = Int where 1 <= it <= 100
+pub type ExcerptSize = Int where 1 <= it <= 100
 
 // A label that's withdrawn has no page, even if another take of its side stands.
 pub data Entry { label: Text, page: Size? }
@@ -157,7 +157,7 @@ pub data Entry { label: Text, page: Size? }
 pub data Excerpt { entries: List<Entry>, has_more: Bool }
 
 // Returns the labels that follow `after`, or else the album's first ones.
-pub fn Catalog.list(self, album: Album, after: Text?, count: ListSize) -> Excerpt fails Refusal {
+pub fn Catalog.list(self, album: Album, after: Text?, count: ExcerptSize) -> Excerpt fails Refusal {
   claim if succeeds and @has_valid_counts() {
     every entry in result.entries { @is_right_entry(entry) }
   }
@@ -186,11 +186,11 @@ pub fn Catalog.list(self, album: Album, after: Text?, count: ListSize) -> Excerp
   prove are_rising(labels)
   proof if @is_valid() { span_has_just_its_album(self, album) }
   prove if @is_valid() {
-    every label in labels { @is_listed_after(label, album, after) }
+    every label in labels { @follows_in_album(label, album, after) }
   }
 
   prove every label: Text {
-    if @is_valid() and @is_listed_after(label, album, after) {
+    if @is_valid() and @follows_in_album(label, album, after) {
       labels.has(label) or (labels.size > count and labels[count] < label)
     }
   }

@@ -48,23 +48,23 @@ spec fn Catalog.is_right_entry(self, entry: Entry) -> Bool {
 // Whether an excerpt has the album's next labels in order, and says truly whether any are left.
 spec fn Catalog.are_next_labels(self, excerpt: Excerpt, album: Str, after: Text?) -> Bool {
   entries = excerpt.entries
-  (every entry in entries { @is_listed_after(entry.label, album, after) })
+  (every entry in entries { @follows_in_album(entry.label, album, after) })
     and (every j in 0..entries.size {
       every i in 0..j { entries[i].label < entries[j].label }
     })
     and (every label: Text {
-      if @is_listed_after(label, album, after) {
+      if @follows_in_album(label, album, after) {
         (any entry in entries { entry.label == label })
           or (excerpt.has_more and every entry in entries { entry.label < label })
       }
     })
     and (not excerpt.has_more or any label: Text {
-      @is_listed_after(label, album, after) and every entry in entries { entry.label < label }
+      @follows_in_album(label, album, after) and every entry in entries { entry.label < label }
     })
 }
 
 // Whether `label` is in the album, and follows `after` if that's given.
-spec fn Catalog.is_listed_after(self, label: Text, album: Str, after: Text?) -> Bool {
+spec fn Catalog.follows_in_album(self, label: Text, album: Str, after: Text?) -> Bool {
   @has_label_in(label, album) and if after is some(last) { last < label } else { true }
 }
 

@@ -188,7 +188,7 @@ pub spec fn Catalog.count_to_change(self, named: [Text], stands: Bool) -> Int {
   @count_to_change(others, stands) + if @stands(last) == stands or others.has(last) { 0 } else { 1 }
 }
 
-// ## Listed labels
+// ## Labels from an --issued file
 
 // Whether each label that `earlier` didn't have is brought in by one of `labels`.
 pub spec fn Catalog.adds_only_for(self, earlier: Catalog, labels: [Label]) -> Bool {

@@ -10,7 +10,7 @@ import system
 import tasks
 import server/saved_state
 import ./data_folder
-import ./listing
+import ./issued_file
 import ./recovery
 import ./state { database }
 import ./talk
@@ -40,7 +40,7 @@ claim before talk.serve(_) {
 // Only a saved list that has labels, and no bad line, can make up for one that was cut short.
 claim before data_folder.unmark(_) {
   recovery.put_on_record returned _
-    and any listing.IssuedFile.into_labels returned labels { not labels.is_empty() }
+    and any issued_file.IssuedFile.into_labels returned labels { not labels.is_empty() }
 }
 
 // These are the steps of a start. A folder is *marked* while it may lack part of a list that it was
@@ -55,8 +55,8 @@ fn main() {
 
   // 1. Check the folder, and read the list. A failure changes nothing.
   data_folder.check(folder, options.new)
-  var list = recovery.read_list(options.issued, options.new)
-  has_list = list is not none
+  var issued = recovery.read_issued_file(options.issued, options.new)
+  has_list = issued is not none
 
   // 2. With a list, mark a new folder before it has a store. Otherwise a crash could leave an empty
   //    store that a later start would accept.
@@ -73,7 +73,7 @@ fn main() {
     database.upkeep().run(() => {
       // 4. Check the list against what's on record. If it's refused, none of it is saved, and an
       //    old folder is marked only if it already was.
-      var to_save = if list.take() is some(file) { recovery.labels_to_save(file) } else { none }
+      var to_save = if issued.take() is some(file) { recovery.labels_to_save(file) } else { none }
 
       // 5. With a list, mark the folder. Without one, refuse a folder that's marked.
       mark_or_check_unmarked(folder, has_list: to_save is not none)

@@ -1,6 +1,6 @@
 // Requests and replies, which are one datagram of words each. README.md describes them.
-import ./catalog { Batch, BatchSize, ListSize, Place }
-import ./listing
+import ./catalog { Batch, BatchSize, ExcerptSize, Place }
+import ./issued_file
 import ./refusal { Answer, Refusal }
 import ./spelling { Album }
 
@@ -28,7 +28,11 @@ pub type Command =
   | withdraw(List<Text>)
   | reinstate(List<Text>)
 
-pub type Query = neighbors(Text) | position(Text) | page(Album, Size) | list(Album, Text?, ListSize)
+pub type Query =
+  | neighbors(Text)
+  | position(Text)
+  | page(Album, Size)
+  | list(Album, Text?, ExcerptSize)
 
 // Returns none for a datagram that mustn't be answered. That includes a reply, since two servers
 // that answered each other's errors would never stop.
@@ -49,9 +53,10 @@ pub fn parse(words: [Text]) -> Request fails Refusal {
       // A number that's too large to hold is past any album's last page.
       :query(:page(parse_album(album), number.parse_size_clamped() else fail :bad_arguments))
     }
-    ["list", album, "-", count] => :query(:list(parse_album(album), none, parse_list_size(count)))
+    ["list", album, "-", count] =>
+      :query(:list(parse_album(album), none, parse_excerpt_size(count)))
     ["list", album, after, count] =>
-      :query(:list(parse_album(album), after, parse_list_size(count)))
+      :query(:list(parse_album(album), after, parse_excerpt_size(count)))
     ["neighbors" | "position" | "page" | "list", ..] => fail :bad_arguments
     else => :command(parse_command(words))
   }
@@ -75,12 +80,12 @@ fn parse_command(words: [Text]) -> Command fails Refusal {
 
 fn parse_album(word: Str) -> Album fails Refusal {
   // In a list, the files of an album named smith_p1a1 would be taken for scans of that label.
-  if listing.label_of(word) is not none { fail :bad_arguments }
+  if issued_file.label_of(word) is not none { fail :bad_arguments }
   Album.of(word) else fail :bad_arguments
 }
 
-fn parse_list_size(word: Str) -> ListSize fails Refusal {
-  ListSize.of(word.parse_digits(10) else fail :bad_arguments) else fail :bad_arguments
+fn parse_excerpt_size(word: Str) -> ExcerptSize fails Refusal {
+  ExcerptSize.of(word.parse_digits(10) else fail :bad_arguments) else fail :bad_arguments
 }
 
 fn parse_batch(size: Str, sides: Str) -> Batch fails Refusal {

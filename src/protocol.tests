@@ -58,6 +58,6 @@ test "a list finds the label of any album that's allowed, whatever the ending" (
   name = "a" + picks.first_items(7).map(it => name_pieces[Int(it) % name_pieces.size]).join("")
   album = parse_album(name) catch _ { return }
   for ending in ["", ".tif", "_raw.dng", "_p2a1.tif"] {
-    expect listing.label_of("{album}_p1b2{ending}")?.text == "{album}_p1b2"
+    expect issued_file.label_of("{album}_p1b2{ending}")?.text == "{album}_p1b2"
   }
 }

@@ -5,29 +5,29 @@ import io
 import settings
 import server/rules
 import ./catalog { Catalog, Label }
-import ./listing { BadLine, IssuedFile }
+import ./issued_file { BadLine, IssuedFile }
 import ./state { database }
 
 // Returns the list, if one was given, and refuses it if it's bad whatever is on record. In an old
 // folder, a high take or a clash has to wait for `labels_to_save`.
-pub fn read_list(files: [cli.File], is_new: Bool) -> IssuedFile? {
+pub fn read_issued_file(files: [cli.File], is_new: Bool) -> IssuedFile? {
   if files.size > 1 {
     fail refusal("it takes one list, so join these into one file")
   }
 
   file = try files.first()
-  list = listing.read(io.read(file.path()) catch e { fail refusal("{e}") })
-  list.check(Catalog.new()) catch e {
+  issued = issued_file.read(io.read(file.path()) catch e { fail refusal("{e}") })
+  issued.check(Catalog.new()) catch e {
     may_suit_the_store = not is_new and e is BadLine(bad) and bad.fault.depends_on_record()
     if not may_suit_the_store { fail refusal("{e}") }
   }
 
-  list
+  issued
 }
 
 // Refuses the list if it doesn't suit what's on record.
-pub fn labels_to_save(take list: IssuedFile) -> List<Label> {
-  var labels = list.into_labels(database.state().catalog) catch e { fail refusal("{e}") }
+pub fn labels_to_save(take issued: IssuedFile) -> List<Label> {
+  var labels = issued.into_labels(database.state().catalog) catch e { fail refusal("{e}") }
 
   // A change is much quicker if its rows are next to each other.
   labels.sort_by(label => label.text[..])

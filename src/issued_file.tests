@@ -1,5 +1,5 @@
-fn texts_in(listing: [u8], on_record: Catalog = Catalog.new()) -> List<Text> {
-  read(copy listing).into_labels(on_record).map(label => label.text)
+fn texts_in(contents: [u8], on_record: Catalog = Catalog.new()) -> List<Text> {
+  read(copy contents).into_labels(on_record).map(label => label.text)
 }
 
 expect texts_in("") fails NoLabels {}
@@ -100,24 +100,24 @@ test "however its names are parted, a list gives every label or is refused" (
   first: Scan,
   others: List<Scan>,
 ) {
-  var listing = List<u8>(), labels = List<Text>(), has_one_on_each_line = true
+  var contents = List<u8>(), labels = List<Text>(), has_one_on_each_line = true
   for at, scan in [first] + others {
     album = one_of(["a", "1987.12.", "ph_2004_17", "x".pad_end(40, '_')], scan.album)
     label = "{album}_" + one_of(["p1a1", "k9q10b2", "p2cp1aq10"], scan.label)
     if at > 0 {
       separator = scan.separator else '\n'
-      listing.push(separator)
+      contents.push(separator)
       if separator != '\n' { has_one_on_each_line = false }
     }
 
-    listing.extend(label + one_of([".tif", "_raw.dng", ":-", " é", "_p9a1.tif\r"], scan.ending))
+    contents.extend(label + one_of([".tif", "_raw.dng", ":-", " é", "_p9a1.tif\r"], scan.ending))
     labels.push(label)
   }
 
   if has_one_on_each_line {
-    expect texts_in(listing) == labels
+    expect texts_in(contents) == labels
   } else {
-    expect texts_in(listing) fails BadLine { .. }
+    expect texts_in(contents) fails BadLine { .. }
   }
 }
 

@@ -1,4 +1,5 @@
-// Reads the owner's list of file names, each of which begins with a label that was issued.
+// Reads the file that --issued names. It's the owner's list of file names, each of which begins
+// with a label that was issued, and has nothing to do with the `list` request.
 import unicode
 import ./catalog { Catalog, Label }
 import ./spelling
@@ -69,7 +70,7 @@ fn label_of_line(line: [u8]) -> Label fails Fault {
 
 // Fails at the first bad line.
 pub fn IssuedFile.check(self, on_record: Catalog) fails BadLine | NoLabels {
-  var albums = ListedAlbums {}
+  var albums = AlbumsSoFar {}
   for at, label in @labels {
     if label.take_number() > max_new_take and not on_record.has(label) {
       fail @bad_line(at, :take_too_high)
@@ -108,10 +109,10 @@ fn IssuedFile.bad_line(self, labels_before: Size, fault: Fault) -> BadLine {
 }
 
 // The albums of the lines so far, and those in whose spans their labels would sort.
-data ListedAlbums { names: Set<Text> = Set(), around: Set<Text> = Set() }
+data AlbumsSoFar { names: Set<Text> = Set(), around: Set<Text> = Set() }
 
 // Returns false if the album clashes with one of these, or with one that's on record.
-fn ListedAlbums.add(edit self, album: Str, on_record: Catalog) -> Bool {
+fn AlbumsSoFar.add(edit self, album: Str, on_record: Catalog) -> Bool {
   if @names.has(album) { return true }
   around = spelling.albums_around(album)
   if @around.has(album) or around.any(outer => @names.has(outer)) { return false }
