@@ -104,14 +104,19 @@ spec fn Catalog.purpose_of(self, label: Text) -> (Text, Side, Take)? {
   (image.item, image.side, image.take_number)
 }
 
-fn Catalog.image(self, label: Str) -> Image fails Refusal {
+// This is for a label that a station gave.
+fn Catalog.image_or_refuse(self, label: Str) -> Image fails Refusal {
   @images.get(label) else fail :unknown_label
 }
 
-// This is for a label that's known to be on record, and not one that a station gave.
-fn Catalog.issued(self, label: Str) -> Image { @images.get(label) else panic("it's on record") }
+// This is for a label that's known to be on record.
+fn Catalog.image_or_panic(self, label: Str) -> Image {
+  @images.get(label) else panic("it's on record")
+}
 
-fn Catalog.item(self, name: Str) -> Item { @items.get(name) else panic("every image has an item") }
+fn Catalog.item_or_panic(self, name: Str) -> Item {
+  @items.get(name) else panic("every image has an item")
+}
 
 // Whether this album's labels could sort among those of another that's on record, or the reverse.
 pub fn Catalog.clashes_with(self, album: Str) -> Bool {
@@ -235,7 +240,7 @@ pub fn Catalog.add_back(edit self, label: Str) -> Text fails Refusal {
   claim if (old self).is_valid() { (fails :has_back) == (old self).has_back(label) }
   claim succeeds or fails :unknown_label or fails :has_back
 
-  item = @image(label).item
+  item = @image_or_refuse(label).item
   if @count_takes(item, :back) > 0 { fail :has_back }
   @issue(Image { item, side: :back })
 }
@@ -251,7 +256,7 @@ pub fn Catalog.retake(edit self, label: Str) -> Text fails Refusal {
   claim (fails :unknown_label) == not (old self).has_label(label)
   claim succeeds or fails :unknown_label or (fails :no_room and (old self).may_lack_takes())
 
-  Image { item, side, .. } = @image(label)
+  Image { item, side, .. } = @image_or_refuse(label)
   take_number = Take.of(@count_takes(item, side) + 1) else fail :no_room
   proof lower_takes_sort_first(self, item, side, take_number)
   @issue(Image { item, side, take_number })
@@ -298,7 +303,7 @@ fn Catalog.issue(edit self, image: Image) -> Text {
   label
 }
 
-// `insert` panics on a label that's in use, and then nothing is saved.
+// If the label is in use, the `images` table panics, and then nothing is saved.
 fn Catalog.add_image(edit self, image: Image) -> Text {
   claim result.bytes == spelling.spelled_label(image.item, image.side, image.take_number)
   claim (old @images).row(result) is none and @images.row(result) == image
@@ -348,9 +353,9 @@ fn Catalog.gap_at(self, place: Place) -> Gap fails Refusal {
 
   match place {
     :end_of(album) => @gap_at_end(spelling.album_container(album))
-    :inside(label) => @gap_at_end(spelling.item_container(@image(label).item))
-    :after(label) => @gap_after(@image(label).item)
-    :before(label) => @gap_before(@image(label).item)
+    :inside(label) => @gap_at_end(spelling.item_container(@image_or_refuse(label).item))
+    :after(label) => @gap_after(@image_or_refuse(label).item)
+    :before(label) => @gap_before(@image_or_refuse(label).item)
   }
 }
 
@@ -359,7 +364,7 @@ fn Catalog.gap_after(self, name: Str) -> Gap {
   claim @items.row(name)?.container == result.container
   claim if @has_valid_items() { @parts_items(result, other => not name.less(other)) }
 
-  Item { container, position } = @item(name)
+  Item { container, position } = @item_or_panic(name)
   later = @items_in(container).after(name)
   prove @walks_just(later.plan, container, other => name.less(other))
   Gap { container, lower: position, upper: first_position(later) }
@@ -370,7 +375,7 @@ fn Catalog.gap_before(self, name: Str) -> Gap {
   claim @items.row(name)?.container == result.container
   claim if @has_valid_items() { @parts_items(result, other => other.less(name)) }
 
-  Item { container, position } = @item(name)
+  Item { container, position } = @item_or_panic(name)
   earlier = @items_in(container).before(name).reversed()
   prove @walks_just(earlier.plan, container, other => other.less(name))
   Gap { container, lower: first_position(earlier) else [], upper: position }

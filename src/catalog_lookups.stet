@@ -21,7 +21,10 @@ pub fn Catalog.position(self, label: Str) -> PagePosition fails Refusal {
     side_has_original(self, label, image.original_label())
   }
 
-  if not @issued(@image(label).original_label()).counts_as_page() { fail :withdrawn }
+  if not @image_or_panic(@image_or_refuse(label).original_label()).counts_as_page() {
+    fail :withdrawn
+  }
+
   PagePosition { page: @page_number(label), total: @page_count(spelling.album_of(label)) }
 }
 
@@ -29,7 +32,7 @@ pub fn Catalog.position(self, label: Str) -> PagePosition fails Refusal {
 fn Catalog.page_number(self, label: Str) -> Size {
   claim if @has_valid_counts() and @is_page(label) { result == @number_of(label) }
 
-  original = @issued(label).original_label()
+  original = @image_or_panic(label).original_label()
   proof if @is_valid() and @is_page(label) {
     side_has_original(self, label, original)
     takes_share_a_number(self, original, label)
@@ -89,7 +92,7 @@ fn Catalog.latest_standing(self, original: Text) -> Text {
     @are_one_side(original, result) and @is_latest_standing(result)
   }
 
-  image = @issued(original)
+  image = @image_or_panic(original)
   latest = first_label(@standing_retakes(image).reversed()) else original
   proof if @is_valid() and @begins_page(original, spelling.album_of(original)) {
     an_item_sorts_in_reading_order(self, original, latest)
@@ -203,7 +206,7 @@ fn Catalog.entry(self, label: Str) -> Entry {
   claim result.label == label
   claim if @has_valid_counts() { @is_right_entry(result) }
 
-  Entry { label, page: if @issued(label).stands() { @page_number(label) } else { none } }
+  Entry { label, page: if @image_or_panic(label).stands() { @page_number(label) } else { none } }
 }
 
 // ## Neighbors
@@ -214,12 +217,12 @@ pub data Neighbors { previous: Text?, next: Text? }
 // Goes in reading order, so into and out of the items that hold others. An item that has no page of
 // its own is skipped.
 pub fn Catalog.neighbors(self, label: Str) -> Neighbors fails Refusal {
-  name = @image(label).item
+  name = @image_or_refuse(label).item
   album = spelling.album_of(name)
   page_before = @last_page_before(album, name)
   Neighbors {
     previous: if page_before is some(page) {
-      @first_standing_from(album, @issued(page).item)
+      @first_standing_from(album, @image_or_panic(page).item)
     } else {
       none
     },
@@ -230,7 +233,7 @@ pub fn Catalog.neighbors(self, label: Str) -> Neighbors fails Refusal {
 // `start` is where an item's own labels, or its contents, begin.
 fn Catalog.first_standing_from(self, album: Str, start: Str) -> Text? {
   original = try @first_page_from(album, start)
-  image = @issued(original)
+  image = @image_or_panic(original)
   if image.stands() { return original }
   first_label(@standing_retakes(image)) else panic("a page has a take that stands")
 }

@@ -23,7 +23,7 @@ pub fn Catalog.set_standing(edit self, labels: [Text], stands: Bool) -> Size fai
     invariant if (old self).is_valid() { @is_valid() }
     invariant changed == (old self).count_to_change(labels[..at], stands)
 
-    image = @issued(label)
+    image = @image_or_panic(label)
     if image.stands() == stands { continue }
     @set_status(label, if stands { :stands } else { :withdrawn })
     @update_page(image)
@@ -48,7 +48,7 @@ fn Catalog.update_page(edit self, image: Image) {
   }
 
   original = image.original_label()
-  if @issued(original).stands() { return }
+  if @image_or_panic(original).stands() { return }
   @set_status(original, if @has_standing_retake(image) { :replaced } else { :withdrawn })
 }
 
@@ -72,5 +72,5 @@ fn Catalog.set_status(edit self, label: Str, status: Status) {
   claim @images.differs_only_at(old @images, label) and identical(@items, old @items)
   claim if (old self).has_valid_labels() { @has_valid_labels() }
 
-  @images.put(label, Image { ..@issued(label), status })
+  @images.put(label, Image { ..@image_or_panic(label), status })
 }
