@@ -78,11 +78,15 @@ fn parse_command(words: [Text]) -> Command fails Refusal {
   }
 }
 
+// This decides which names are allowed. One that is may still be refused by `Catalog.clashes_with`.
 fn parse_album(word: Str) -> Album fails Refusal {
-  // In a list, the files of an album named smith_p1a1 would be taken for scans of that label.
-  if issued_file.label_of(word) is not none { fail :bad_arguments }
-  Album.of(word) else fail :bad_arguments
+  album = Album.of(word) else fail :bad_arguments
+  if reads_as_label(album) { fail :bad_arguments }
+  album
 }
+
+// In an --issued file, the scans of an album named smith_p1a1 would be taken for that label's.
+fn reads_as_label(album: Album) -> Bool { issued_file.label_of(album) is not none }
 
 fn parse_excerpt_size(word: Str) -> ExcerptSize fails Refusal {
   ExcerptSize.of(word.parse_digits(10) else fail :bad_arguments) else fail :bad_arguments

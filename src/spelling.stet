@@ -37,9 +37,12 @@ const contents_letter = "c"
 
 pub const max_album_size = 40
 
-// A name can't begin with punctuation, which would hide its files or make them look like options.
+// A name that's spelled as an album's may be. That isn't enough for a station to use it, since it
+// mustn't read as a label either. `protocol.parse_album` has both rules. The second can't be part
+// of this type, since what reads as a label depends on the first.
 pub type Album = Text where is_album(it)
 
+// A name can't begin with punctuation, which would hide its files or make them look like options.
 fn is_album(text: Str) -> Bool {
   1 <= text.size <= max_album_size
     and text[0] is 'a'..='z' | '0'..='9'
