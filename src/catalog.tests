@@ -1,3 +1,5 @@
+import ./picks { text_of }
+
 fn Catalog.fronts(edit self, place: Place, size: BatchSize = 1) -> List<Text> {
   @insert(place, Batch { size, has_backs: false })
 }
@@ -105,7 +107,7 @@ const name_pieces: List<Text> = ["_", "_1", "_c", "_k", "_l", "_p1", "_p1a", "_w
 test "whatever albums are asked for, each one's labels sort together" (names: List<List<u8>>) {
   var catalog = Catalog.new(), labels_of = Map<Text, List<Text>>()
   for picks in names {
-    album = "a" + picks.first_items(3).map(it => name_pieces[Int(it) % name_pieces.size]).join("")
+    album = "a" + text_of(name_pieces, picks.first_items(3))
     appended = catalog.fronts(:end_of(album), 12) catch :album_clash { continue }
     edit labels = labels_of.get_or_insert(album, [])
     labels.extend(appended)

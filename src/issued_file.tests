@@ -1,3 +1,5 @@
+import ./picks { one_of, text_of }
+
 fn texts_in(contents: [u8], on_record: Catalog = Catalog.new()) -> List<Text> {
   read(copy contents).into_labels(on_record).map(label => label.text)
 }
@@ -83,7 +85,7 @@ const pieces: List<Text> = [
 ]
 
 test "a line is either bad or has a label that can be put on record" (picks: List<u8>) {
-  line = "z_" + picks.map(pick => pieces[Int(pick) % pieces.size]).join("") + each("", "p1a1")
+  line = "z_" + text_of(pieces, picks) + each("", "p1a1")
   labels = read(copy line.bytes).into_labels(Catalog.new()) catch _ { return }
   var on_record = Catalog.new()
   on_record.put_on_record(labels[0])
@@ -93,8 +95,6 @@ test "a line is either bad or has a label that can be put on record" (picks: Lis
 // ## No label goes unread
 
 data Scan { album: u8, label: u8, ending: u8, separator: u8? }
-
-fn one_of(choices: [Text], pick: u8) -> Text { choices[Int(pick) % choices.size] }
 
 test "however its names are parted, a list gives every label or is refused" (
   first: Scan,
@@ -155,7 +155,7 @@ const ending_pieces: List<Text> = [
 ]
 
 test "a line is bad just if its ending holds a whole label" (picks: List<u8>) {
-  ending = each(".", "_", " ") + picks.first_items(8).map(it => one_of(ending_pieces, it)).join("")
+  ending = each(".", "_", " ") + text_of(ending_pieces, picks.first_items(8))
   if holds_a_label(ending) {
     expect texts_in("a_p1a1{ending}") fails BadLine { number: 1, .. }
   } else {

@@ -4,6 +4,7 @@ import server/scenarios {
   checkpoint, kill, main_host, power_loss, read_file_bytes, remove_file, send_sigterm,
   set_disk_fault, start, start_command, udp_connect_to, wait, wait_for, write_bytes, write_file,
 }
+import ./picks { one_of }
 
 with scenarios
 
@@ -997,7 +998,7 @@ test "a list that had a prefixed name can be mended, and its stray label withdra
 // These are in byte order, which isn't the order of their labels.
 const similar_albums: List<Text> = ["1.2", "a", "a-2", "a.", "a_2", "ab", "edited_a"]
 
-fn similar_album(pick: u8) -> Text { similar_albums[Int(pick) % similar_albums.size] }
+fn similar_album(pick: u8) -> Text { one_of(similar_albums, pick) }
 
 test "every album that a list makes is named once, in byte order, before it's saved" (
   on_record: List<u8>,
@@ -1215,8 +1216,7 @@ data Work { verb: u8, pick: u8 }
 fn do_work(station: Str, work: [Work], labels: [Text]) -> List<Text> {
   var given = List<Text>()
   for id, Work { verb, pick } in work {
-    known = labels + given
-    label = known[Int(pick) % known.size]
+    label = one_of(labels + given, pick)
     requests = [
       "append a 1 2",
       "after {label} 2 1",
@@ -1225,7 +1225,7 @@ fn do_work(station: Str, work: [Work], labels: [Text]) -> List<Text> {
       "back {label}",
       "retake {label}",
     ]
-    reply = ask(station, id, requests[Int(verb) % requests.size])
+    reply = ask(station, id, one_of(requests, verb))
     if reply == "error has_back" { continue }
     words = reply.strip_prefix("ok ") else panic("it was refused: {reply}")
     given.extend(words.words().map(word => copy word))
@@ -1248,7 +1248,7 @@ test "whatever a restore forgets, no label that has a file is issued again" (
     issued = older + do_work("lost", lost, older)
 
     restore(backup)
-    gone = deleted.map(pick => issued[Int(pick) % issued.size])
+    gone = deleted.map(pick => one_of(issued, pick))
     scanned = issued.filter(label => not gone.has(label))
     if scanned.is_empty() {
       start([])  // There's nothing to list.

@@ -1,3 +1,5 @@
+import ./picks { one_of, text_of }
+
 // Words that requests are made of, and some that are just outside what's allowed.
 const vocabulary: List<Text> = [
   "append", "after", "before", "inside", "back", "retake", "neighbors", "position", "ok", "error",
@@ -6,7 +8,7 @@ const vocabulary: List<Text> = [
 ]
 
 test "any words get a reply that another server would ignore" (picks: List<u8>) {
-  words = picks.map(pick => vocabulary[Int(pick) % vocabulary.size])
+  words = picks.map(pick => one_of(vocabulary, pick))
   message = read_message("cam1 1 {words.join(" ")}") else return
   answer = {
     _ = parse(message.words)
@@ -55,7 +57,7 @@ test "a name that reads as a label is malformed" {
 const name_pieces: List<Text> = ["_", "_p1", "_p1a1", "p1", "a1", "b", "c", "0", ".", "-", "x"]
 
 test "a list finds the label of any album that's allowed, whatever the ending" (picks: List<u8>) {
-  name = "a" + picks.first_items(7).map(it => name_pieces[Int(it) % name_pieces.size]).join("")
+  name = "a" + text_of(name_pieces, picks.first_items(7))
   album = parse_album(name) catch _ { return }
   for ending in ["", ".tif", "_raw.dng", "_p2a1.tif"] {
     expect issued_file.label_of("{album}_p1b2{ending}")?.text == "{album}_p1b2"

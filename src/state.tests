@@ -1,6 +1,7 @@
 // Compares the server's state with a model of albums as plain lists. The model knows nothing about
 // how labels are chosen or spelled. It only writes each one down where the station asked for it.
 import random
+import ./picks { one_of }
 
 // `depth` is how many items this one is inside. Each side lists its takes.
 data Leaf { depth: Int, fronts: List<Text>, backs: List<Text> }
@@ -31,9 +32,8 @@ type BatchCount = Int where 1 <= it <= 12
 
 data Step { verb: Verb, in_first_album: Bool, pick: u16, count: BatchCount, has_backs: Bool }
 
-data Exchange { request: Text, answer: Answer }
+data Exchange { id: Int, request: Text, answer: Answer }
 
-// A request's id is its index in `history`.
 type Station { state: State = State {}, history: List<Exchange> = [] }
 
 fn Station.send(edit self, id: Int, request: Str) -> Answer {
@@ -45,8 +45,9 @@ fn Station.send(edit self, id: Int, request: Str) -> Answer {
 }
 
 fn Station.ask(edit self, request: Str) -> Answer {
-  answer = @send(@history.size, request)
-  @history.push(Exchange { request, answer })
+  id = @history.size
+  answer = @send(id, request)
+  @history.push(Exchange { id, request, answer })
   answer
 }
 
@@ -69,7 +70,7 @@ fn Station.insert(edit self, edit model: Model, place: Str, step: Step, at: Int,
 fn Station.set_standing(edit self, edit model: Model, step: Step, start: Int) {
   labels = model.labels()
   stride = if step.has_backs { 1 } else { 2 }
-  named = List.filled_by(step.count, i => labels[(start + i * stride) % labels.size])
+  named = List.filled_by(step.count, i => one_of(labels, start + i * stride))
   request = "{step.verb.name} {named.join(" ")}"
   expect @ask("{request} z_p1a1") == :refused(:unknown_label)
 
@@ -90,8 +91,7 @@ fn Station.take_step(edit self, edit model: Model, step: Step) {
     return @insert(edit model, "append {model.album}", step, model.leaves.size, 0)
   }
 
-  labels = model.labels()
-  label = labels[Int(step.pick) % labels.size]
+  label = one_of(model.labels(), step.pick)
   at = model.leaves.find_where(leaf => leaf.fronts.has(label) or leaf.backs.has(label))
     else panic("the label came from a leaf")
   depth = model.leaves[at].depth
@@ -110,9 +110,8 @@ fn Station.take_step(edit self, edit model: Model, step: Step) {
       if leaf.fronts.has(label) { leaf.fronts.extend(retakes) } else { leaf.backs.extend(retakes) }
     }
     :repeat => {
-      id = Int(step.pick) % @history.size
-      earlier = copy @history[id]
-      expect @send(id, earlier.request) == earlier.answer
+      earlier = one_of(@history, step.pick)
+      expect @send(earlier.id, earlier.request) == earlier.answer
     }
     :withdraw | :reinstate => @set_standing(edit model, step, Int(step.pick))
   }
@@ -279,8 +278,8 @@ fn expect_recovery(backed_up: [Step], lost: [Step], later: [Step], edit rng: ran
   for at, model in saved { models[at].withdrawn = model.withdrawn }
   expect restored.state.catalog.label_count() == all_labels(models).size
   restored.expect_order(models)
-  for id, earlier in copy restored.history {
-    expect restored.send(id, earlier.request) == earlier.answer
+  for earlier in copy restored.history {
+    expect restored.send(earlier.id, earlier.request) == earlier.answer
   }
 
   // The steps need a request that they can repeat.
