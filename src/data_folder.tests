@@ -1,11 +1,11 @@
 // Scenes of which folders the server starts on, and of what a start that fails leaves there.
 import server/scenarios {
   kill, main_host, power_loss, read_file_bytes, remove_file, send_sigterm, set_disk_fault, start,
-  start_command, udp_connect_to, wait, wait_for, write_bytes, write_file,
+  udp_connect_to, wait, write_bytes, write_file,
 }
 import ./scene {
-  ask, files_in_folder, refused_start, refused_untouched, start_with, start_with_list,
-  with_empty_disk, with_one_label_backed_up, with_server,
+  ask, files_in_folder, launch, refused_start, refused_untouched, server_port, start_with,
+  start_with_list, wait_until_listening, with_empty_disk, with_one_label_backed_up, with_server,
 }
 
 with scenarios
@@ -84,7 +84,7 @@ test "whatever the folder has lost, the server either knows its labels or doesn'
     }
 
     write_file("data/README.txt", "This isn't the server's.")
-    server = start_command("--listen 127.0.0.1:8090 --data data")
+    server = launch("--data data")
     if server.wait_for_exit(1m) is some(code) {
       expect code is 2 | 4 and server.stdout() == ""
     } else {
@@ -101,7 +101,7 @@ test "a list leaves a damaged folder as it was" {
     write_file(path, concat(["x".repeat(64), bytes[64..]]))
     damaged = files_in_folder()
 
-    server = start_command("--listen 127.0.0.1:8090 --data data --issued list")
+    server = launch("--data data --issued list")
     expect server.wait_for_exit(1m) == 4 and server.stdout() == ""
     expect files_in_folder() == damaged
   })
@@ -117,9 +117,9 @@ test "no request is answered while the list is being saved" {
     send_sigterm()
     write_file("list", long_list.join("\n"))
     set_disk_fault(:slow(1s))
-    _ = start_command("--listen 127.0.0.1:8090 --data data --issued list")
+    _ = launch("--data data --issued list")
 
-    udp_connect_to("cam1", 8090)
+    udp_connect_to("cam1", server_port)
     var reply = List<u8>()
     while reply.is_empty() {
       reply = write_bytes("cam1", "cam1 0 position a_p3a1", 300ms).bytes()
@@ -135,7 +135,7 @@ test "a list that a full disk cut short has to be given again" {
     files = List.filled_by(20_000, i => "album-{i}_p1a1")
     write_file("list", files.join("\n"))
     main_host().edit_disk(disk => { disk.free_bytes = 1_000_000 })
-    server = start_command("--listen 127.0.0.1:8090 --data data --issued list")
+    server = launch("--data data --issued list")
     announced = List.filled_by(files.size, i => "new album album-{i}\n").sorted().join("")
     expect server.wait_for_exit(1m) == 1 and server.stdout() == announced
 
@@ -153,7 +153,7 @@ test "a list that met a disk that was already full has to be given again" {
     write_file("empty", "")
     write_file("clashing", "smith_letters_p1a1.tif")
     main_host().edit_disk(disk => { disk.max_file_size = 0 })
-    expect start_command("--listen 127.0.0.1:8090 --data data --issued list").wait_for_exit(1m) == 1
+    expect launch("--data data --issued list").wait_for_exit(1m) == 1
 
     main_host().edit_disk(disk => { disk.max_file_size = 1 << 30 })
     for options in ["", " --issued empty", " --issued clashing", ""] {
@@ -171,7 +171,7 @@ test "however the disk fails a start that has a list, the next one has the list 
   fault = each(0..5)
   with_one_label_backed_up(() => {
     write_file("list", "smith_p2a1.tif")
-    start_line = "--listen 127.0.0.1:8090 --data {if is_new { "other" } else { "data" }}"
+    start_line = "--data {if is_new { "other" } else { "data" }}"
     main_host().edit_disk(disk => match fault {
       0 => disk.max_file_size = 0
       1 => disk.free_bytes = 0
@@ -180,7 +180,7 @@ test "however the disk fails a start that has a list, the next one has the list 
       else => disk.failing_changes = [each(0..60)]
     })
 
-    first = start_command("{start_line} --issued list{if is_new { " --new" } else { "" }}")
+    first = launch("{start_line} --issued list{if is_new { " --new" } else { "" }}")
     _ = first.wait_for_exit(1m)
     first.signal(:kill)
     main_host().edit_disk(disk => {
@@ -196,7 +196,7 @@ test "however the disk fails a start that has a list, the next one has the list 
     is_out_of_reach = is_new and fault == 4 and not paths.any(path => path.starts_with("other/"))
     for option in ["", " --new"] {
       if is_out_of_reach and option == " --new" { continue }
-      server = start_command(start_line + option)
+      server = launch(start_line + option)
       if server.wait_for_exit(1m) is some(code) {
         expect code == 2
       } else {
@@ -213,7 +213,7 @@ test "a list that's refused, or whose folder is in use, doesn't hold up the next
     expect refused_start("--data data --issued list").contains("line 1 ")
 
     start([])
-    expect start_command("--listen 127.0.0.1:8091 --data data --issued list").wait_for_exit(1m) == 3
+    expect launch("--data data --issued list", port: server_port + 1).wait_for_exit(1m) == 3
     send_sigterm()
     start([])
     expect ask("cam1", 1, "append smith 1 1") == "ok smith_p2a1"
@@ -223,9 +223,9 @@ test "a list that's refused, or whose folder is in use, doesn't hold up the next
 test "a list stays saved though its start then finds the port in use" {
   with_one_label_backed_up(() => {
     write_file("list", "smith_p2a1.tif")
-    rival = start_command("--listen 127.0.0.1:8090 --data other --new")
-    wait_for(1m, () => rival.stdout().contains("listening on"))
-    server = start_command("--listen 127.0.0.1:8090 --data data --issued list")
+    rival = launch("--data other --new")
+    wait_until_listening(rival)
+    server = launch("--data data --issued list")
     expect server.wait_for_exit(1m) == 1 and server.stdout() == "added 1 label\n"
 
     rival.signal(:kill)
@@ -239,7 +239,7 @@ fn expect_list_survives_faults(is_new: Bool) {
   write_file("list", long_list.join("\n"))
   options = if is_new { "--issued list --new" } else { "--issued list" }
   printed = simulate(() => {
-    server = start_command("--listen 127.0.0.1:8090 --data data {options}")
+    server = launch("--data data {options}")
     wait(1s)
     server.signal(:kill)
     server.stdout()
@@ -247,7 +247,7 @@ fn expect_list_survives_faults(is_new: Bool) {
 
   // A start script that has no list gets in first.
   power_loss()
-  server = start_command("--listen 127.0.0.1:8090 --data data")
+  server = launch("--data data")
   if server.wait_for_exit(1s) is some(code) {
     expect code == 2 and printed is "" | "new album a\n"
   } else if ask("cam1", 0, "position a_p3a1") != "ok 3 3" {

@@ -1,11 +1,10 @@
 // Scenes of --issued. data_folder.tests has the lists that meet a crash or a disk fault.
-import server/scenarios {
-  kill, send_sigterm, set_disk_fault, start, start_command, wait_for, write_file,
-}
+import server/scenarios { kill, send_sigterm, set_disk_fault, start, wait_for, write_file }
 import ./picks { one_of }
 import ./scene {
-  ask, back_up, expect_replies, refused_start, refused_untouched, restore, start_with,
-  start_with_list, with_empty_disk, with_one_label_backed_up, with_server, with_two_leaves,
+  ask, back_up, expect_replies, launch, refused_start, refused_untouched, restore, start_with,
+  start_with_list, wait_until_listening, with_empty_disk, with_one_label_backed_up, with_server,
+  with_two_leaves,
 }
 
 with scenarios
@@ -279,8 +278,8 @@ test "names that are run together with no ending are read as one label, of anoth
     write_file("list", "smith_p1a1smith_p2a1")
     expect refused_start("--data data --issued list").contains("line 1 has an album that clashes")
 
-    server = start_command("--listen 127.0.0.1:8090 --data other --new --issued list")
-    wait_for(1m, () => server.stdout().contains("listening on"))
+    server = launch("--data other --new --issued list")
+    wait_until_listening(server)
     expect server.stdout().starts_with("new album smith_p1a1smith\nadded 1 label\nlistening on")
     expect ask("cam1", 0, "position smith_p2a1") == "error unknown_label"
   })
@@ -309,14 +308,14 @@ test "every album that a list makes is named once, in byte order, before it's sa
     send_sigterm()
     write_file("list", listed.map(album => "{album}_p2a1.tif").join("\n"))
     set_disk_fault(:slow(1s))
-    server = start_command("--listen 127.0.0.1:8090 --data data --issued list")
+    server = launch("--data data --issued list")
     announced = made.map(album => "new album {album}\n").join("")
     if not made.is_empty() {
       wait_for(1m, () => server.stdout() != "")
       expect server.stdout() == announced
     }
 
-    wait_for(1m, () => server.stdout().contains("listening on"))
+    wait_until_listening(server)
     expect server.stdout().starts_with("{announced}added ")
   })
 }

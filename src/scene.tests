@@ -1,16 +1,20 @@
 // Helpers for scenes, which are tests that run the real main on a simulated network, disk and
 // clock.
 import server/scenarios {
-  checkpoint, main_host, read_file_bytes, remove_file, send_sigterm, start, start_command,
-  udp_connect_to, wait_for, write_bytes, write_file,
+  checkpoint, HostProcess, main_host, read_file_bytes, remove_file, send_sigterm, start,
+  start_command, udp_connect_to, wait_for, write_bytes, write_file,
 }
 import ./main
 
-// ## Starting and stopping
+// ## Starting
+
+pub const server_port = 8090
+
+fn address_of(port: Int) -> Text { "127.0.0.1:{port}" }
 
 // Starts the server, or restarts it. Later starts get the same options, even those after a fault.
 pub fn start_with(options: [Text]) {
-  start(["--listen", "127.0.0.1:8090", "--data", "data"] + options)
+  start(["--listen", address_of(server_port), "--data", "data"] + options)
 }
 
 // Starts the server with a list of file names, and returns what it printed before it listened.
@@ -22,9 +26,18 @@ pub fn start_with_list(file_names: [Text], options: [Text] = []) -> Text {
   since.output().cut_text("listening on").0.trim_end()
 }
 
+// Starts a process that the test watches for itself, and returns at once.
+pub fn launch(arguments: Str, port: Int = server_port) -> HostProcess {
+  start_command("--listen {address_of(port)} {arguments}")
+}
+
+pub fn wait_until_listening(server: HostProcess) {
+  wait_for(1m, () => server.stdout().contains("listening on"))
+}
+
 // Returns the log of a start that has to exit with code 2.
 pub fn refused_start(arguments: Str) -> Text {
-  server = start_command("--listen 127.0.0.1:8090 {arguments}")
+  server = launch(arguments)
   expect server.wait_for_exit(1m) == 2 and server.stdout() == ""
   server.stderr()
 }
@@ -41,7 +54,7 @@ pub fn refused_untouched(arguments: Str) -> Text {
 
 // Sends a datagram from the named socket, and returns the reply, which is empty if none came.
 pub fn send(socket: Str, datagram: [u8]) -> Text {
-  udp_connect_to(socket, 8090)
+  udp_connect_to(socket, server_port)
   write_bytes(socket, datagram, 15s).bytes().utf8_lossy()
 }
 

@@ -4,7 +4,7 @@ import server/scenarios {
   checkpoint, kill, power_loss, send_sigterm, set_disk_fault, start, udp_connect_to, wait, wait_for,
   write_bytes,
 }
-import ./scene { ask, ask_from, send, with_server, with_two_leaves }
+import ./scene { ask, ask_from, send, server_port, with_server, with_two_leaves }
 
 with scenarios
 
@@ -66,7 +66,7 @@ test "copies of a request that arrive together issue one batch" {
 test "a copy isn't answered while the first is still being saved" {
   with_server(() => {
     set_disk_fault(:slow(5s))
-    udp_connect_to("cam1", 8090)
+    udp_connect_to("cam1", server_port)
     for _ in 0..2 {
       expect write_bytes("cam1", "cam1 1 append a 1 1", 1s).bytes().is_empty()
     }
