@@ -4,11 +4,13 @@ import server/scenarios {
   udp_connect_to, wait, write_bytes, write_file,
 }
 import ./scene {
-  ask, files_in_folder, launch, refused_start, refused_untouched, server_port, start_with,
-  start_with_list, wait_until_listening, with_empty_disk, with_one_label_backed_up, with_server,
+  ask, ask_as, expect_replies, files_in_folder, launch, refused_start, refused_untouched,
+  server_port, start_with, start_with_list, wait_until_listening, with_empty_disk,
+  with_one_label_backed_up, with_server,
 }
 
 with scenarios
+with scene.FreshIds = scene.Counter {}
 
 // ## Whether the folder holds data
 
@@ -22,13 +24,12 @@ test "the first start takes --new, and no later one does" {
 
     start_with(["--new"])
     labels = "ok smith_p1a1 smith_p1b1 smith_p2a1 smith_p2b1"
-    expect ask("cam1", 1, "append smith 2 2") == labels
+    expect ask_as("cam1", 1, "append smith 2 2") == labels
     if each(true, false) { send_sigterm() } else { kill() }
 
     expect refused_untouched("--data data --new").contains("data already holds data")
     start_with(each([], ["DATA_THERE=1"]))
-    expect ask("cam2", 1, "append smith 1 1") == "ok smith_p3a1"
-    expect ask("cam1", 1, "append smith 2 2") == labels
+    expect_replies(["append smith 1 1 => ok smith_p3a1", "cam1 1: append smith 2 2 => {labels}"])
   })
 }
 
@@ -41,7 +42,7 @@ test "--new is refused after the first start, even if no label was issued" {
 
 test "a mistyped folder is refused, and isn't created" {
   with_server(() => {
-    expect ask("cam1", 1, "append smith 1 1") == "ok smith_p1a1"
+    expect ask("append smith 1 1") == "ok smith_p1a1"
     send_sigterm()
     log = refused_start("--data dtaa")
     expect log.contains("dtaa") and log.contains("--new")
@@ -72,7 +73,7 @@ fn lose_file(path: Str, bytes_left: Size?) {
 
 test "whatever the folder has lost, the server either knows its labels or doesn't start" {
   with_server(() => {
-    expect ask("cam1", 1, "append a 1 1") == "ok a_p1a1"
+    expect ask("append a 1 1") == "ok a_p1a1"
     send_sigterm()
 
     for name in ["state.0", "state.1"] {
@@ -88,7 +89,7 @@ test "whatever the folder has lost, the server either knows its labels or doesn'
     if server.wait_for_exit(1m) is some(code) {
       expect code is 2 | 4 and server.stdout() == ""
     } else {
-      expect ask("cam2", 1, "append a 1 1") == "ok a_p2a1"
+      expect ask("append a 1 1") == "ok a_p2a1"
     }
   })
 }
@@ -143,7 +144,7 @@ test "a list that a full disk cut short has to be given again" {
     expect refused_start("--data data").contains("--issued")
     _ = start_with_list(files)
     start_with([])
-    expect ask("cam1", 1, "append album-19999 1 1") == "ok album-19999_p2a1"
+    expect ask("append album-19999 1 1") == "ok album-19999_p2a1"
   })
 }
 
@@ -161,7 +162,7 @@ test "a list that met a disk that was already full has to be given again" {
     }
 
     expect start_with_list(["smith_p2a1.tif"]) == "added 1 label"
-    expect ask("cam1", 1, "append smith 1 1") == "ok smith_p3a1"
+    expect ask("append smith 1 1") == "ok smith_p3a1"
   })
 }
 
@@ -200,7 +201,7 @@ test "however the disk fails a start that has a list, the next one has the list 
       if server.wait_for_exit(1m) is some(code) {
         expect code == 2
       } else {
-        expect ask("cam1", 0, "position smith_p2a1").starts_with("ok ")
+        expect ask("position smith_p2a1").starts_with("ok ")
         server.signal(:kill)
       }
     }
@@ -216,7 +217,7 @@ test "a list that's refused, or whose folder is in use, doesn't hold up the next
     expect launch("--data data --issued list", port: server_port + 1).wait_for_exit(1m) == 3
     send_sigterm()
     start([])
-    expect ask("cam1", 1, "append smith 1 1") == "ok smith_p2a1"
+    expect ask("append smith 1 1") == "ok smith_p2a1"
   })
 }
 
@@ -230,7 +231,7 @@ test "a list stays saved though its start then finds the port in use" {
 
     rival.signal(:kill)
     start([])
-    expect ask("cam1", 1, "append smith 1 1") == "ok smith_p3a1"
+    expect ask("append smith 1 1") == "ok smith_p3a1"
   })
 }
 
@@ -250,18 +251,17 @@ fn expect_list_survives_faults(is_new: Bool) {
   server = launch("--data data")
   if server.wait_for_exit(1s) is some(code) {
     expect code == 2 and printed is "" | "new album a\n"
-  } else if ask("cam1", 0, "position a_p3a1") != "ok 3 3" {
+  } else if ask("position a_p3a1") != "ok 3 3" {
     // The fault came before the old folder was touched, as if the list had never been given.
     expect not is_new and printed == ""
-    expect ask("cam1", 0, "position a_p1a1") == "error unknown_label"
+    expect ask("position a_p1a1") == "error unknown_label"
   }
 
   server.signal(:kill)
   _ = start_with_list(long_list, if server.stderr().contains("no data") { ["--new"] } else { [] })
   power_loss()
   start_with([])
-  expect ask("cam1", 0, "position a_p3a1") == "ok 3 3"
-  expect ask("cam1", 1, "retake a_p1a1") == "ok a_p1at10000"
+  expect_replies(["position a_p3a1 => ok 3 3", "retake a_p1a1 => ok a_p1at10000"])
 }
 
 test "whatever fails, a restored server never answers with only part of its list" {

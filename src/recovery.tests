@@ -2,71 +2,80 @@
 import server/scenarios { kill, send_sigterm, set_disk_fault, start, wait_for, write_file }
 import ./picks { one_of }
 import ./scene {
-  ask, back_up, expect_replies, launch, refused_start, refused_untouched, restore, start_with,
-  start_with_list, wait_until_listening, with_empty_disk, with_one_label_backed_up, with_server,
-  with_two_leaves,
+  ask, ask_as, back_up, expect_replies, launch, refused_start, refused_untouched, restore,
+  start_with, start_with_list, wait_until_listening, with_empty_disk, with_one_label_backed_up,
+  with_server, with_two_leaves,
 }
 
 with scenarios
+with scene.FreshIds = scene.Counter {}
 
 // ## Restoring a backup
 
 test "the labels that a backup lacks are put on record for good from their file names" {
   with_server(() => {
     first_answer = "ok smith_p1a1 smith_p1b1 smith_p2a1 smith_p2b1"
-    expect ask("cam1", 1, "append smith 2 2") == first_answer
+    expect ask_as("cam1", 1, "append smith 2 2") == first_answer
     backup = back_up()
     start([])
-    expect ask("cam1", 2, "append smith 1 2") == "ok smith_p3a1 smith_p3b1"
-    expect ask("cam1", 3, "retake smith_p1a1") == "ok smith_p1a2"
+    expect_replies([
+      "append smith 1 2 => ok smith_p3a1 smith_p3b1",
+      "retake smith_p1a1 => ok smith_p1a2",
+    ])
 
     restore(backup)
     files: List<Text> = ["smith_p3b1_raw.dng", "smith_p1a1.tif", "smith_p3a1.tif", "smith_p1a2.tif"]
     expect start_with_list(files) == "added 3 labels"
-    expect ask("cam2", 1, "append smith 1 2") == "ok smith_p4a1 smith_p4b1"
-    expect ask("cam2", 2, "retake smith_p1a1") == "ok smith_p1a3"
-    expect ask("cam2", 3, "position smith_p3b1") == "ok 6 8"
-    expect ask("cam1", 1, "append smith 2 2") == first_answer
+    expect_replies([
+      "append smith 1 2 => ok smith_p4a1 smith_p4b1",
+      "retake smith_p1a1 => ok smith_p1a3",
+      "position smith_p3b1 => ok 6 8",
+      "cam1 1: append smith 2 2 => {first_answer}",
+    ])
 
     kill()
     start_with([])
-    expect ask("cam2", 3, "position smith_p3b1") == "ok 6 8"
+    expect ask("position smith_p3b1") == "ok 6 8"
     expect start_with_list(files) == "added 0 labels"
-    expect ask("cam2", 3, "position smith_p3b1") == "ok 6 8"
+    expect ask("position smith_p3b1") == "ok 6 8"
   })
 }
 
 test "a restore forgets what was withdrawn or reinstated since the backup, whatever is listed" {
   with_two_leaves(() => {
-    expect ask("cam1", 1, "withdraw a_p1a1") == "ok 1"
+    expect ask("withdraw a_p1a1") == "ok 1"
     backup = back_up()
     start([])
-    expect ask("cam1", 2, "append a 1 1") == "ok a_p3a1"
-    expect ask("cam1", 3, "reinstate a_p1a1") == "ok 1"
-    expect ask("cam1", 4, "withdraw a_p2a1 a_p3a1") == "ok 2"
+    expect_replies([
+      "append a 1 1 => ok a_p3a1",
+      "reinstate a_p1a1 => ok 1",
+      "withdraw a_p2a1 a_p3a1 => ok 2",
+    ])
 
     // The entries of a list can be given as they are.
     restore(backup)
     expect start_with_list(["a_p1a1:1", "a_p2a1:-", "a_p3a1:-"]) == "added 1 label"
-    expect ask("cam1", 0, "list a - 9") == "ok end a_p1a1:- a_p2a1:1 a_p3a1:2"
+    expect ask("list a - 9") == "ok end a_p1a1:- a_p2a1:1 a_p3a1:2"
   })
 }
 
 test "with no backup at all, --new starts from the list" {
   with_empty_disk(() => {
     expect start_with_list(["jones_p2cp1b3.tif"], ["--new"]) == "new album jones\nadded 5 labels"
-    expect ask("cam1", 0, "position jones_p2cp1b3") == "ok 3 3"
-    expect ask("cam1", 1, "retake jones_p2cp1b1") == "ok jones_p2cp1b4"
-    expect ask("cam1", 2, "append jones 1 1") == "ok jones_p3a1"
-    expect ask("cam1", 0, "position jones_p1a1") == "error unknown_label"
+    expect_replies([
+      "position jones_p2cp1b3 => ok 3 3",
+      "retake jones_p2cp1b1 => ok jones_p2cp1b4",
+      "append jones 1 1 => ok jones_p3a1",
+      "position jones_p1a1 => error unknown_label",
+    ])
   })
 }
 
 test "listed labels can use up an album's first and last numbers, and no_room is remembered" {
   with_empty_disk(() => {
     _ = start_with_list(["smith_d00000000a1.tif", "smith_w99999999a1.tif"], ["--new"])
-    expect ask("cam1", 1, "append smith 1 1") == "error no_room"
-    expect_replies("cam2", [
+    expect_replies([
+      "cam1 1: append smith 1 1 => error no_room",
       "before smith_d00000000a1 1 1 => error no_room",
       "after smith_w99999999a1 1 1 => error no_room",
       "after smith_d00000000a1 1 1 => ok smith_d00000000p1a1",
@@ -75,17 +84,19 @@ test "listed labels can use up an album's first and last numbers, and no_room is
 
     kill()
     start_with([])
-    expect ask("cam1", 1, "append smith 1 1") == "error no_room"
-    expect ask("cam1", 1, "append jones 1 1") == "error id_in_use"
+    expect_replies([
+      "cam1 1: append smith 1 1 => error no_room",
+      "cam1 1: append jones 1 1 => error id_in_use",
+    ])
   })
 }
 
 data Work { verb: u8, pick: u8 }
 
 // Asks for labels beside those that are in `labels`, and returns the ones that it was given.
-fn do_work(station: Str, work: [Work], labels: [Text]) -> List<Text> {
+fn do_work(work: [Work], labels: [Text]) -> List<Text> {
   var given = List<Text>()
-  for id, Work { verb, pick } in work {
+  for Work { verb, pick } in work {
     label = one_of(labels + given, pick)
     requests = [
       "append a 1 2",
@@ -95,7 +106,7 @@ fn do_work(station: Str, work: [Work], labels: [Text]) -> List<Text> {
       "back {label}",
       "retake {label}",
     ]
-    reply = ask(station, id, one_of(requests, verb))
+    reply = ask(one_of(requests, verb))
     if reply == "error has_back" { continue }
     words = reply.strip_prefix("ok ") else panic("it was refused: {reply}")
     given.extend(words.words().map(word => copy word))
@@ -110,12 +121,12 @@ test "whatever a restore forgets, no label that has a file is issued again" (
   deleted: List<u8>,
 ) {
   with_server(() => {
-    expect ask("setup", 1, "append a 1 1") == "ok a_p1a1"
+    expect ask("append a 1 1") == "ok a_p1a1"
     first: List<Text> = ["a_p1a1"]
-    older = first + do_work("before", backed_up, first)
+    older = first + do_work(backed_up, first)
     backup = back_up()
     start([])
-    issued = older + do_work("lost", lost, older)
+    issued = older + do_work(lost, older)
 
     restore(backup)
     gone = deleted.map(pick => one_of(issued, pick))
@@ -127,8 +138,8 @@ test "whatever a restore forgets, no label that has a file is issued again" (
     }
 
     // The same work is the likeliest to be given the same labels.
-    for label in do_work("after", lost, older) { expect not scanned.has(label) }
-    for label in scanned { expect ask("cam1", 0, "position {label}").starts_with("ok ") }
+    for label in do_work(lost, older) { expect not scanned.has(label) }
+    for label in scanned { expect ask("position {label}").starts_with("ok ") }
   })
 }
 
@@ -144,7 +155,7 @@ test "a bad line is named, and nothing is recorded or created" {
     expect log.ends_with(refused_untouched("--data other --new --issued list"))
 
     start([])
-    expect ask("cam1", 0, "position smith_p9a1") == "error unknown_label"
+    expect ask("position smith_p9a1") == "error unknown_label"
   })
 }
 
@@ -159,7 +170,7 @@ test "a line with no label is refused before the folder is opened" {
 test "a take above 9,999 may be listed once it's on record" {
   with_empty_disk(() => {
     expect start_with_list(["a_p1as9999.tif"], ["--new"]) == "new album a\nadded 9999 labels"
-    expect ask("cam1", 1, "retake a_p1a1") == "ok a_p1at10000"
+    expect ask("retake a_p1a1") == "ok a_p1at10000"
     expect start_with_list(["a_p1at10000.tif", "a_p2a1.tif"]) == "added 1 label"
 
     send_sigterm()
@@ -173,13 +184,13 @@ test "a list can't bring in an album that clashes, and a listed album keeps its 
     write_file("list", "smith_p2_p1a1.tif\nsmith_p1a1.tif")
     expect refused_untouched("--data data --new --issued list").contains("line 2 ")
     expect start_with_list(["smith_p2_p1a1.tif"], ["--new"]) == "new album smith_p2\nadded 1 label"
-    expect ask("cam1", 1, "append smith 1 1") == "error album_clash"
+    expect ask("append smith 1 1") == "error album_clash"
 
     send_sigterm()
     write_file("list", "jones_p1a1.tif\nsmith_p1a1.tif")
     expect refused_start("--data data --issued list").contains("line 2 has an album that clashes")
     start_with([])
-    expect ask("cam1", 0, "page jones 1") == "error unknown_album"
+    expect ask("page jones 1") == "error unknown_album"
   })
 }
 
@@ -193,9 +204,9 @@ test "a line that has several names is refused" {
     expect log == refused_untouched("--data other --new --issued list")
 
     start_with([])
-    expect ask("cam1", 0, "position smith_p2a1") == "error unknown_label"
+    expect ask("position smith_p2a1") == "error unknown_label"
     expect start_with_list(names) == "added 2 labels"
-    expect ask("cam1", 1, "append smith 1 1") == "ok smith_p4a1"
+    expect ask("append smith 1 1") == "ok smith_p4a1"
   })
 }
 
@@ -206,8 +217,10 @@ test "an ending may have anything but a whole label" {
 
     names = ["smith_p2a1_raw.dng", "smith_p3a1 copy 2.jpg", "smith_p4a1_p9a1.tif", "smith_p5a1:5"]
     expect start_with_list(names.map(name => "{name}\r")) == "added 4 labels"
-    expect ask("cam1", 1, "append smith 1 1") == "ok smith_p6a1"
-    expect ask("cam1", 2, "append smith_p3a1.old_p4a1 1 1") == "error bad_arguments"
+    expect_replies([
+      "append smith 1 1 => ok smith_p6a1",
+      "append smith_p3a1.old_p4a1 1 1 => error bad_arguments",
+    ])
   })
 }
 
@@ -237,7 +250,7 @@ test "a list that has no labels is refused" {
     expect refused_untouched("--data other --new --issued list").contains("has no labels")
 
     expect start_with_list(["smith_p1a1.tif"]) == "added 0 labels"
-    expect ask("cam1", 0, "position smith_p1a1") == "ok 1 1"
+    expect ask("position smith_p1a1") == "ok 1 1"
   })
 }
 
@@ -265,7 +278,7 @@ test "a list that had a prefixed name can be mended, and its stray label withdra
     expect start_with_list(["edited_smith_p2a1.tif"]) == "new album edited_smith\nadded 1 label"
     send_sigterm()
     expect start_with_list(["smith_p2a1.tif"]) == "added 1 label"
-    expect_replies("cam1", [
+    expect_replies([
       "withdraw edited_smith_p2a1 => ok 1",
       "append smith 1 1 => ok smith_p3a1",
       "list edited_smith - 9 => ok end edited_smith_p2a1:-",
@@ -281,7 +294,7 @@ test "names that are run together with no ending are read as one label, of anoth
     server = launch("--data other --new --issued list")
     wait_until_listening(server)
     expect server.stdout().starts_with("new album smith_p1a1smith\nadded 1 label\nlistening on")
-    expect ask("cam1", 0, "position smith_p2a1") == "error unknown_label"
+    expect ask("position smith_p2a1") == "error unknown_label"
   })
 }
 
@@ -300,9 +313,9 @@ test "every album that a list makes is named once, in byte order, before it's sa
   made = similar_albums.filter(album => listed.has(album) and not known.has(album))
   with_server(() => {
     // An album is on record even if nothing in it stands.
-    for id, album in known.keys() {
-      expect ask("setup", id, "append {album} 1 1") == "ok {album}_p1a1"
-      if id % 2 == 0 { expect ask("cam1", id, "withdraw {album}_p1a1") == "ok 1" }
+    for at, album in known.keys() {
+      expect ask("append {album} 1 1") == "ok {album}_p1a1"
+      if at % 2 == 0 { expect ask("withdraw {album}_p1a1") == "ok 1" }
     }
 
     send_sigterm()

@@ -63,14 +63,37 @@ pub fn ask_from(socket: Str, station: Str, id: Int, request: Str) -> Text {
   send(socket, "{station} {id} {request}").trim_prefix("{station} {id} ").trim_end()
 }
 
-pub fn ask(station: Str, id: Int, request: Str) -> Text { ask_from(station, station, id, request) }
+// This is for a test that repeats an id, or in which several stations ask at once.
+pub fn ask_as(station: Str, id: Int, request: Str) -> Text {
+  ask_from(station, station, id, request)
+}
 
-// Each line is a request and its reply. The station has to be a new one.
-pub fn expect_replies(station: Str, lines: [Text]) {
-  for id, line in lines {
-    (request, reply) = line.cut_text(" => ")
-    expect ask(station, id, request) == reply
+pub data Counter { last: Int = 0 }
+
+fn Counter.next(edit self) -> Int {
+  @last += 1
+  @last
+}
+
+// Each file of scenes provides this.
+pub shared port FreshIds = Counter { next }
+
+// Sends a request that has a new id.
+pub fn ask(request: Str) -> Text { ask_as("anyone", FreshIds.next(), request) }
+
+// Each line is "REQUEST => REPLY", which gets a new id, or else "STATION ID: REQUEST => REPLY".
+pub fn expect_replies(lines: [Text]) {
+  for line in lines {
+    question = line.cut_text(" => ").0
+    expect "{question} => {reply_to(question)}" == line
   }
+}
+
+fn reply_to(question: Str) -> Text {
+  (header, rest) = question.cut_text(": ")
+  request = rest else return ask(question)
+  (station, id) = header.cut(' ')
+  ask_as(station, id?.to_int() else panic("{header} has no id"), request)
 }
 
 // ## Where a scene begins
@@ -87,7 +110,7 @@ pub fn with_server(scenario: fn()) {
 
 pub fn with_two_leaves(scenario: fn()) {
   with_server(() => {
-    expect ask("setup", 1, "append a 2 1") == "ok a_p1a1 a_p2a1"
+    expect ask("append a 2 1") == "ok a_p1a1 a_p2a1"
     scenario()
   })
 }
@@ -95,7 +118,7 @@ pub fn with_two_leaves(scenario: fn()) {
 // The server is stopped, and its folder has only smith_p1a1.
 pub fn with_one_label_backed_up(scenario: fn()) {
   with_server(() => {
-    expect ask("setup", 1, "append smith 1 1") == "ok smith_p1a1"
+    expect ask("append smith 1 1") == "ok smith_p1a1"
     send_sigterm()
     scenario()
   })

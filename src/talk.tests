@@ -4,38 +4,47 @@ import server/scenarios {
   checkpoint, kill, power_loss, send_sigterm, set_disk_fault, start, udp_connect_to, wait, wait_for,
   write_bytes,
 }
-import ./scene { ask, ask_from, send, server_port, with_server, with_two_leaves }
+import ./scene {
+  ask, ask_as, ask_from, expect_replies, send, server_port, with_server, with_two_leaves,
+}
 
 with scenarios
+with scene.FreshIds = scene.Counter {}
 
 // ## Requests that are sent again
 
 test "a late copy of a refused request is refused again" {
   with_server(() => {
-    expect ask("cam1", 1, "after a_p1a1 1 1") == "error unknown_label"
-    expect ask("cam1", 2, "append a 1 1") == "ok a_p1a1"
-    expect ask("cam1", 1, "after a_p1a1 1 1") == "error unknown_label"
+    expect_replies([
+      "cam1 1: after a_p1a1 1 1 => error unknown_label",
+      "cam1 2: append a 1 1 => ok a_p1a1",
+      "cam1 1: after a_p1a1 1 1 => error unknown_label",
+    ])
   })
 }
 
 test "a repeated request gets the same labels, from any address and after any time" {
   with_server(() => {
-    expect ask("cam1", 1, "append a 2 1") == "ok a_p1a1 a_p2a1"
-    expect ask("cam2", 1, "append a 1 1") == "ok a_p3a1"
+    expect_replies([
+      "cam1 1: append a 2 1 => ok a_p1a1 a_p2a1",
+      "cam2 1: append a 1 1 => ok a_p3a1",
+    ])
     power_loss()
     start([])
     scenarios.move_clock(scenarios.day * 4000)
     expect send("elsewhere", "cam1  1 append a 02 1\r\n") == "cam1 1 ok a_p1a1 a_p2a1\n"
-    expect ask("cam1", 2, "append a 1 1") == "ok a_p4a1"
+    expect ask_as("cam1", 2, "append a 1 1") == "ok a_p4a1"
   })
 }
 
 test "an id can't be used for a different request" {
   with_server(() => {
-    expect ask("cam1", 1, "append a 1 1") == "ok a_p1a1"
-    expect ask("cam1", 1, "append a 1 2") == "error id_in_use"
-    expect ask("cam1", 1, "append b 1 1") == "error id_in_use"
-    expect ask("cam1", 1, "append a 1 1") == "ok a_p1a1"
+    expect_replies([
+      "cam1 1: append a 1 1 => ok a_p1a1",
+      "cam1 1: append a 1 2 => error id_in_use",
+      "cam1 1: append b 1 1 => error id_in_use",
+      "cam1 1: append a 1 1 => ok a_p1a1",
+    ])
   })
 }
 
@@ -59,7 +68,7 @@ test "copies of a request that arrive together issue one batch" {
     })
 
     expect replies.all(reply => reply == "cam1 1 ok a_p1a1\n")
-    expect ask("cam1", 2, "append a 1 1") == "ok a_p2a1"
+    expect ask("append a 1 1") == "ok a_p2a1"
   })
 }
 
@@ -79,33 +88,33 @@ test "a copy isn't answered while the first is still being saved" {
 
 test "a label isn't issued again after a power failure or a shutdown" {
   with_server(() => {
-    expect ask("cam1", 1, "append a 1 1") == "ok a_p1a1"
+    expect ask("append a 1 1") == "ok a_p1a1"
     power_loss()
     start([])
-    expect ask("cam1", 2, "append a 1 1") == "ok a_p2a1"
+    expect ask("append a 1 1") == "ok a_p2a1"
 
     since = checkpoint()
     send_sigterm()
     expect since.exit_codes() == [0]
     start([])
-    expect ask("cam1", 3, "append a 1 1") == "ok a_p3a1"
+    expect ask("append a 1 1") == "ok a_p3a1"
   })
 }
 
 test "every kind of request gets its first answer after a restart, and issues nothing more" {
-  exchanges: List<(Text, Text)> = [
-    ("retake a_p1b1", "error unknown_label"),
-    ("back a_p1a1", "ok a_p1b1"),
-    ("back a_p1a1", "error has_back"),
-    ("retake a_p1b1", "ok a_p1b2"),
-    ("retake a_p1a1", "ok a_p1a2"),
-    ("after a_p1a2 1 1", "ok a_p1p1a1"),
-    ("before a_p1b2 1 1", "ok a_p0a1"),
-    ("inside a_p1b1 1 2", "ok a_p1cp1a1 a_p1cp1b1"),
+  exchanges: List<Text> = [
+    "cam1 0: retake a_p1b1 => error unknown_label",
+    "cam1 1: back a_p1a1 => ok a_p1b1",
+    "cam1 2: back a_p1a1 => error has_back",
+    "cam1 3: retake a_p1b1 => ok a_p1b2",
+    "cam1 4: retake a_p1a1 => ok a_p1a2",
+    "cam1 5: after a_p1a2 1 1 => ok a_p1p1a1",
+    "cam1 6: before a_p1b2 1 1 => ok a_p0a1",
+    "cam1 7: inside a_p1b1 1 2 => ok a_p1cp1a1 a_p1cp1b1",
   ]
 
   with_two_leaves(() => {
-    for id, (request, reply) in exchanges { expect ask("cam1", id, request) == reply }
+    expect_replies(exchanges)
 
     match each(0..3) {
       0 => kill()
@@ -114,10 +123,12 @@ test "every kind of request gets its first answer after a restart, and issues no
     }
 
     start([])
-    for id, (request, reply) in exchanges { expect ask("cam1", id, request) == reply }
-    expect ask("cam2", 0, "position a_p2a1") == "ok 7 7"
-    expect ask("cam2", 1, "retake a_p1a1") == "ok a_p1a3"
-    expect ask("cam2", 2, "retake a_p1b1") == "ok a_p1b3"
+    expect_replies(exchanges)
+    expect_replies([
+      "position a_p2a1 => ok 7 7",
+      "retake a_p1a1 => ok a_p1a3",
+      "retake a_p1b1 => ok a_p1b3",
+    ])
   })
 }
 
@@ -125,7 +136,7 @@ test "a shutdown waits for a request that has begun" {
   with_server(() => {
     set_disk_fault(:slow(1s))
     (reply, _) = tasks.all(
-      () => ask("cam1", 1, "append a 1 1"),
+      () => ask("append a 1 1"),
       () => {
         wait(100ms)
         send_sigterm()
@@ -137,12 +148,11 @@ test "a shutdown waits for a request that has begun" {
 
 test "a full disk refuses new labels, and still repeats old ones" {
   with_server(() => {
-    expect ask("cam1", 1, "append a 1 1") == "ok a_p1a1"
+    expect ask_as("cam1", 1, "append a 1 1") == "ok a_p1a1"
     set_disk_fault(:full)
-    expect ask("cam1", 2, "append a 1 1") == "error full"
-    expect ask("cam1", 1, "append a 1 1") == "ok a_p1a1"
+    expect_replies(["cam1 2: append a 1 1 => error full", "cam1 1: append a 1 1 => ok a_p1a1"])
     set_disk_fault(:ok)
-    expect ask("cam1", 2, "append a 1 1") == "ok a_p2a1"
+    expect ask_as("cam1", 2, "append a 1 1") == "ok a_p2a1"
   })
 }
 
@@ -152,13 +162,13 @@ test "a full disk refuses new labels, and still repeats old ones" {
 // last. `replies` is what the four would get if they asked in turn and nothing failed. The test
 // runs many times, with a crash, a power loss, a full disk or a failed sync at each step.
 fn expect_survives_faults(request: Str, replies: [Text], replay: Str = "") {
-  heard = simulate(replay: replay, () => tasks.map_index(2, i => ask("cam{i}", 1, request)))
+  heard = simulate(replay: replay, () => tasks.map_index(2, i => ask_as("cam{i}", 1, request)))
 
   // A server that crashed may still be starting, and a datagram that's sent meanwhile is lost.
-  wait_for(1m, () => ask("probe", 0, "position z_p1a1") == "error unknown_label")
+  wait_for(1m, () => ask_as("probe", 0, "position z_p1a1") == "error unknown_label")
 
   // Another station gets in first, and would take any labels that had been forgotten.
-  other = ask("cam2", 1, request)
+  other = ask_as("cam2", 1, request)
   power_loss()
   start([])
 
@@ -169,8 +179,8 @@ fn expect_survives_faults(request: Str, replies: [Text], replay: Str = "") {
   }
 
   expect (retried + [other]).sorted() == replies[..3].sorted()
-  expect ask("cam2", 1, request) == other
-  expect ask("cam3", 1, request) == replies[3]
+  expect ask_as("cam2", 1, request) == other
+  expect ask_as("cam3", 1, request) == replies[3]
 }
 
 test "whatever fails, labels that were sent are kept, and asking again issues no others" {
@@ -228,22 +238,22 @@ test "whatever fails, a withdrawal or a reinstatement takes effect whole, and on
   (verb, opposite) = each(("withdraw", "reinstate"), ("reinstate", "withdraw"))
   labels = "a_p1a1 a_p2a2 a_p2a1"
   with_two_leaves(() => {
-    expect ask("setup", 2, "retake a_p2a1") == "ok a_p2a2"
-    expect ask("setup", 3, "{opposite} {labels}").starts_with("ok ")
+    expect ask("retake a_p2a1") == "ok a_p2a2"
+    expect ask("{opposite} {labels}").starts_with("ok ")
     standing = "ok end a_p1a1:1 a_p2a1:2 a_p2a2:2"
     withdrawn = "ok end a_p1a1:- a_p2a1:- a_p2a2:-"
     (undone, done) = if verb == "withdraw" { (standing, withdrawn) } else { (withdrawn, standing) }
 
-    heard = simulate(() => ask("cam1", 1, "{verb} {labels}"))
+    heard = simulate(() => ask_as("cam1", 1, "{verb} {labels}"))
     power_loss()
     start([])
-    was_saved = ask("cam2", 0, "list a - 9") == done
+    was_saved = ask("list a - 9") == done
     expect (was_saved and heard == "ok 3") or heard is "" | "error full" | "error unavailable"
 
     // Another station undoes it, so the request would show if it took effect a second time.
-    expect ask("cam2", 1, "{opposite} {labels}") == if was_saved { "ok 3" } else { "ok 0" }
+    expect ask_as("cam2", 1, "{opposite} {labels}") == if was_saved { "ok 3" } else { "ok 0" }
     expect ask_from("retry", "cam1", 1, "{verb} {labels}") == "ok 3"
-    expect ask("cam2", 0, "list a - 9") == if was_saved { undone } else { done }
+    expect ask("list a - 9") == if was_saved { undone } else { done }
   })
 }
 
@@ -281,8 +291,8 @@ test "whatever fails, a copy or a query never shows labels that weren't kept" {
     // Another station gets in first, and would take the label if it had been forgotten.
     power_loss()
     start([])
-    other = ask("cam2", 1, "append a 1 1")
-    retried = ask("cam1", 1, "append a 1 1")
+    other = ask_as("cam2", 1, "append a 1 1")
+    retried = ask_as("cam1", 1, "append a 1 1")
     expect [other, retried].sorted() == ["ok a_p3a1", "ok a_p4a1"]
 
     for reply in heard[..2] {
