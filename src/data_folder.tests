@@ -110,6 +110,34 @@ test "a list leaves a damaged folder as it was" {
 
 // ## A start that fails while it has a list
 
+// Some disks refuse every write, and others begin to fail at any step of a start.
+type DiskTrouble =
+  | no_file_may_grow
+  | no_space_left
+  | reports_full
+  | syncs_begin_to_fail
+  | one_change_fails
+
+fn break_disk(trouble: DiskTrouble) {
+  main_host().edit_disk(disk => match trouble {
+    :no_file_may_grow => disk.max_file_size = 0
+    :no_space_left => disk.free_bytes = 0
+    :reports_full => disk.fullness = each(:full, :filling)
+    :syncs_begin_to_fail => disk.syncs_before_failure = each(0..30)
+    :one_change_fails => disk.failing_changes = [each(0..60)]
+  })
+}
+
+fn mend_disk() {
+  main_host().edit_disk(disk => {
+    disk.max_file_size = 1 << 30
+    disk.free_bytes = 1_000_000_000
+    disk.fullness = :not_full
+    disk.syncs_before_failure = none
+    disk.failing_changes = []
+  })
+}
+
 // This takes two changes to save. With all of it on record, its last label is page 3 of 3.
 const long_list: List<Text> = ["a_p1as9999.tif", "a_p2a2.tif", "a_p3a1.tif"]
 
@@ -140,7 +168,7 @@ test "a list that a full disk cut short has to be given again" {
     announced = List.filled_by(files.size, i => "new album album-{i}\n").sorted().join("")
     expect server.wait_for_exit(1m) == 1 and server.stdout() == announced
 
-    main_host().edit_disk(disk => { disk.free_bytes = 1_000_000_000 })
+    mend_disk()
     expect refused_start("--data data").contains("--issued")
     _ = start_with_list(files)
     start_with([])
@@ -153,10 +181,10 @@ test "a list that met a disk that was already full has to be given again" {
     write_file("list", "smith_p2a1.tif")
     write_file("empty", "")
     write_file("clashing", "smith_letters_p1a1.tif")
-    main_host().edit_disk(disk => { disk.max_file_size = 0 })
+    break_disk(:no_file_may_grow)
     expect launch("--data data --issued list").wait_for_exit(1m) == 1
 
-    main_host().edit_disk(disk => { disk.max_file_size = 1 << 30 })
+    mend_disk()
     for options in ["", " --issued empty", " --issued clashing", ""] {
       _ = refused_start("--data data{options}")
     }
@@ -166,38 +194,24 @@ test "a list that met a disk that was already full has to be given again" {
   })
 }
 
-// Some disks refuse every write, and others begin to fail at any step of a start.
 test "however the disk fails a start that has a list, the next one has the list or refuses" {
-  is_new = each(false, true)
-  fault = each(0..5)
+  (folder, is_new) = each(("data", false), ("other", true))
+  trouble = each(DiskTrouble.all)
   with_one_label_backed_up(() => {
     write_file("list", "smith_p2a1.tif")
-    start_line = "--data {if is_new { "other" } else { "data" }}"
-    main_host().edit_disk(disk => match fault {
-      0 => disk.max_file_size = 0
-      1 => disk.free_bytes = 0
-      2 => disk.fullness = each(:full, :filling)
-      3 => disk.syncs_before_failure = each(0..30)
-      else => disk.failing_changes = [each(0..60)]
-    })
-
-    first = launch("{start_line} --issued list{if is_new { " --new" } else { "" }}")
+    break_disk(trouble)
+    first = launch("--data {folder} --issued list{if is_new { " --new" } else { "" }}")
     _ = first.wait_for_exit(1m)
     first.signal(:kill)
-    main_host().edit_disk(disk => {
-      disk.max_file_size = 1 << 30
-      disk.free_bytes = 1_000_000_000
-      disk.fullness = :not_full
-      disk.syncs_before_failure = none
-      disk.failing_changes = []
-    })
+    mend_disk()
 
     // If a new folder or its first file couldn't be made, there's nowhere to remember the list.
     paths = main_host().edit_disk(disk => disk.files.keys())
-    is_out_of_reach = is_new and fault == 4 and not paths.any(path => path.starts_with("other/"))
+    is_out_of_reach =
+      is_new and trouble is :one_change_fails and not paths.any(path => path.starts_with("other/"))
     for option in ["", " --new"] {
       if is_out_of_reach and option == " --new" { continue }
-      server = launch(start_line + option)
+      server = launch("--data {folder}{option}")
       if server.wait_for_exit(1m) is some(code) {
         expect code == 2
       } else {
