@@ -2,6 +2,8 @@
 import atexit
 import itertools
 import os
+import re
+import resource
 import socket
 import subprocess
 import time
@@ -9,18 +11,61 @@ import time
 ADDRESS = ("127.0.0.1", int(os.environ["PORT"]))
 
 
-def launch(data, *options, port=ADDRESS[1], program=None, **settings):
+def forbid_files_to_grow():
+    resource.setrlimit(resource.RLIMIT_FSIZE, (0, 0))
+
+
+# Returns at once. `settings` are environment variables.
+def launch(data, *options, port=ADDRESS[1], program=None, is_disk_full=False, **settings):
     program = program or os.environ["PROGRAM"]
-    command = [program, "--listen", f"127.0.0.1:{port}", "--data", data, *options]
-    server = subprocess.Popen(command, stdout=subprocess.PIPE, env=os.environ | settings)
+    server = subprocess.Popen(
+        [program, "--listen", f"127.0.0.1:{port}", "--data", data, *options],
+        stdout=subprocess.PIPE,
+        stderr=subprocess.PIPE if is_disk_full else None,  # The script's own may be a file.
+        preexec_fn=forbid_files_to_grow if is_disk_full else None,
+        env=os.environ | settings,
+        text=True,
+    )
     atexit.register(server.kill)
     return server
 
 
 def start(data, *options, **settings):
     server = launch(data, *options, **settings)
-    assert server.stdout.readline().startswith(b"listening on")
+    expect_listening(server)
     return server
+
+
+# Returns the server, the new albums that it named, and how many labels it added.
+def start_with_list(data, list_file, *options, **settings):
+    server = launch(data, "--issued", list_file, *options, **settings)
+    new_albums, line = read_new_albums(server)
+    added = int(line.split()[1])
+    assert line == ("added 1 label\n" if added == 1 else f"added {added} labels\n")
+    expect_listening(server)
+    return server, new_albums, added
+
+
+# Also returns the line that follows them, which is empty if the server has exited.
+def read_new_albums(server):
+    albums = []
+    while named := re.fullmatch(r"new album (.*)\n", line := server.stdout.readline()):
+        albums.append(named[1])
+    return albums, line
+
+
+def expect_listening(server):
+    assert server.stdout.readline().startswith("listening on")
+
+
+def stop(server, seconds=30):
+    server.terminate()
+    assert server.wait(seconds) == 0
+
+
+def kill(server):
+    server.kill()
+    server.wait()
 
 
 class Station:

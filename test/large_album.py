@@ -8,7 +8,7 @@ import time
 from concurrent.futures import ThreadPoolExecutor
 from pathlib import Path
 
-from harness import Station, entries_of, launch, start
+from harness import Station, entries_of, kill, start, start_with_list, stop
 
 station = Station("lead")
 
@@ -16,15 +16,11 @@ station = Station("lead")
 # Returns the labels of the album `big`.
 def write_folder():
     Path("list").write_text("takes_p1a1\ntakes_p2as9999")
-    server = launch("data", "--new", "--issued", "list", program=os.environ.get("EARLIER_PROGRAM"))
-    line = server.stdout.readline()
-    if line == b"new album takes\n":  # An earlier build may not print this.
-        line = server.stdout.readline()
-    assert line == b"added 10000 labels\n"
-    assert server.stdout.readline().startswith(b"listening on")
+    program = os.environ.get("EARLIER_PROGRAM")
+    server, new_albums, added = start_with_list("data", "list", "--new", program=program)
+    assert new_albums in (["takes"], []) and added == 10_000  # An earlier build may not name it.
     labels = [label for _ in range(2500) for label in station.ask("append big 100 2")]
-    server.terminate()
-    assert server.wait(60) == 0
+    stop(server, 60)
     return labels
 
 
@@ -86,9 +82,7 @@ for request, before in times_before.items():
     assert after < 3 * before, request
 expect_last_state()
 
-server.kill()
-server.wait()
+kill(server)
 server = start("data")
 expect_last_state()
-server.terminate()
-assert server.wait(60) == 0
+stop(server, 60)

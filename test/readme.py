@@ -10,7 +10,7 @@ import subprocess
 import threading
 from pathlib import Path
 
-from harness import ADDRESS, Station, launch, start
+from harness import ADDRESS, Station, launch, start, start_with_list, stop
 
 README = (Path(__file__).parent.parent / "README.md").read_text()
 
@@ -49,11 +49,6 @@ def scan(folder, *labels):
         Path(folder, f"{label}.tif").touch()
 
 
-def stop(server):
-    server.terminate()
-    assert server.wait(30) == 0
-
-
 # Moves a file or a folder away, and leaves a link to it.
 def replace_with_link(path):
     Path(path).symlink_to(Path(path).rename("elsewhere").absolute())
@@ -67,9 +62,8 @@ def a_restore_and_a_check_follow_links(link):
     assert Shell().run(LIST_SCANS) == (0, [], "")
     stop(server)
 
-    restored = launch("data", "--issued", "issued.txt")
-    assert restored.stdout.readline() == b"added 1 label\n"
-    assert restored.stdout.readline().startswith(b"listening on")
+    restored, new_albums, added = start_with_list("data", "issued.txt")
+    assert (new_albums, added) == ([], 1)
     assert Shell().check("smith") == (0, [], "")
     stop(restored)
 
@@ -82,14 +76,12 @@ def a_restore_never_skips_a_broken_link(link):
     Shell().run(LIST_SCANS)
     stop(server)
 
-    restored = launch("data", "--issued", "issued.txt")
     if link.endswith(".tif"):
-        assert restored.stdout.readline() == b"new album smith\n"
-        assert restored.stdout.readline() == b"added 2 labels\n"
-        assert restored.stdout.readline().startswith(b"listening on")
+        restored, new_albums, added = start_with_list("data", "issued.txt")
+        assert (new_albums, added) == (["smith"], 2)
         stop(restored)
     else:
-        assert restored.wait(30) == 2
+        assert launch("data", "--issued", "issued.txt").wait(30) == 2
 
 
 def has_failed(result):

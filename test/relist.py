@@ -5,7 +5,7 @@ import random
 import time
 from pathlib import Path
 
-from harness import Station, launch, start
+from harness import Station, kill, launch, read_new_albums, start, start_with_list, stop
 
 rng = random.Random(1)
 albums = ["smith", "smith-2", "abc", "0", "x" * 40, "1987.12.3", "smith_2004_17", "x" + "_" * 39]
@@ -38,26 +38,6 @@ def replies_to(requests):
     return [station.send(id, request) for id, request in enumerate(requests)]
 
 
-def announcement(names):
-    return "".join(f"new album {name}\n" for name in sorted(names)).encode()
-
-
-# Returns the server, what it printed ahead of its count, and how many labels it added.
-def start_with_list(data, *options):
-    server = launch(data, "--issued", "list", *options)
-    announced = b""
-    while (line := server.stdout.readline()).startswith(b"new album "):
-        announced += line
-    [verb, added, _] = line.split()
-    assert verb == b"added" and server.stdout.readline().startswith(b"listening on")
-    return server, announced, int(added)
-
-
-def stop(server):
-    server.terminate()
-    assert server.wait(60) == 0
-
-
 original = start("original", "--new")
 labels = issue_labels(500_000)
 lookups = [f"{verb} {it}" for it in rng.sample(labels, 2000) for verb in ["position", "neighbors"]]
@@ -65,7 +45,7 @@ lookups += [f"list {it.rsplit('_', 1)[0]} {it} 5" for it in rng.sample(labels, 5
 lookups += [f"page {rng.choice(albums)} {rng.randrange(100_000)}" for _ in range(500)]
 requests = lookups + [random_request(labels) for _ in range(1000)] + lookups
 expected = replies_to(requests)
-stop(original)
+stop(original, 60)
 
 rng.shuffle(labels)
 names = [label + rng.choice(["", ".tif", "_raw.dng"]) for label in labels]
@@ -76,26 +56,24 @@ assert launch("whole", "--new", "--issued", "list").wait(10) == 2
 
 Path("list").write_text("\r\n".join(names))
 
-server, announced, added = start_with_list("whole", "--new")
-listed_albums = {label.rsplit("_", 1)[0] for label in labels}
-assert announced == announcement(listed_albums) and added == len(labels)
+server, new_albums, added = start_with_list("whole", "list", "--new")
+listed_albums = sorted({label.rsplit("_", 1)[0] for label in labels})
+assert new_albums == listed_albums and added == len(labels)
 assert replies_to(requests) == expected
-stop(server)
+stop(server, 60)
 
 # This one is killed once part of the list is on disk.
 server = launch("cut", "--new", "--issued", "list")
 while sum(file.stat().st_size for file in Path("cut").glob("state.[01]")) < 8 << 20:
     assert server.poll() is None
     time.sleep(0.005)
-server.kill()
-server.wait()
-assert server.stdout.read() == announcement(listed_albums)
+kill(server)
+assert read_new_albums(server) == (listed_albums, "")
 assert launch("cut").wait(60) == 2
 
-server, _, added = start_with_list("cut")
+server, _, added = start_with_list("cut", "list")
 assert 0 < added < len(labels)
-server.kill()
-server.wait()
+kill(server)
 server = start("cut")
 assert replies_to(requests) == expected
-stop(server)
+stop(server, 60)

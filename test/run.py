@@ -6,7 +6,7 @@ import random
 import subprocess
 from concurrent.futures import ThreadPoolExecutor
 
-from harness import ADDRESS, Station, launch, start, walk
+from harness import ADDRESS, Station, kill, launch, start, stop, walk
 
 
 # Returns the server that replaced the one that was killed.
@@ -22,8 +22,7 @@ def stations_share_a_gap_through_a_kill(server):
         for id in range(25):
             batches.append(station.send(id, f"{place} 5 2"))
             if number == 0 and id == 10:
-                server.kill()
-                server.wait()
+                kill(server)
                 server = start("data")
         assert batches == [station.send(id, f"{place} 5 2") for id in range(25)]
         assert all(batch[0] == "ok" for batch in batches)
@@ -88,5 +87,4 @@ running = stations_share_a_gap_through_a_kill(start("data", "--new"))
 real_tools_sort_file_names_in_reading_order()
 the_largest_reply_arrives()
 a_second_server_cannot_issue_the_same_labels()
-running.terminate()
-assert running.wait(30) == 0
+stop(running)

@@ -3,13 +3,11 @@
 # outlive every version. earlier-builds/record.py made them.
 import json
 import os
-import resource
 import shutil
-import subprocess
 import tarfile
 from pathlib import Path
 
-from harness import ADDRESS, Station, entries_of, launch, start, walk
+from harness import Station, entries_of, kill, launch, start, start_with_list, stop, walk
 
 
 def every_request_gets_its_old_reply(exchanges):
@@ -69,26 +67,15 @@ def new_labels_fit_among_the_old(album, issued):
 
 # An earlier build's folder may have to be written to before it can even be opened.
 def a_full_disk_does_not_lose_a_list(data):
-    def exit_code_when_full(*options):
-        command = [os.environ["PROGRAM"], "--listen", f"127.0.0.1:{ADDRESS[1]}", "--data", data]
-        return subprocess.run(
-            [*command, *options],
-            preexec_fn=lambda: resource.setrlimit(resource.RLIMIT_FSIZE, (0, 0)),
-            capture_output=True,
-            timeout=30,
-        ).returncode
-
     Path("list").write_text("smith_t10000a1.tif")
-    assert exit_code_when_full("--issued", "list") == 1
-    assert exit_code_when_full() == 2
+    assert launch(data, "--issued", "list", is_disk_full=True).wait(30) == 1
+    assert launch(data, is_disk_full=True).wait(30) == 2
     assert launch(data).wait(30) == 2
 
-    server = launch(data, "--issued", "list")
-    assert server.stdout.readline() == b"added 1 label\n"
-    assert server.stdout.readline().startswith(b"listening on")
+    server, new_albums, added = start_with_list(data, "list")
+    assert (new_albums, added) == ([], 1)
     assert Station("restored").ask("append smith 1 1") == ["smith_t10001a1"]
-    server.terminate()
-    assert server.wait(30) == 0
+    stop(server)
 
 
 archives = sorted(Path(__file__).parent.glob("earlier-builds/*.tar.xz"))
@@ -114,20 +101,16 @@ for path in archives:
     old_labels_can_be_withdrawn("smith", issued)
 
     # The folder now has both builds' writes.
-    server.kill()
-    server.wait()
+    kill(server)
     server = start(data, DATA_THERE="1")
     every_request_gets_its_old_reply(commands)
     withdrawn = [it for it in entries_of(Station("lister"), "smith") if it.endswith(":-")]
     assert withdrawn == [f"{it}:-" for it in sorted(issued) if it.startswith("smith_")]
-    server.terminate()
-    assert server.wait(30) == 0
+    stop(server)
 
     # Every label that the earlier build issued can be listed, and is found to be on record.
     Path("list").write_text("\n".join(issued))
-    server = launch(data, "--issued", "list")
-    assert server.stdout.readline() == b"added 0 labels\n"
-    assert server.stdout.readline().startswith(b"listening on")
+    server, new_albums, added = start_with_list(data, "list")
+    assert (new_albums, added) == ([], 0)
     every_request_gets_its_old_reply(commands)
-    server.terminate()
-    assert server.wait(30) == 0
+    stop(server)

@@ -12,7 +12,7 @@ import time
 from pathlib import Path
 
 sys.path.insert(0, str(Path(__file__).parent.parent))
-from harness import Station, start
+from harness import Station, start, stop
 
 station, exchanges = Station("old"), []
 
@@ -97,8 +97,7 @@ with tempfile.TemporaryDirectory() as temporary, tarfile.open(sys.argv[1], "x:xz
     label_an_album("1987.12.3")
     withdraw_from_an_album("jones_2004_17")
     assert ask("append smith_p2 1 1") == ["album_clash"]
-    server.terminate()
-    assert server.wait(30) == 0
+    stop(server)
 
     (folder / "exchanges.json").write_text(json.dumps(exchanges))
     for name in ["data", "exchanges.json"]:
