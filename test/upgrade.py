@@ -2,12 +2,30 @@
 # Opens the data folders that earlier builds wrote, since labels and remembered answers have to
 # outlive every version. earlier-builds/record.py made them.
 import json
-import os
 import shutil
 import tarfile
 from pathlib import Path
 
 from harness import Station, entries_of, kill, launch, start, start_with_list, stop, walk
+
+
+# Unpacks an archive. `commands` are its exchanges that were saved, and `issued` has their labels.
+class EarlierBuild:
+    def __init__(self, path):
+        with tarfile.open(path) as archive:
+            archive.extractall(path.name)
+        self.data = f"{path.name}/data"
+        self.exchanges = json.loads(Path(path.name, "exchanges.json").read_text())
+        self.commands = without(self.exchanges, "position", "neighbors", "page", "list")
+        replies = [it["reply"] for it in without(self.commands, "withdraw", "reinstate")]
+        self.issued = [label for reply in replies if reply[0] == "ok" for label in reply[1:]]
+
+    def labels_of(self, album):
+        return sorted(label for label in self.issued if label.startswith(f"{album}_"))
+
+
+def without(exchanges, *verbs):
+    return [it for it in exchanges if it["request"].split()[0] not in verbs]
 
 
 def every_request_gets_its_old_reply(exchanges):
@@ -16,30 +34,31 @@ def every_request_gets_its_old_reply(exchanges):
         assert station.send(exchange["id"], exchange["request"]) == exchange["reply"], exchange
 
 
-def without(exchanges, *verbs):
-    return [it for it in exchanges if it["request"].split()[0] not in verbs]
-
-
 # Nothing was withdrawn from this album, so each original begins a page.
-def every_label_stands(album, issued):
+def every_label_stands(build, album):
     expected, page = [], 0
-    for label in sorted(label for label in issued if label.startswith(f"{album}_")):
+    for label in build.labels_of(album):
         page += label.endswith(("a1", "b1"))
         expected.append(f"{label}:{page}")
     assert entries_of(Station("lister"), album) == expected
 
 
-def old_labels_can_be_withdrawn(album, issued):
+def old_labels_can_be_withdrawn(build, album):
     station = Station(f"withdrawer-{album}")
-    for label in issued:
+    for label in build.issued:
         if label.startswith(f"{album}_"):
             assert station.ask(f"withdraw {label}") == ["1"]
 
 
+def just_the_old_labels_are_withdrawn(build, album):
+    withdrawn = [it for it in entries_of(Station("lister"), album) if it.endswith(":-")]
+    assert withdrawn == [f"{label}:-" for label in build.labels_of(album)]
+
+
 # A later build may choose other labels than the earlier one would have, if they sort as they should.
-def new_labels_fit_among_the_old(album, issued):
+def new_labels_fit_among_the_old(build, album):
     station = Station(f"new-{album}")
-    labels = sorted(label for label in issued if label.startswith(f"{album}_"))
+    labels = build.labels_of(album)
 
     def add(request, at):
         labels[at:at] = station.ask(request)
@@ -65,8 +84,13 @@ def new_labels_fit_among_the_old(album, issued):
     assert walk(station, labels[0]) == [label for label in labels if label.endswith("a1")]
 
 
+def the_folder_is_known_to_hold_data(build):
+    assert launch(build.data, "--new").wait(30) == 2
+
+
 # An earlier build's folder may have to be written to before it can even be opened.
-def a_full_disk_does_not_lose_a_list(data):
+def a_full_disk_does_not_lose_a_list(build):
+    data = shutil.copytree(build.data, f"{build.data}-restored")
     Path("list").write_text("smith_t10000a1.tif")
     assert launch(data, "--issued", "list", is_disk_full=True).wait(30) == 1
     assert launch(data, is_disk_full=True).wait(30) == 2
@@ -78,39 +102,42 @@ def a_full_disk_does_not_lose_a_list(data):
     stop(server)
 
 
+# The lookups come out the same only if no label is lost, and the repeats issue no more.
+def nothing_is_lost_or_issued_again(build):
+    every_request_gets_its_old_reply(build.commands + build.exchanges)
+
+
+def the_old_albums_take_new_work(build):
+    server = start(build.data)
+    nothing_is_lost_or_issued_again(build)
+    for album in ["smith", "smith-2"]:
+        every_label_stands(build, album)
+        new_labels_fit_among_the_old(build, album)
+    old_labels_can_be_withdrawn(build, "smith")
+    kill(server)
+
+
+def both_builds_writes_outlive_the_kill(build):
+    server = start(build.data, DATA_THERE="1")
+    every_request_gets_its_old_reply(build.commands)
+    just_the_old_labels_are_withdrawn(build, "smith")
+    stop(server)
+
+
+def a_list_finds_every_old_label_on_record(build):
+    Path("list").write_text("\n".join(build.issued))
+    server, new_albums, added = start_with_list(build.data, "list")
+    assert (new_albums, added) == ([], 0)
+    every_request_gets_its_old_reply(build.commands)
+    stop(server)
+
+
 archives = sorted(Path(__file__).parent.glob("earlier-builds/*.tar.xz"))
 assert archives
-for path in archives:
-    with tarfile.open(path) as archive:
-        archive.extractall(path.name)
-    data = os.path.join(path.name, "data")
-    exchanges = json.loads(Path(path.name, "exchanges.json").read_text())
-    commands = without(exchanges, "position", "neighbors", "page", "list")
-    replies = [it["reply"] for it in without(commands, "withdraw", "reinstate")]
-    issued = [label for reply in replies if reply[0] == "ok" for label in reply[1:]]
-
-    assert launch(data, "--new").wait(30) == 2
-    a_full_disk_does_not_lose_a_list(shutil.copytree(data, f"{data}-restored"))
-
-    # The lookups come out the same only if no label is lost, and the repeats issue no more.
-    server = start(data)
-    every_request_gets_its_old_reply(commands + exchanges)
-    for album in ["smith", "smith-2"]:
-        every_label_stands(album, issued)
-        new_labels_fit_among_the_old(album, issued)
-    old_labels_can_be_withdrawn("smith", issued)
-
-    # The folder now has both builds' writes.
-    kill(server)
-    server = start(data, DATA_THERE="1")
-    every_request_gets_its_old_reply(commands)
-    withdrawn = [it for it in entries_of(Station("lister"), "smith") if it.endswith(":-")]
-    assert withdrawn == [f"{it}:-" for it in sorted(issued) if it.startswith("smith_")]
-    stop(server)
-
-    # Every label that the earlier build issued can be listed, and is found to be on record.
-    Path("list").write_text("\n".join(issued))
-    server, new_albums, added = start_with_list(data, "list")
-    assert (new_albums, added) == ([], 0)
-    every_request_gets_its_old_reply(commands)
-    stop(server)
+for build in map(EarlierBuild, archives):
+    # Each check finds the folder as the one before left it.
+    the_folder_is_known_to_hold_data(build)
+    a_full_disk_does_not_lose_a_list(build)
+    the_old_albums_take_new_work(build)
+    both_builds_writes_outlive_the_kill(build)
+    a_list_finds_every_old_label_on_record(build)
