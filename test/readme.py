@@ -21,7 +21,11 @@ def commands_under(heading):
     return "".join(line[4:] + "\n" for line in section.splitlines() if line.startswith("    "))
 
 
-ASK = commands_under("Running it").split("# every later one\n")[1].split("ask cam1 1 ")[0]
+# Returns a function's definition, from its name to the bracket that begins a line.
+def shell_function(name):
+    return re.search(rf"^    {name}\(\) .*?^    [)}}]\n", README, re.MULTILINE | re.DOTALL)[0]
+
+
 CHECK = commands_under("Checking a folder of scans")
 [LIST_SCANS] = re.findall(r"`(find [^`]* > issued.txt)`", README)
 
@@ -30,7 +34,7 @@ CHECK = commands_under("Checking a folder of scans")
 class Shell:
     def __init__(self, port=ADDRESS[1]):
         self.bash = subprocess.Popen("bash", stdin=subprocess.PIPE, stdout=subprocess.PIPE, text=True)
-        assert self.run(ASK.replace("7400", str(port))) == (0, [], "")
+        assert self.run(shell_function("ask").replace("7400", str(port))) == (0, [], "")
 
     # Returns the exit code, the lines of output, and the errors.
     def run(self, commands):
@@ -54,7 +58,18 @@ def replace_with_link(path):
     Path(path).symlink_to(Path(path).rename("elsewhere").absolute())
 
 
-def a_restore_and_a_check_follow_links(link):
+# Each of the example's requests has its reply beside it, in a comment.
+def the_example_gives_the_replies_that_it_shows(server):
+    commands = commands_under("Running it")
+    first_start = re.search(r"^tmp/main [^#\n]*", commands, re.MULTILINE)[0]
+    assert first_start.replace("7400", str(ADDRESS[1])).split()[1:] == server.args[1:]
+
+    requests = [line for line in commands.splitlines() if line.startswith("ask ")]
+    replies = [request.split(" # ")[1] for request in requests]
+    assert requests and Shell().run("\n".join(requests)) == (0, replies, "")
+
+
+def a_restore_and_a_check_follow_links(server, link):
     Station("cam1").ask("append smith 1 1")
     scan("scans", "smith_p1a1")
     scan("scans/box", "smith_p2a1")
@@ -68,7 +83,7 @@ def a_restore_and_a_check_follow_links(link):
     stop(restored)
 
 
-def a_restore_never_skips_a_broken_link(link):
+def a_restore_never_skips_a_broken_link(server, link):
     scan("scans", "smith_p1a1")
     scan("scans/box", "smith_p2a1")
     replace_with_link(link)
@@ -89,7 +104,7 @@ def has_failed(result):
     return code != 0 and output == [] and errors != ""
 
 
-def a_late_reply_does_not_spoil_later_checks():
+def a_late_reply_does_not_spoil_later_checks(server):
     station, shell = Station("setup"), Shell()
     scan("scans", *station.ask("append smith 2 1"), *station.ask("append jones 2 1"))
     server.send_signal(signal.SIGSTOP)
@@ -126,18 +141,18 @@ class Delayer:
             self.socket.sendto(reply, sender)
 
 
-def entries_gives_the_whole_album_or_fails(late_request):
+def entries_gives_the_whole_album_or_fails(_server, late_request):
     station = Station("setup")
     labels = [label for _ in range(3) for label in station.ask("append smith 100 1")]
     shell = Shell(Delayer(late_request).port)
-    shell.run(CHECK.split("export ")[0])
+    shell.run(shell_function("entries"))
     assert has_failed(shell.run("entries smith"))
     expected = [f"{label}:{page}" for page, label in enumerate(labels, 1)]
     assert shell.run("entries smith") == (0, expected, "")
 
 
 # A lookup's id may be used again, so the id alone doesn't say whose a reply is.
-def ask_prints_only_its_own_reply(late_header):
+def ask_prints_only_its_own_reply(server, late_header):
     Station("setup").ask("append smith 2 1")
     shell = Shell()
     server.send_signal(signal.SIGSTOP)
@@ -147,7 +162,7 @@ def ask_prints_only_its_own_reply(late_header):
     assert shell.run("ask cam1 1 page smith 2") == (0, ["cam1 1 ok smith_p2a1"], "")
 
 
-def a_check_that_cannot_see_everything_fails(trouble):
+def a_check_that_cannot_see_everything_fails(_server, trouble):
     scan("scans", "smith_p9a1")
     scan("scans/box", *Station("setup").ask("append smith 2 1"))
     shell = Shell()
@@ -166,7 +181,7 @@ TROUBLES = [
 
 
 # The albums' names begin alike. One has no files, and the others are short of some and have extras.
-def a_check_reports_just_what_is_wrong():
+def a_check_reports_just_what_is_wrong(_server):
     station, shell, rng = Station("setup"), Shell(), random.Random(1)
     albums = ["smith", "smith_2", "smith_w9", "smith_d0.1", "smith-2", "1.2", "1-2", "unscanned"]
     expected = {}
@@ -194,6 +209,7 @@ def a_check_reports_just_what_is_wrong():
 
 LINKS = ["scans", "scans/box", "scans/box/smith_p2a1.tif"]
 CASES = [
+    (the_example_gives_the_replies_that_it_shows,),
     *[(a_restore_and_a_check_follow_links, link) for link in LINKS],
     *[(a_restore_never_skips_a_broken_link, link) for link in LINKS],
     (a_late_reply_does_not_spoil_later_checks,),
@@ -203,12 +219,17 @@ CASES = [
     (a_check_reports_just_what_is_wrong,),
 ]
 
+
 # Each case has a folder and a new server to itself.
-top = Path.cwd()
-for number, (case, *arguments) in enumerate(CASES):
+def run(folder, case, *arguments):
     print(case.__name__, *arguments, flush=True)
-    (top / str(number)).mkdir()
-    os.chdir(top / str(number))
+    folder.mkdir()
+    os.chdir(folder)
     server = start("data", "--new")
-    case(*arguments)
+    case(server, *arguments)
     stop(server)
+
+
+top = Path.cwd()
+for number, case in enumerate(CASES):
+    run(top / str(number), *case)
