@@ -1,44 +1,7 @@
-// Proves that the text order of labels is the reading order. In each claim, `x` and `y` stand for
-// whatever follows in two file names, such as the rest of a label and ".tif".
+// The lemmas on how spellings sort, from which catalog_order.stet proves that the text order of
+// labels is the reading order. In each claim, `x` and `y` stand for whatever follows in two file
+// names, such as the rest of a label and ".tif".
 part of spelling
-
-// An item's own images, and everything inside it, come before all that belongs to a later item.
-pub proof fn items_sort_by_position(
-  container: Str,
-  earlier: [Number],
-  later: [Number],
-  side: Side,
-  x: [u8],
-  y: [u8],
-) {
-  require is_before(earlier, later)
-
-  spec first = item_name(container, earlier)
-  spec second = item_name(container, later)
-  claim (side_name(first, side).bytes + x).less(second.bytes + y)
-  claim (item_container(first).bytes + x).less(second.bytes + y)
-
-  positions_sort(container.bytes, earlier, later, side.letter.bytes + x, y)
-  positions_sort(container.bytes, earlier, later, contents_letter.bytes + x, y)
-}
-
-// An item's front comes before its back, and both come before what's inside it.
-pub proof fn fronts_sort_before_backs_and_contents(item: Str, x: [u8], y: [u8]) {
-  claim (side_name(item, :front).bytes + x).less(side_name(item, :back).bytes + y)
-  claim (side_name(item, :front).bytes + x).less(item_container(item).bytes + y)
-  claim (side_name(item, :back).bytes + x).less(item_container(item).bytes + y)
-}
-
-// A side's takes come in the order that they were made.
-pub proof fn takes_sort(item: Str, side: Side, earlier: Take, later: Take, x: [u8], y: [u8]) {
-  require earlier < later
-
-  claim (label(item, side, earlier).bytes + x).less(label(item, side, later).bytes + y)
-
-  spelled_takes_sort(item, side, earlier, later, x, y)
-}
-
-// ## Lemmas
 
 pub proof fn names_sort_by_position(container: [u8], a: [Number], b: [Number]) {
   claim spelled_name(container, a).less(spelled_name(container, b)) == is_before(a, b)
