@@ -122,23 +122,8 @@ fn Catalog.item_or_panic(self, name: Str) -> Item {
 pub fn Catalog.clashes_with(self, album: Str) -> Bool {
   claim if @is_valid() { result == not @admits(album) }
 
-  prove every label: Text {
-    if @is_valid() and @has_label(label) {
-      spelling.is_in_span(label, album)
-        == (album_part(label) == album.bytes or spelling.is_in_span(album_part(label) + "_", album))
-    }
-  } by {
-    label_is_in_span(self, label, album)
-  }
-
-  prove every label: Text {
-    if @has_label(label) and spelling.is_in_span(album.bytes + "_", album_part(label)) {
-      album_part(label).size < album.size
-        and album_part(label) == album.bytes[..album_part(label).size]
-    }
-  } by {
-    spelling.span_begins_with_album(album_part(label), album.bytes + "_")
-  }
+  // The two lookups below find a clash in either direction, if there is one.
+  proof clashes_are_in_span_or_around(self, album)
 
   if @first_in_span(album) is some(label) { return spelling.album_of(label) != album }
   spelling.albums_around(album).any(outer => @has_album(outer))
@@ -314,28 +299,10 @@ fn Catalog.add_image(edit self, image: Image) -> Text {
 
   label = spelling.label(image.item, image.side, image.take_number)
   @images.insert(label, image)
+
+  // The label is in its item's album, and adds to no side's count of takes but its own.
   proof if (old self).is_valid() and (old self).can_issue(image) {
-    spelling.label_is_in_album(image.item, image.side, image.take_number)
-    spelling.album_never_clashes_with_itself(album_part(label))
-  }
-
-  prove every other: Image {
-    if (old self).is_valid() and (old self).can_issue(image) { @has_take_if_counted(other) }
-  } by {
-    prove if @admits(album_part(other.item)) { (old self).admits(album_part(other.item)) }
-    prove if (old self).is_valid()
-        and (old self).can_issue(image)
-        and @admits(album_part(other.item)) {
-      not spelling.do_clash(album_part(image.item), album_part(other.item))
-    }
-
-    prove (old self).skips_no_take() == false or (old self).has_take_if_counted(image)
-    if spelling.is_item(image.item)
-        and spelling.is_item(other.item)
-        and not spelling.do_clash(album_part(image.item), album_part(other.item))
-        and label.starts_with(spelling.spelled_side(other.item, other.side)) {
-      spelling.label_has_one_side(image.item, image.side, image.take_number, other.item, other.side)
-    }
+    new_label_keeps_labels_valid(old self, self, label, image)
   }
 
   label

@@ -28,6 +28,27 @@ proof fn label_is_in_span(catalog: Catalog, label: Text, album: [u8]) {
   if album_part(label) != album { spelling.span_takes_whole_albums(album, label) }
 }
 
+// An album on record clashes with `album` by having labels in its span, or else by having it in its
+// own. Its name is then the start of `album`.
+proof fn clashes_are_in_span_or_around(catalog: Catalog, album: [u8]) {
+  claim every label: Text {
+    if catalog.is_valid() and catalog.has_label(label) {
+      spelling.is_in_span(label, album)
+        == (album_part(label) == album or spelling.is_in_span(album_part(label) + "_", album))
+    }
+  } by {
+    label_is_in_span(catalog, label, album)
+  }
+
+  claim every label: Text {
+    if catalog.has_label(label) and spelling.is_in_span(album + "_", album_part(label)) {
+      album_part(label).size < album.size and album_part(label) == album[..album_part(label).size]
+    }
+  } by {
+    spelling.span_begins_with_album(album_part(label), album + "_")
+  }
+}
+
 proof fn container_holds_items(catalog: Catalog, container: Text, position: [Number]) {
   require catalog.has_valid_items(), catalog.has_container(container), position.size > 0
   claim spelling.is_item(spelled_name(container, position))
@@ -345,6 +366,34 @@ proof fn item_has_holder(catalog: Catalog, name: Text, label: [u8], container: T
     }
   } by {
     item_has_holder(catalog, outer, label, container)
+  }
+}
+
+// ## Any new label
+
+// `later` is `earlier` with one more label, which could be issued.
+proof fn new_label_keeps_labels_valid(earlier: Catalog, later: Catalog, label: Text, image: Image) {
+  require earlier.is_valid(), earlier.can_issue(image)
+  require label.bytes == spelled_label(image.item, image.side, image.take_number)
+  require earlier.images.row(label) is none, later.images.row(label) == image
+  require later.images.differs_only_at(earlier.images, label), identical(later.items, earlier.items)
+  claim later.has_valid_labels() and later.admits(album_part(image.item))
+
+  spelling.label_is_in_album(image.item, image.side, image.take_number)
+  spelling.album_never_clashes_with_itself(album_part(label))
+  prove every other: Image { later.has_take_if_counted(other) } by {
+    prove if later.admits(album_part(other.item)) { earlier.admits(album_part(other.item)) }
+    prove if later.admits(album_part(other.item)) {
+      not spelling.do_clash(album_part(image.item), album_part(other.item))
+    }
+
+    prove earlier.has_take_if_counted(image)
+    if spelling.is_item(image.item)
+        and spelling.is_item(other.item)
+        and not spelling.do_clash(album_part(image.item), album_part(other.item))
+        and label.starts_with(spelling.spelled_side(other.item, other.side)) {
+      spelling.label_has_one_side(image.item, image.side, image.take_number, other.item, other.side)
+    }
   }
 }
 
