@@ -157,60 +157,57 @@ pub fn Catalog.insert(edit self, place: Place, batch: Batch) -> List<Text> fails
 
   if place is :end_of(album) and @clashes_with(album) { fail :album_clash }
   Gap { container, lower, upper } = @gap_at(place)
-  prove if @is_valid() { container.bytes == @container_at(place) }
   positions = gap.between(lower, upper, batch.size) else fail :no_room
+  names = positions.map(position => spelling.item_name(container, position))
+
+  // The positions sort at the place, and no name is much longer than the one ahead of the gap.
   proof if @is_valid() {
     batch_fits(self, Gap { container, lower, upper }, place, positions)
   }
 
-  names = positions.map(position => spelling.item_name(container, position))
-  prove every position in positions {
-    spelled_name(container, position).size <= spelled_name(container, lower).size + 9
-  } by {
-    spelling.name_grows_by_one_number(container, lower, position)
-  }
+  proof names_grow_by_one_number(container, lower, positions)
 
   if names.any(name => name.size > max_item_name_size) { fail :no_room }
-
   var labels = List<Text>()
   for at, name in names {
+    // Each pass leaves the catalog as a batch of just the items so far would.
     invariant labels.size == if batch.has_backs { 2 * at } else { at }
-    invariant if (old self).is_valid() { @is_valid() and @has_container(container) }
-    invariant if (old self).is_valid() { @admits(album_part(container)) }
-    invariant @extends(old self) and @are_new_items(old self, labels, batch)
-    invariant @adds_just(old self, labels) and @withdraws_as(old self)
-    invariant if (old self).is_valid() { @has_batch_at(old self, labels, place) }
+    invariant @has_issued(old self, labels, batch)
     invariant if (old self).is_valid() {
-      every label in labels { at == names.size or label < names[at] }
-    }
-
-    prove if (old self).is_valid() and at + 1 < names.size {
-      name < names[at + 1] and spelled_label(name, :back, 1).less(names[at + 1])
+      @can_add_to(container)
+        and @has_batch_at(old self, labels, place)
+        and every label in labels { at == names.size or label < names[at] }
     }
 
     spec before = self
     spec done = labels
-    proof if (old self).is_valid() { spelling.name_is_in_album(container, positions[at]) }
-    @add_item(name, Item { container, position: positions[at] })
-    prove if (old self).is_valid() {
-      @is_valid() and @can_issue(Image { item: name, side: :front })
+    @issue_item(name, Item { container, position: positions[at] }, batch.has_backs, edit labels)
+    proof if (old self).is_valid() {
+      batch_takes_item(old self, before, self, done, labels, name, place)
     }
-
-    labels.push(@issue(Image { item: name, side: :front }))
-    prove if (old self).is_valid() {
-      @is_valid() and @can_issue(Image { item: name, side: :back })
-    }
-
-    if batch.has_backs { labels.push(@issue(Image { item: name, side: :back })) }
-    prove every label in labels[done.size..] {
-      label.bytes == spelled_label(name, :front, 1) or label.bytes == spelled_label(name, :back, 1)
-    }
-
-    prove every label in labels[done.size..] { @lies_in(label, container) }
-    proof if (old self).is_valid() { labels_stay_in(before, self, done, container) }
   }
 
   labels
+}
+
+// Adds an item, and puts its first labels at the end of `labels`.
+fn Catalog.issue_item(edit self, name: Text, item: Item, has_back: Bool, edit labels: List<Text>) {
+  spec count = (old labels).size
+  claim labels.size > count and labels[..count] == old labels
+  claim @are_originals_of(labels[count..], name, has_back) and @adds_just(old self, labels[count..])
+  claim (old @items).row(name) is none and @extends(old self) and @withdraws_as(old self)
+  claim if (old self).can_add_to(item.container) and (old self).can_add(name, item) {
+    @can_add_to(item.container)
+      and @keeps_containers_of(old self)
+      and every label in labels[count..] { @lies_in(label, item.container) }
+  }
+
+  // The item's labels are in its container's album, so they clash with no other.
+  proof spelling.name_is_in_album(item.container, item.position)
+
+  @add_item(name, item)
+  labels.push(@issue(Image { item: name, side: :front }))
+  if has_back { labels.push(@issue(Image { item: name, side: :back })) }
 }
 
 // Labels the back of an item that was added without one.

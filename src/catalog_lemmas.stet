@@ -82,14 +82,70 @@ proof fn place_is_in_album(catalog: Catalog, place: Place) {
   }
 }
 
-// What's added later moves no label out of its container.
-proof fn labels_stay_in(earlier: Catalog, later: Catalog, labels: [Text], container: [u8]) {
-  require earlier.is_valid(), later.extends(earlier)
-  require every label in labels {
-    earlier.has_label(label) and earlier.lies_in(label, container)
+// Whether `labels` are all that has changed since `earlier`, and are those of a batch's new items.
+spec fn Catalog.has_issued(self, earlier: Catalog, labels: [Text], batch: Batch) -> Bool {
+  @extends(earlier)
+    and @withdraws_as(earlier)
+    and @adds_just(earlier, labels)
+    and @are_new_items(earlier, labels, batch)
+}
+
+spec fn Catalog.can_add_to(self, container: Text) -> Bool {
+  @is_valid() and @has_container(container) and @admits(album_part(container))
+}
+
+// Whether `labels` are the first front of the item `name`, and then its first back if it has one.
+spec fn Catalog.are_originals_of(self, labels: [Text], name: Text, has_back: Bool) -> Bool {
+  labels.size == (if has_back { 2 } else { 1 })
+    and @is_original_of(labels[0], name, :front)
+    and (not has_back or @is_original_of(labels[1], name, :back))
+}
+
+spec fn Catalog.is_original_of(self, label: Text, name: Text, side: Side) -> Bool {
+  label.bytes == spelled_label(name, side, 1) and @purpose_of(label) == (name, side, 1)
+}
+
+// Whether each label that `earlier` had is still in the same container.
+spec fn Catalog.keeps_containers_of(self, earlier: Catalog) -> Bool {
+  every label: Text {
+    if earlier.has_label(label) { @container_of(label) == earlier.container_of(label) }
+  }
+}
+
+// A batch is still at its place once `labels` has those of one more item, `name`.
+proof fn batch_takes_item(
+  start: Catalog,
+  before: Catalog,
+  after: Catalog,
+  done: [Text],
+  labels: [Text],
+  name: Text,
+  place: Place,
+) {
+  spec front = spelled_label(name, :front, 1)
+  spec back = spelled_label(name, :back, 1)
+
+  require before.has_batch_at(start, done, place), after.keeps_containers_of(before)
+  require start.sorts_at(front, place), start.sorts_at(back, place)
+  require every label in done { before.has_label(label) and label < name }
+  require labels.size > done.size, labels[..done.size] == done
+  require after.are_originals_of(labels[done.size..], name, labels.size > done.size + 1)
+  require every label in labels[done.size..] { after.lies_in(label, start.container_at(place)) }
+
+  claim after.has_batch_at(start, labels, place)
+  claim every label in labels { not back.less(label) }
+}
+
+proof fn names_grow_by_one_number(container: [u8], lower: [Number], positions: [Position]) {
+  require every position in positions {
+    position.size > 0 and position[..position.size - 1].is_prefix_of(lower)
   }
 
-  claim every label in labels { later.lies_in(label, container) }
+  claim every position in positions {
+    spelled_name(container, position).size <= spelled_name(container, lower).size + 9
+  } by {
+    spelling.name_grows_by_one_number(container, lower, position)
+  }
 }
 
 spec fn Catalog.is_gap_at(self, found: Gap, place: Place) -> Bool {
