@@ -159,32 +159,26 @@ pub fn Catalog.insert(edit self, place: Place, batch: Batch) -> List<Text> fails
   Gap { container, lower, upper } = @gap_at(place)
   positions = gap.between(lower, upper, batch.size) else fail :no_room
   names = positions.map(position => spelling.item_name(container, position))
+  if names.any(name => name.size > max_item_name_size) {
+    // A name grows by one number at most, so the one ahead of the gap was near the limit.
+    proof names_grow_by_one_number(container, lower, positions)
+    fail :no_room
+  }
 
-  // The positions sort at the place, and no name is much longer than the one ahead of the gap.
+  // The new items' labels will sort at the place, and each pass adds to a batch that's there.
   proof if @is_valid() {
     batch_fits(self, Gap { container, lower, upper }, place, positions)
   }
 
-  proof names_grow_by_one_number(container, lower, positions)
-
-  if names.any(name => name.size > max_item_name_size) { fail :no_room }
   var labels = List<Text>()
   for at, name in names {
-    // Each pass leaves the catalog as a batch of just the items so far would.
-    invariant labels.size == if batch.has_backs { 2 * at } else { at }
-    invariant @has_issued(old self, labels, batch)
+    invariant @has_issued(old self, labels, batch, at)
     invariant if (old self).is_valid() {
-      @can_add_to(container)
-        and @has_batch_at(old self, labels, place)
-        and every label in labels { at == names.size or label < names[at] }
+      @can_go_on(old self, labels, place, container, names.get(at))
     }
 
-    spec before = self
-    spec done = labels
     @issue_item(name, Item { container, position: positions[at] }, batch.has_backs, edit labels)
-    proof if (old self).is_valid() {
-      batch_takes_item(old self, before, self, done, labels, name, place)
-    }
+    proof if (old self).is_valid() { batch_takes_item(old self, self, labels, name, batch, place) }
   }
 
   labels

@@ -82,12 +82,37 @@ proof fn place_is_in_album(catalog: Catalog, place: Place) {
   }
 }
 
-// Whether `labels` are all that has changed since `earlier`, and are those of a batch's new items.
-spec fn Catalog.has_issued(self, earlier: Catalog, labels: [Text], batch: Batch) -> Bool {
-  @extends(earlier)
+// Whether `labels` are all that has changed since `earlier`, and are those of `count` new items.
+spec fn Catalog.has_issued(
+  self,
+  earlier: Catalog,
+  labels: [Text],
+  batch: Batch,
+  count: Int,
+) -> Bool {
+  labels.size == (if batch.has_backs { 2 * count } else { count })
+    and @extends(earlier)
     and @withdraws_as(earlier)
     and @adds_just(earlier, labels)
     and @are_new_items(earlier, labels, batch)
+}
+
+// Whether `labels` lie at `place`, and can be followed by an item named `next`, if there is one.
+spec fn Catalog.can_go_on(
+  self,
+  earlier: Catalog,
+  labels: [Text],
+  place: Place,
+  container: Text,
+  next: Text?,
+) -> Bool {
+  @can_add_to(container)
+    and @has_batch_at(earlier, labels, place)
+    and if next is some(name) {
+      every label in labels { label < name }
+    } else {
+      true
+    }
 }
 
 spec fn Catalog.can_add_to(self, container: Text) -> Bool {
@@ -114,25 +139,24 @@ spec fn Catalog.keeps_containers_of(self, earlier: Catalog) -> Bool {
 
 // A batch is still at its place once `labels` has those of one more item, `name`.
 proof fn batch_takes_item(
-  start: Catalog,
-  before: Catalog,
-  after: Catalog,
-  done: [Text],
+  earlier: Catalog,
+  later: Catalog,
   labels: [Text],
   name: Text,
+  batch: Batch,
   place: Place,
 ) {
   spec front = spelled_label(name, :front, 1)
   spec back = spelled_label(name, :back, 1)
+  spec count = labels.size - if batch.has_backs { 2 } else { 1 }
 
-  require before.has_batch_at(start, done, place), after.keeps_containers_of(before)
-  require start.sorts_at(front, place), start.sorts_at(back, place)
-  require every label in done { before.has_label(label) and label < name }
-  require labels.size > done.size, labels[..done.size] == done
-  require after.are_originals_of(labels[done.size..], name, labels.size > done.size + 1)
-  require every label in labels[done.size..] { after.lies_in(label, start.container_at(place)) }
+  require count >= 0, later.has_batch_at(earlier, labels[..count], place)
+  require earlier.sorts_at(front, place), earlier.sorts_at(back, place)
+  require every label in labels[..count] { label < name }
+  require later.are_originals_of(labels[count..], name, batch.has_backs)
+  require every label in labels[count..] { later.lies_in(label, earlier.container_at(place)) }
 
-  claim after.has_batch_at(start, labels, place)
+  claim later.has_batch_at(earlier, labels, place)
   claim every label in labels { not back.less(label) }
 }
 
