@@ -20,7 +20,11 @@ pub fn Catalog.set_standing(edit self, labels: [Text], stands: Bool) -> Size fai
   for at, label in labels {
     // Each pass leaves the catalog as a request for just the labels so far would.
     invariant @extends(old self) and @sets_just(old self, labels[..at], stands)
+
+    // `update_page` mends the count of pages after each change.
     invariant if (old self).is_valid() { @is_valid() }
+
+    // A label that's named twice is already as was asked the second time.
     invariant changed == (old self).count_to_change(labels[..at], stands)
 
     image = @image_or_panic(label)

@@ -45,7 +45,7 @@ pub proof fn span_takes_whole_albums(album: [u8], text: [u8]) {
   // The container has an underscore where neither end of the span does.
   prove container.size > album.size + 1
   sorts_as_its_prefix(container, text, spelled_start(album))
-  sorts_as_its_prefix(container, text, spelled_end(album))
+  sorts_as_its_prefix(container, text, spelled_end(album))  // The same goes for the other end.
 }
 
 pub proof fn span_begins_with_album(album: [u8], text: [u8]) {
