@@ -34,52 +34,28 @@ pub NoLabels is Shown {
   fn text(self) -> LogLine { "the list has no labels" }
 }
 
-// A file whose labels have been read, but not yet checked against what's on record.
-pub type IssuedFile {
-  contents: List<u8>,   // kept so that a bad line can be quoted
-  labels: List<Label>,  // one for each line that isn't blank, until one can't be read
-  next_fault: Fault?,   // why the line after those couldn't be
-}
+// A start checks the file twice, so each label is kept once it has been read.
+pub type IssuedFile { contents: List<u8>, labels: List<Label> = [] }
 
-pub fn read(take contents: List<u8>) -> IssuedFile {
-  var labels = List<Label>(), next_fault: Fault? = none
-  for line in without_byte_order_mark(contents).split('\n') {
-    if is_blank(line) { continue }
-    label = label_of_line(line) catch fault {
-      next_fault = fault
-      break
-    }
-
-    labels.push(label)
-  }
-
-  IssuedFile { contents, labels, next_fault }
-}
-
-fn without_byte_order_mark(contents: [u8]) -> [u8] {
-  contents.strip_prefix(byte_order_mark) else contents
-}
-
-fn is_blank(line: [u8]) -> Bool { line.trim().is_empty() }
-
-fn label_of_line(line: [u8]) -> Label fails Fault {
-  label = label_of(line) else fail :no_label
-  if holds_label(line[label.text.size..]) { fail :second_label }
-  label
-}
+pub fn IssuedFile.new(take contents: List<u8>) -> IssuedFile { IssuedFile { contents } }
 
 // Fails at the first bad line.
-pub fn IssuedFile.check(self, on_record: Catalog) fails BadLine | NoLabels {
-  var albums = AlbumsSoFar {}
-  for at, label in @labels {
+pub fn IssuedFile.check(edit self, on_record: Catalog) fails BadLine | NoLabels {
+  var albums = AlbumsSoFar {}, number = 0, checked = 0
+  for line in (@contents.strip_prefix(byte_order_mark) else @contents).split('\n') {
+    number += 1
+    if line.trim().is_empty() { continue }
+    if checked == @labels.size { @labels.push(read_line(number, line)) }
+
+    label = @labels[checked]
     if label.take_number() > max_new_take and not on_record.has(label) {
-      fail @bad_line(at, :take_too_high)
+      fail bad_line(number, line, :take_too_high)
     }
 
-    if not albums.add(label.album(), on_record) { fail @bad_line(at, :album_clash) }
+    if not albums.add(label.album(), on_record) { fail bad_line(number, line, :album_clash) }
+    checked += 1
   }
 
-  if @next_fault is some(fault) { fail @bad_line(@labels.size, fault) }
   if @labels.is_empty() { fail NoLabels {} }
 }
 
@@ -92,20 +68,14 @@ pub fn IssuedFile.into_labels(take self, on_record: Catalog) -> List<Label>
   @labels
 }
 
-// Finds the line that has `labels_before` labels ahead of it.
-fn IssuedFile.bad_line(self, labels_before: Size, fault: Fault) -> BadLine {
-  var number = 0, passed = 0
-  for line in without_byte_order_mark(@contents).split('\n') {
-    number += 1
-    if is_blank(line) { continue }
-    if passed == labels_before {
-      return BadLine { number, text: line.trim_end().utf8_lossy(), fault }
-    }
+fn read_line(number: Int, line: [u8]) -> Label fails BadLine {
+  label = label_of(line) else fail bad_line(number, line, :no_label)
+  if holds_label(line[label.text.size..]) { fail bad_line(number, line, :second_label) }
+  label
+}
 
-    passed += 1
-  }
-
-  panic("`read` came to that line")
+fn bad_line(number: Int, line: [u8], fault: Fault) -> BadLine {
+  BadLine { number, text: line.trim_end().utf8_lossy(), fault }
 }
 
 // The albums of the lines so far, and those in whose spans their labels would sort.

@@ -1,7 +1,7 @@
 import ./picks { one_of, text_of }
 
 fn texts_in(contents: [u8], on_record: Catalog = Catalog.new()) -> List<Text> {
-  read(copy contents).into_labels(on_record).map(label => label.text)
+  IssuedFile(copy contents).into_labels(on_record).map(label => label.text)
 }
 
 expect texts_in("") fails NoLabels {}
@@ -62,6 +62,14 @@ test "a take above 9,999 has to be on record" {
     and bad == BadLine { number: 2, text, fault: :take_too_high }
 }
 
+test "a second check goes on past the line that stopped the first" {
+  var file = IssuedFile(copy "a_p1a1\n\na_p1at10000\nb_p1a1".bytes), on_record = Catalog.new()
+  expect file.check(on_record) fails BadLine { number: 3, .. }
+
+  on_record.put_on_record(label_of("a_p1at10000") else panic("it's a label"))
+  expect file.into_labels(on_record).map(label => label.text) == ["a_p1a1", "a_p1at10000", "b_p1a1"]
+}
+
 test "an album can't clash with one on an earlier line, or on record" {
   (first, second) = each(("a", "a_p2"), ("a_p2", "a"), ("a_1", "a_1_k_2"), ("a_p_q", "a_p"))
   text = "{second}_p1a1.tif"
@@ -86,7 +94,7 @@ const pieces: List<Text> = [
 
 test "a line is either bad or has a label that can be put on record" (picks: List<u8>) {
   line = "z_" + text_of(pieces, picks) + each("", "p1a1")
-  labels = read(copy line.bytes).into_labels(Catalog.new()) catch _ { return }
+  labels = IssuedFile(copy line.bytes).into_labels(Catalog.new()) catch _ { return }
   var on_record = Catalog.new()
   on_record.put_on_record(labels[0])
   expect on_record.has(labels[0]) and line.starts_with(labels[0].text)

@@ -16,7 +16,7 @@ pub fn read_issued_file(files: [cli.File], is_new: Bool) -> IssuedFile? {
   }
 
   file = try files.first()
-  issued = issued_file.read(io.read(file.path()) catch e { fail refusal("{e}") })
+  var issued = IssuedFile(io.read(file.path()) catch e { fail refusal("{e}") })
   issued.check(Catalog.new()) catch e {
     may_suit_the_store = not is_new and e is BadLine(bad) and bad.fault.depends_on_record()
     if not may_suit_the_store { fail refusal("{e}") }
