@@ -2,7 +2,7 @@
 // item's name at the first side's letter after that.
 part of spelling
 
-// These are `item_name`, `page_name` and `label`, in a form that proofs can work with.
+// These are `item_name`, `side_name` and `label`, in a form that proofs can work with.
 pub spec fn spelled_name(container: [u8], position: [Number]) -> [u8] {
   container + spelled(position)
 }
